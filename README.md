@@ -1,0 +1,3 @@
+# Musical Scale Inventor
+
+Finds commas among some primes, and scales and chord loops that erase them.
