@@ -1,0 +1,23 @@
+test "a power of two has an exact logarithm" {
+  power = each(0..63)
+  expect log2(1 << power, 100) == Integer.from_int(power).shl(100)
+}
+
+type Positive = Int where it >= 1
+type FewBits = Int where 0 <= it <= 8
+
+test "the logarithm counts the bits in a large power" (n: Positive, bits: FewBits) {
+  rounded_down = Nat.from_u64(u64(n)).pow(1 << bits).bit_length() - 1
+  log = log2(n, bits).to_int() else panic("it has at most 14 bits")
+  expect rounded_down - 1 <= log <= rounded_down
+}
+
+// These come from Python's decimal module, at 200 digits.
+test "256 bits match a reference" {
+  expect log2(3, 256).to_radix(16)
+    == "195c01a39fbd6879fa00b120a068badd124f3e6a3a259b0407be5904d25fa41f7"
+  expect log2(19, 256).to_radix(16)
+    == "43f782d7204d0144751b3314f09de6be499eaddb5a9520d6ab3ec711d76425f68"
+  expect log2((1 << 61) - 1, 256).to_radix(16)
+    == "3cfffffffffffffff4755c4d6a3e80f415ecf148a2682fe78b7039bf87c22f0d79"
+}
