@@ -1,0 +1,95 @@
+// All-integer LLL reduction, after de Weger, as in Cohen's "A Course in Computational Algebraic
+// Number Theory", algorithm 2.6.7.
+//
+// The Gram-Schmidt fractions are kept as numerators over the squared volumes of the leading rows.
+// Every division is exact and a volume only ever shrinks, which keeps the integers short without
+// any greatest common divisors.
+import big { Integer }
+import ./certificate { Reduction }
+import ./matrix { Matrix, Vector, exact_quotient }
+
+// Reduces a basis of linearly independent rows. The work begins from `start` times `original`, so
+// `start` needs a determinant of 1 or -1. The transform that reduced a similar lattice saves most
+// of the work.
+pub fn reduce(original: [Vector], take start: Matrix) -> Reduction {
+  claim certificate.is_valid(original, result)
+
+  var reducer = Reducer(matrix.product(start, original), start)
+  reducer.run()
+  basis = matrix.product(reducer.transform, original)
+  reduction = Reduction { basis, transform: reducer.transform }
+  if not certificate.is_valid(original, reduction) { panic("a reduction failed its exact check") }
+  reduction
+}
+
+// The basis itself isn't kept, since no step reads it and the transform gives it back at the end.
+type Reducer {
+  transform: Matrix,
+  volumes: Vector,  // volumes[i] is the squared volume of the first i rows.
+  lambda: Matrix,   // For j < i, lambda[i][j] is mu(i, j) times volumes[j + 1].
+}
+
+fn Reducer.new(basis: [Vector], take transform: Matrix) -> Reducer {
+  var volumes: Vector = [matrix.one()], lambda = List.filled(basis.size, List<Integer>())
+  for i, row in basis {
+    for j in 0..=i {
+      var entry = matrix.dot(row, basis[j])
+      for k in 0..j {
+        entry =
+          exact_quotient(volumes[k + 1].mul(entry).sub(lambda[i][k].mul(lambda[j][k])), volumes[k])
+      }
+
+      if j < i { lambda[i].push(entry) } else { volumes.push(entry) }
+    }
+  }
+
+  Reducer { transform, volumes, lambda }
+}
+
+fn Reducer.run(edit self) {
+  var k = 1  // The rows before k are reduced.
+  while k < @transform.size {
+    @shorten(k, k - 1)
+
+    // The Lovász condition fails exactly when a swap would take more than 1% off volumes[k].
+    cross = @volumes[k - 1].mul(@volumes[k + 1]).add(@lambda[k][k - 1].pow(2))
+    if cross.mul_int(100).compare(@volumes[k].pow(2).mul_int(99)) < 0 {
+      @swap_with_previous(k, exact_quotient(cross, @volumes[k]))
+      k = max(k - 1, 1)
+    } else {
+      for j in reverse 0..k - 1 { @shorten(k, j) }
+      k += 1
+    }
+  }
+}
+
+// Subtracts the multiple of row j from row k that brings mu(k, j) within a half of zero.
+fn Reducer.shorten(edit self, k: Int, j: Int) {
+  times = @lambda[k][j].div_rounded(@volumes[j + 1], :half_down) else panic("a volume is positive")
+  if times.is_zero() { return }
+
+  @transform.edit_two(k, j, (row, other) => subtract_multiple(edit row, times, other))
+  @lambda.edit_two(k, j, (row, other) => subtract_multiple(edit row, times, other))
+  @lambda[k][j] = @lambda[k][j].sub(times.mul(@volumes[j + 1]))
+}
+
+// If `other` is shorter, the rest of `row` stays as it is.
+fn subtract_multiple(edit row: [Integer], times: Integer, other: [Integer]) {
+  for i, entry in other { row[i] = row[i].sub(times.mul(entry)) }
+}
+
+// Swaps rows k - 1 and k. That changes only one volume, volumes[k], which becomes `new_volume`.
+fn Reducer.swap_with_previous(edit self, k: Int, take new_volume: Integer) {
+  between = @lambda[k].pop() else panic("row k has k entries")
+  for i in k + 1..@lambda.size {
+    edit row = @lambda[i]
+    upper = exact_quotient(@volumes[k + 1].mul(row[k - 1]).sub(between.mul(row[k])), @volumes[k])
+    row[k - 1] = exact_quotient(new_volume.mul(row[k]).add(between.mul(upper)), @volumes[k + 1])
+    row[k] = upper
+  }
+
+  @transform.swap(k - 1, k)
+  @lambda.swap(k - 1, k)
+  @lambda[k].push(between)
+  @volumes[k] = new_volume
+}
