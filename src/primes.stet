@@ -1,8 +1,14 @@
 // The primes that a composer's intervals are made from.
+import big { Integer }
+import ./logarithm
 
-// Distinct primes in rising order. The first is always 2, the octave, and there's at least one
-// more.
-pub type Primes { pub readonly values: List<Int> } where values.size >= 2
+// How many bits the stored logarithms have after the point.
+pub const log_bits = 192
+
+// Distinct primes in rising order, and their base-2 logarithms. The first is always 2, the octave,
+// and there's at least one more.
+pub type Primes { pub readonly values: List<Int>, pub readonly logs: List<Integer> }
+  where values.size >= 2, logs.size == values.size
 
 pub type PrimesError = not_prime(Int) | only_the_octave
 
@@ -16,7 +22,12 @@ pub fn Primes.new(numbers: [Int]) -> Primes {
 
   values.sort()
   if values.size < 2 { fail PrimesError.only_the_octave }
-  Primes { values }
+  Primes { values, logs: values.map(prime => logarithm.log2(prime, log_bits)) }
+}
+
+// Works the logarithms out afresh, with this many bits after the point.
+pub fn Primes.logs_to(self, bits: Size) -> List<Integer> {
+  @values.map(prime => logarithm.log2(prime, bits))
 }
 
 // No composite number below 2^64 passes the Miller-Rabin test for all of these bases.

@@ -1,0 +1,92 @@
+// Pure intervals, as powers of the primes.
+import big { Integer, Nat }
+import ./matrix
+import ./primes { Primes, log_bits }
+
+// One exponent for each of the Primes. Over 2, 3 and 5, the ratio 81/80 is [-4, 4, -1].
+pub data Ratio { exponents: List<Int> }
+
+pub type ParseError = not_a_fraction | other_factor(Nat)
+
+// Reads a fraction such as "81/80", which needn't be in its lowest terms.
+pub fn Ratio.parse(text: Str, primes: Primes) -> Ratio {
+  (top, some(bottom)) = text.cut('/') else fail ParseError.not_a_fraction
+  above = factorize(top, primes)
+  below = factorize(bottom, primes)
+  Ratio { exponents: List.filled_by(above.size, i => above[i] - below[i]) }
+}
+
+fn factorize(digits: Str, primes: Primes) -> List<Int> {
+  var rest = Nat.parse_decimal(digits, digits.size) else fail ParseError.not_a_fraction
+  if rest.is_zero() { fail ParseError.not_a_fraction }
+
+  var exponents = List.filled(primes.values.size, 0)
+  for i, prime in primes.values {
+    divisor = Nat.from_u64(u64(prime))
+    while rest.div_rem(divisor) is some(division) and division.remainder.is_zero() {
+      rest = division.quotient
+      exponents[i] += 1
+    }
+  }
+
+  if rest != Nat.from_u64(1) { fail ParseError.other_factor(rest) }
+  exponents
+}
+
+pub fn Ratio.is_unison(self) -> Bool { @exponents.all(exponent => exponent == 0) }
+
+// The base-2 logarithm of the numerator times the denominator, also known as the Tenney height.
+pub fn Ratio.complexity(self, primes: Primes) -> F64 {
+  var bits = 0.0
+  for i, exponent in @exponents { bits += F64(exponent).abs() * F64(primes.values[i]).log2() }
+  bits
+}
+
+// The interval's size, which is negative if it falls.
+pub fn Ratio.cents(self, primes: Primes) -> F64 {
+  if @is_unison() { return 0.0 }
+
+  // A comma's terms almost cancel, so widen the logarithms until their errors, which are under 2
+  // each, are too small for a float to show. Only the unison's sum is 0, so that always happens.
+  exponents = @exponents.map(exponent => Integer.from_int(exponent))
+  var error = matrix.zero()
+  for exponent in exponents { error = error.add(exponent.abs().shl(1)) }
+
+  var bits = log_bits, sum = matrix.dot(exponents, primes.logs)
+  while sum.abs().compare(error.shl(64)) < 0 {
+    bits *= 2
+    sum = matrix.dot(exponents, primes.logs_to(bits))
+  }
+
+  sum.mul_int(1200).divide_to_float(matrix.one().shl(bits))
+    else panic("64-bit exponents fit a float")
+}
+
+// Past this complexity, a fraction has too many digits to read.
+const longest_fraction_bits = 72.0
+
+pub fn Ratio.fraction(self, primes: Primes) -> Text? {
+  if @complexity(primes) > longest_fraction_bits { return none }
+
+  var top = matrix.one(), bottom = matrix.one()
+  for i, exponent in @exponents {
+    power = Integer.from_int(primes.values[i]).pow(exponent.abs())
+    if exponent > 0 { top = top.mul(power) } else { bottom = bottom.mul(power) }
+  }
+
+  "{top}/{bottom}"
+}
+
+// Writes the ratio as powers, as in "2^-4 3^4 5^-1".
+pub fn Ratio.factors(self, primes: Primes) -> Text {
+  var powers = List<Text>()
+  for i, exponent in @exponents {
+    if exponent == 0 { continue }
+    powers.push(if exponent == 1 { "{primes.values[i]}" } else { "{primes.values[i]}^{exponent}" })
+  }
+
+  powers.join(" ")
+}
+
+// The fraction if it's short enough, or else the powers.
+pub fn Ratio.name(self, primes: Primes) -> Text { @fraction(primes) else @factors(primes) }

@@ -1,0 +1,35 @@
+fn five_limit() -> Primes { Primes([3, 5]) }
+
+test "a fraction is factored, in whatever terms it's given" {
+  expect Ratio.parse(each("81/80", "162/160"), five_limit()) == Ratio { exponents: [-4, 4, -1] }
+  expect Ratio.parse("6/6", five_limit()).is_unison()
+}
+
+test "anything else is refused" {
+  text = each("", "81", "81/", "/80", "0/1", "1/0", "-81/80", "8.1/8", "1/2/3")
+  expect Ratio.parse(text, five_limit()) fails :not_a_fraction
+  expect Ratio.parse("50/49", five_limit()) fails :other_factor(_)
+}
+
+type Exponent = Int where -7 <= it <= 7
+
+test "a printed fraction reads back, and has the size that floats give" (powers: [Exponent; 3]) {
+  ratio = Ratio { exponents: powers.map(n => Int(n)) }
+  expect Ratio.parse(ratio.name(five_limit()), five_limit()) == ratio
+  value = F64(2).powi(powers[0]) * F64(3).powi(powers[1]) * F64(5).powi(powers[2])
+  expect (ratio.cents(five_limit()) - 1200.0 * value.log2()).abs() < 1e-9
+}
+
+test "a long ratio is named by its powers" {
+  expect Ratio { exponents: [-84, 53, 0] }.name(five_limit()) == "2^-84 3^53"
+  expect Ratio { exponents: [-15, 8, 1] }.factors(five_limit()) == "2^-15 3^8 5"
+}
+
+// The size comes from Python's decimal module, at 200 digits.
+test "a gap that's too small for the stored logarithms is still measured to a float's precision" {
+  ratio = Ratio {
+    exponents: [-9642194910524470, -94993816316054926, 149910854987993577, -66923634370975854],
+  }
+
+  expect ratio.cents(Primes([3, 5, 7])) == 1.4285430643574079e-49
+}
