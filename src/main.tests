@@ -15,3 +15,13 @@ test "anything but a list of primes is refused" with scenarios {
     expect run_command("3 99999999999999999999").exit_code == 2
   })
 }
+
+test "a sweep says why it has no answer" with scenarios {
+  with_tool(() => {
+    expect run_command("3 --from 0 --to 1")
+      == refusal(1, "these weightings find no comma; raise --to")
+    expect run_command("3 --from 200 --to 200")
+      == refusal(1, "the exponents outgrow 64 bits at weighting 200; stay below it")
+    expect run_command(each("3 --from 9 --to 8", "3 --from -1", "3 --to 1001")).exit_code == 2
+  })
+}

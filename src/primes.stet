@@ -2,13 +2,15 @@
 import big { Integer }
 import ./logarithm
 
-// How many bits the stored logarithms have after the point.
-pub const log_bits = 192
+const usual_log_bits = 192
 
-// Distinct primes in rising order, and their base-2 logarithms. The first is always 2, the octave,
-// and there's at least one more.
-pub type Primes { pub readonly values: List<Int>, pub readonly logs: List<Integer> }
-  where values.size >= 2, logs.size == values.size
+// Distinct primes in rising order. The first is always 2, the octave, and there's at least one
+// more.
+pub type Primes {
+  pub readonly values: List<Int>,
+  pub readonly logs: List<Integer>,  // in base 2, with `log_bits` bits after the point
+  pub readonly log_bits: Size,
+} where values.size >= 2, logs.size == values.size
 
 pub type PrimesError = not_prime(Int) | only_the_octave
 
@@ -22,12 +24,14 @@ pub fn Primes.new(numbers: [Int]) -> Primes {
 
   values.sort()
   if values.size < 2 { fail PrimesError.only_the_octave }
-  Primes { values, logs: values.map(prime => logarithm.log2(prime, log_bits)) }
+  with_logs(values, usual_log_bits)
 }
 
-// Works the logarithms out afresh, with this many bits after the point.
-pub fn Primes.logs_to(self, bits: Size) -> List<Integer> {
-  @values.map(prime => logarithm.log2(prime, bits))
+// Returns the same primes, with this many more bits in each logarithm.
+pub fn Primes.widened(self, more_bits: Size) -> Primes { with_logs(@values, @log_bits + more_bits) }
+
+fn with_logs(values: [Int], log_bits: Size) -> Primes {
+  Primes { values, logs: values.map(prime => logarithm.log2(prime, log_bits)), log_bits }
 }
 
 // No composite number below 2^64 passes the Miller-Rabin test for all of these bases.

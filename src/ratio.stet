@@ -1,7 +1,7 @@
 // Pure intervals, as powers of the primes.
 import big { Integer, Nat }
 import ./matrix
-import ./primes { Primes, log_bits }
+import ./primes { Primes }
 
 // One exponent for each of the Primes. Over 2, 3 and 5, the ratio 81/80 is [-4, 4, -1].
 pub data Ratio { exponents: List<Int> }
@@ -46,19 +46,16 @@ pub fn Ratio.complexity(self, primes: Primes) -> F64 {
 pub fn Ratio.cents(self, primes: Primes) -> F64 {
   if @is_unison() { return 0.0 }
 
-  // A comma's terms almost cancel, so widen the logarithms until their errors, which are under 2
-  // each, are too small for a float to show. Only the unison's sum is 0, so that always happens.
-  exponents = @exponents.map(exponent => Integer.from_int(exponent))
-  var error = matrix.zero()
-  for exponent in exponents { error = error.add(exponent.abs().shl(1)) }
-
-  var bits = log_bits, sum = matrix.dot(exponents, primes.logs)
-  while sum.abs().compare(error.shl(64)) < 0 {
-    bits *= 2
-    sum = matrix.dot(exponents, primes.logs_to(bits))
+  var sum = matrix.zero(), error = matrix.zero()
+  for i, exponent in @exponents {
+    sum = sum.add(primes.logs[i].mul_int(exponent))
+    error = error.add(Integer.from_int(exponent).abs().shl(1))  // Each logarithm is off by under 2.
   }
 
-  sum.mul_int(1200).divide_to_float(matrix.one().shl(bits))
+  // A comma's terms almost cancel, so widen the logarithms until the error is too small for a float
+  // to show. Only the unison's true sum is 0, so that always happens.
+  if sum.abs().compare(error.shl(64)) < 0 { return @cents(primes.widened(primes.log_bits)) }
+  sum.mul_int(1200).divide_to_float(matrix.one().shl(primes.log_bits))
     else panic("64-bit exponents fit a float")
 }
 

@@ -1,4 +1,4 @@
 #!/bin/sh
 set -e
 "$PROGRAM" --help | grep -q usage
-"$PROGRAM" 5 3 | grep -q '2, 3, 5'
+"$PROGRAM" 5 3 | grep -q 81/80

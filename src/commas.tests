@@ -1,0 +1,54 @@
+fn names(odd_primes: [Int], from: Weighting, to: Weighting) -> List<Text> {
+  primes = Primes(odd_primes)
+  sweep(primes, from, to).map(comma => comma.ratio.name(primes))
+}
+
+// 5, 12, 41, 53, 306 and 665 are its convergents, and the rest are semiconvergents.
+test "2 and 3 give the best fractions for log2(3)" {
+  expect sweep(Primes([3]), 0, 20).map(comma => comma.ratio.exponents[1])
+    == [-5, 12, -17, -41, 53, -147, -253, -306, 359, 665]
+}
+
+test "the well-known commas turn up" {
+  expect Set.of(names([3, 5], 4, 20))
+    .has_all(Set.of(["25/24", "81/80", "128/125", "2048/2025", "15625/15552", "32805/32768"]))
+  expect Set.of(names([3, 5, 7], 4, 20))
+    .has_all(Set.of(["49/48", "126/125", "225/224", "2401/2400", "4375/4374"]))
+}
+
+test "a heavier weighting finds smaller and more complex commas" {
+  primes = Primes([3, 5, 7])
+  for light in sweep(primes, 8, 8) {
+    for heavy in sweep(primes, 30, 30) {
+      expect heavy.cents < light.cents
+      expect heavy.ratio.complexity(primes) > light.ratio.complexity(primes)
+    }
+  }
+}
+
+table Odd  | prime: Int {
+  three    | 3
+  five     | 5
+  seven    | 7
+  thirteen | 13
+  fermat   | 65537
+  huge     | 9_223_372_036_854_775_783
+}
+
+type Light = Int where 0 <= it <= 40
+
+test "every comma is small, rising and listed once" (odd: [Odd; 3], from: Light, more: Light) {
+  primes = Primes(odd.map(choice => choice.prime))
+  commas = sweep(primes, from, from + more) catch overflow {
+    // Even the original rows are shorter than 2^(weighting + 7).
+    expect overflow.weighting > 56
+    return
+  }
+
+  expect every comma in commas { 0.0 < comma.ratio.cents(primes) < 100.0 }
+  expect Set.of(commas.map(comma => comma.ratio.exponents)).size == commas.size
+}
+
+test "exponents that outgrow 64 bits stop the sweep" {
+  expect sweep(Primes([3]), 100, 200) fails ExponentOverflow { .. }
+}
