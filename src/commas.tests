@@ -13,7 +13,7 @@ test "the well-known commas turn up" {
   expect Set.of(names([3, 5], 4, 20))
     .has_all(Set.of(["25/24", "81/80", "128/125", "2048/2025", "15625/15552", "32805/32768"]))
   expect Set.of(names([3, 5, 7], 4, 20))
-    .has_all(Set.of(["49/48", "126/125", "225/224", "2401/2400", "4375/4374"]))
+    .has_all(Set.of(["49/48", "81/80", "126/125", "225/224", "2401/2400", "4375/4374"]))
 }
 
 test "a heavier weighting finds smaller and more complex commas" {

@@ -33,6 +33,20 @@ fn factorize(digits: Str, primes: Primes) -> List<Int> {
   exponents
 }
 
+// Returns none if an exponent, or its negative, doesn't fit in 64 bits.
+pub fn Ratio.of_big(wide_exponents: [Integer]) -> Ratio? {
+  var exponents = List<Int>()
+  for wide in wide_exponents {
+    exponent = try wide.to_int()
+    if exponent == Int.min_value() { return none }
+    exponents.push(exponent)
+  }
+
+  Ratio { exponents }
+}
+
+pub fn Ratio.inverse(self) -> Ratio { Ratio { exponents: @exponents.map(exponent => -exponent) } }
+
 pub fn Ratio.is_unison(self) -> Bool { @exponents.all(exponent => exponent == 0) }
 
 // The base-2 logarithm of the numerator times the denominator, also known as the Tenney height.

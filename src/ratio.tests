@@ -33,3 +33,10 @@ test "a gap that's too small for the stored logarithms is still measured to a fl
 
   expect ratio.cents(Primes([3, 5, 7])) == 1.4285430643574079e-49
 }
+
+test "an exponent that doesn't fit is refused, and not cut down" {
+  largest = Integer.from_int(Int.max_value())
+  expect Ratio.of_big([largest, largest.neg()])?.inverse()
+    == Ratio { exponents: [-Int.max_value(), Int.max_value()] }
+  expect Ratio.of_big([largest.add_int(1).mul_int(each(1, -1, 2))]) is none
+}
