@@ -4,12 +4,14 @@ import system
 import ./commas { Weighting }
 import ./primes { Primes }
 import ./report
+import ./tuning { Division }
 
 // Finds commas among some primes, and scales and chord loops that erase them.
 data Options {
   primes: List<Int>,
-  from: Weighting = 4,  // the first weighting; a low one favors simple commas
-  to: Weighting = 27,   // the last weighting; a high one favors small commas
+  from: Weighting = 4,        // the first weighting; a low one favors simple commas
+  to: Weighting = 27,         // the last weighting; a high one favors small commas
+  max_steps: Division = 200,  // try equal divisions of up to N steps
 } where from <= to, "--from is above --to"
 
 Options is cli.Cli { primes as "PRIME" }
@@ -38,7 +40,7 @@ fn run(options: Options) {
     fail Refusal.no_answer("these weightings find no comma; raise --to")
   }
 
-  Console.print(report.comma_table(primes, found))
+  Console.print(report.comma_table(primes, found, tuning.up_to(primes, options.max_steps)))
 }
 
 fn main() -> u8 {

@@ -2,14 +2,17 @@
 import unicode
 import ./commas { Comma }
 import ./primes { Primes }
+import ./tuning { Tuning }
 
-pub fn comma_table(primes: Primes, commas: [Comma]) -> Text {
-  var rows: List<List<Text>> = [["#", "cents", "weighting", "ratio", "factors"]]
+pub fn comma_table(primes: Primes, commas: [Comma], tunings: [Tuning]) -> Text {
+  var rows: List<List<Text>> = [["#", "cents", "weighting", "vanishes in", "ratio", "factors"]]
   for i, comma in commas {
+    best = divisions(tuning.erasing(tunings, comma.ratio).first_items(3))
     rows.push([
       "{i + 1}",
       gap(comma.cents),
       "{comma.weighting}",
+      if best.is_empty() { "-" } else { best },
       comma.ratio.fraction(primes) else "",
       comma.ratio.factors(primes),
     ])
@@ -17,6 +20,10 @@ pub fn comma_table(primes: Primes, commas: [Comma]) -> Text {
 
   "Commas of {numbers(primes.values)}, simplest first\n\n"
     + unicode.format_table(rows, [:right, :right, :right])
+}
+
+fn divisions(tunings: [Tuning]) -> Text {
+  numbers(tunings.map(each => Int(each.division)).sorted())
 }
 
 fn numbers(list: [Int]) -> Text { list.map(n => "{n}").join(" ") }
