@@ -47,6 +47,28 @@ pub fn Ratio.of_big(wide_exponents: [Integer]) -> Ratio? {
 
 pub fn Ratio.inverse(self) -> Ratio { Ratio { exponents: @exponents.map(exponent => -exponent) } }
 
+pub fn Ratio.unison(primes: Primes) -> Ratio {
+  Ratio { exponents: List.filled(primes.values.size, 0) }
+}
+
+// Moves the ratio by octaves until it's from 1/1 up to 2/1.
+pub fn Ratio.within_octave(self, primes: Primes) -> Ratio {
+  claim result.exponents.size == @exponents.size
+  claim every prime in 1..@exponents.size { result.exponents[prime] == @exponents[prime] }
+
+  octaves = @log(primes).shr(primes.log_bits).to_int() else panic("a note is within 2^63 octaves")
+  var exponents = @exponents
+  exponents[0] -= octaves
+  Ratio { exponents }
+}
+
+// The size in octaves, with `primes.log_bits` bits after the point.
+fn Ratio.log(self, primes: Primes) -> Integer {
+  var sum = matrix.zero()
+  for i, exponent in @exponents { sum = sum.add(primes.logs[i].mul_int(exponent)) }
+  sum
+}
+
 pub fn Ratio.is_unison(self) -> Bool { @exponents.all(exponent => exponent == 0) }
 
 // The base-2 logarithm of the numerator times the denominator, also known as the Tenney height.
@@ -60,11 +82,10 @@ pub fn Ratio.complexity(self, primes: Primes) -> F64 {
 pub fn Ratio.cents(self, primes: Primes) -> F64 {
   if @is_unison() { return 0.0 }
 
-  var sum = matrix.zero(), error = matrix.zero()
-  for i, exponent in @exponents {
-    sum = sum.add(primes.logs[i].mul_int(exponent))
-    error = error.add(Integer.from_int(exponent).abs().shl(1))  // Each logarithm is off by under 2.
-  }
+  // Each logarithm is off by under 2.
+  sum = @log(primes)
+  var error = matrix.zero()
+  for exponent in @exponents { error = error.add(Integer.from_int(exponent).abs().shl(1)) }
 
   // A comma's terms almost cancel, so widen the logarithms until the error is too small for a float
   // to show. Only the unison's true sum is 0, so that always happens.

@@ -1,0 +1,79 @@
+// A comma pump is a loop of chord roots whose movements add up to a comma.
+import ./primes { Primes }
+import ./ratio { Ratio }
+
+// A root moves by one prime over another, octaves aside. Both are positions among the Primes, and
+// position 0 is the octave, so over 2, 3 and 5 a fifth is { up: 1, down: 0 }.
+pub data Move { up: Size, down: Size }
+
+// moves[k] leads from roots[k] to roots[k + 1]. The first root is 1/1 and the last is the comma,
+// which is the first chord again in any tuning that erases it.
+pub type Pump { pub readonly moves: List<Move>, pub readonly roots: List<Ratio> }
+  claim @roots.size == @moves.size + 1
+
+// Returns true if the move leads from one root to the other, octaves aside.
+pub spec fn leads(move: Move, from: [Int], to: [Int]) -> Bool {
+  from.size == to.size and every prime in 1..to.size {
+    to[prime] == from[prime] + Int(prime == move.up) - Int(prime == move.down)
+  }
+}
+
+// Builds a pump with as few moves as there can be. The comma needs an odd prime in it.
+pub fn Pump.new(comma: Ratio, primes: Primes) -> Pump {
+  require comma.exponents.size == primes.values.size
+  require any prime in 1..comma.exponents.size { comma.exponents[prime] != 0 }
+
+  // In pure intervals, it goes from 1/1 to exactly the comma, by its moves and by octaves.
+  claim every exponent in result.roots[0].exponents { exponent == 0 }
+  claim result.roots[result.moves.size] == comma
+  claim every k, move in result.moves {
+    leads(move, result.roots[k].exponents, result.roots[k + 1].exponents)
+  }
+
+  // The moves add up to the comma, octaves aside.
+  claim every prime in 1..comma.exponents.size {
+    result.moves.count(move => move.up == prime) - result.moves.count(move => move.down == prime)
+      == comma.exponents[prime]
+  }
+
+  // Each move has one prime above and one below, so octaves make up whichever side has fewer.
+  var goal = comma.exponents
+  goal[0] = -comma.exponents[1..].sum()
+
+  var moves = List<Move>(), roots: List<Ratio> = [Ratio.unison(primes)]
+  var reached = List.filled(goal.size, 0)
+  while reached != goal {
+    invariant roots.size == moves.size + 1
+    invariant reached.size == goal.size and roots[moves.size].exponents.size == goal.size
+    invariant every prime in 1..goal.size { roots[moves.size].exponents[prime] == reached[prime] }
+    invariant every k, move in moves { leads(move, roots[k].exponents, roots[k + 1].exponents) }
+    invariant every prime in 1..goal.size {
+      moves.count(move => move.up == prime) - moves.count(move => move.down == prime)
+        == reached[prime]
+    }
+
+    move = Move { up: most_overdue(reached, goal, 1), down: most_overdue(reached, goal, -1) }
+    reached[move.up] += 1
+    reached[move.down] -= 1
+    moves.push(move)
+    roots.push(
+      if reached == goal { comma } else { Ratio { exponents: copy reached }.within_octave(primes) }
+    )
+  }
+
+  Pump { moves, roots }
+}
+
+// Of the primes whose goal has this sign, returns the one whose next use is due soonest if each
+// one's uses are spread evenly over the loop. That varies the moves, and keeps the roots near a
+// straight line, so that they need few notes.
+fn most_overdue(reached: [Int], goal: [Int], sign: Int) -> Size {
+  var best: Size? = none, soonest = F64.infinity()
+  for prime, exponent in goal {
+    if exponent.sign() != sign or reached[prime] == exponent { continue }
+    due = (F64(reached[prime]).abs() + 0.5) / F64(exponent).abs()
+    if due < soonest { (best, soonest) = (prime, due) }
+  }
+
+  best else panic("the goal adds up to zero, so both signs run out together")
+}
