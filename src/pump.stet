@@ -10,6 +10,9 @@ pub data Move { up: Size, down: Size }
 // which is the first chord again in any tuning that erases it.
 pub type Pump { pub readonly moves: List<Move>, pub readonly roots: List<Ratio> }
   claim @roots.size == @moves.size + 1
+  claim every exponent in @roots[0].exponents { exponent == 0 }
+
+pub fn Pump.comma(self) -> read Ratio { @roots[@moves.size] }
 
 // Returns true if the move leads from one root to the other, octaves aside.
 pub spec fn leads(move: Move, from: [Int], to: [Int]) -> Bool {
@@ -23,8 +26,7 @@ pub fn Pump.new(comma: Ratio, primes: Primes) -> Pump {
   require comma.exponents.size == primes.values.size
   require any prime in 1..comma.exponents.size { comma.exponents[prime] != 0 }
 
-  // In pure intervals, it goes from 1/1 to exactly the comma, by its moves and by octaves.
-  claim every exponent in result.roots[0].exponents { exponent == 0 }
+  // In pure intervals, it goes from its start to exactly the comma, by its moves and by octaves.
   claim result.roots[result.moves.size] == comma
   claim every k, move in result.moves {
     leads(move, result.roots[k].exponents, result.roots[k + 1].exponents)

@@ -51,6 +51,17 @@ pub fn Ratio.unison(primes: Primes) -> Ratio {
   Ratio { exponents: List.filled(primes.values.size, 0) }
 }
 
+// The ratio of the prime at this position to 1.
+pub fn Ratio.of_prime(primes: Primes, position: Size) -> Ratio {
+  Ratio { exponents: List.filled_by(primes.values.size, i => Int(i == position)) }
+}
+
+pub fn Ratio.times(self, other: Ratio) -> Ratio {
+  Ratio { exponents: List.filled_by(@exponents.size, i => @exponents[i] + other.exponents[i]) }
+}
+
+pub fn Ratio.over(self, other: Ratio) -> Ratio { @times(other.inverse()) }
+
 // Moves the ratio by octaves until it's from 1/1 up to 2/1.
 pub fn Ratio.within_octave(self, primes: Primes) -> Ratio {
   claim result.exponents.size == @exponents.size

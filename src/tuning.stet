@@ -50,6 +50,9 @@ pub fn Tuning.erases(self, comma: Ratio) -> Bool {
   @steps(comma) == 0
 }
 
+// The step within the octave that a pure note becomes.
+pub fn Tuning.note(self, ratio: Ratio) -> Size { Int(@steps(ratio).floor_mod(@division)) }
+
 pub fn Tuning.cents(self, steps: F64) -> F64 { steps * 1200.0 / F64(@division) }
 
 // Returns the divisions up to `most`, without those that only repeat a smaller one, as 24 repeats
