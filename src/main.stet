@@ -1,10 +1,12 @@
 import cli
 import io
 import system
-import ./commas { Weighting }
+import ./commas { Comma, Weighting }
 import ./primes { Primes }
+import ./pump { Pump }
+import ./ratio { Ratio }
 import ./report
-import ./tuning { Division }
+import ./tuning { Division, Tuning }
 
 // Finds commas among some primes, and scales and chord loops that erase them.
 data Options {
@@ -12,9 +14,13 @@ data Options {
   from: Weighting = 4,        // the first weighting; a low one favors simple commas
   to: Weighting = 27,         // the last weighting; a high one favors small commas
   max_steps: Division = 200,  // try equal divisions of up to N steps
+  comma: Text?,               // tune this comma, such as 81/80, and skip the search
+  scales: Count = 2,          // print the best N scales
 } where from <= to, "--from is above --to"
 
-Options is cli.Cli { primes as "PRIME" }
+Options is cli.Cli { primes as "PRIME", comma as "--comma RATIO" }
+
+type Count = Int where it >= 1
 
 // A request that makes no sense, or one that makes sense and has no answer.
 type Refusal = invalid(Text) | no_answer(Text)
@@ -28,8 +34,22 @@ fn read_primes(numbers: [Int]) -> Primes {
   }
 }
 
-fn run(options: Options) {
-  primes = read_primes(options.primes)
+fn read_comma(text: Str, primes: Primes) -> Ratio {
+  comma = Ratio.parse(text, primes) catch e {
+    fail Refusal.invalid(match e {
+      :not_a_fraction => "--comma takes a fraction, such as 81/80"
+      :other_factor(factor) => "the comma has the factor {factor}, which these primes can't make"
+    })
+  }
+
+  if comma.is_unison() {
+    fail Refusal.invalid("the comma is a unison, so there's nothing to erase")
+  }
+
+  comma
+}
+
+fn find_commas(primes: Primes, options: Options) -> List<Comma> {
   found = commas.sweep(primes, options.from, options.to) catch e {
     fail Refusal.no_answer(
       "the exponents outgrow 64 bits at weighting {e.weighting}; stay below it"
@@ -40,7 +60,36 @@ fn run(options: Options) {
     fail Refusal.no_answer("these weightings find no comma; raise --to")
   }
 
-  Console.print(report.comma_table(primes, found, tuning.up_to(primes, options.max_steps)))
+  found
+}
+
+fn print_scales(comma: Ratio, primes: Primes, tunings: [Tuning], options: Options) {
+  erasing = tuning.erasing(tunings, comma)
+  if erasing.is_empty() {
+    fail Refusal.no_answer("{comma.name(primes)} doesn't vanish in {divisions_tried(options)}")
+  }
+
+  pump = Pump(comma, primes)
+  print(report.comma_heading(primes, comma, erasing))
+  for equal in erasing.first_items(options.scales).sorted_by(each => each.division) {
+    print("\n" + report.scale_and_loop(primes, pump, equal))
+  }
+}
+
+fn divisions_tried(options: Options) -> Text {
+  "any equal division of {tuning.fewest_steps} to {options.max_steps} steps"
+}
+
+fn print(lines: Str) { Console.print(lines.trim_suffix("\n")) }
+
+fn run(options: Options) {
+  primes = read_primes(options.primes)
+  tunings = tuning.up_to(primes, options.max_steps)
+  if options.comma is some(text) {
+    print_scales(read_comma(text, primes), primes, tunings, options)
+  } else {
+    print(report.comma_table(primes, find_commas(primes, options), tunings))
+  }
 }
 
 fn main() -> u8 {

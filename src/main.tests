@@ -1,6 +1,8 @@
 // These tests run the real main on a simulated machine.
 import server/scenarios { CommandResult, run_command }
 
+const meantone: [u8] = embed "../test/meantone.out"
+
 fn with_tool(scene: fn()) { scenarios.run(main, autostart: false, scene) }
 
 fn refusal(exit_code: Int, message: Str) -> CommandResult {
@@ -23,5 +25,26 @@ test "a sweep says why it has no answer" with scenarios {
     expect run_command("3 --from 200 --to 200")
       == refusal(1, "the exponents outgrow 64 bits at weighting 200; stay below it")
     expect run_command(each("3 --from 9 --to 8", "3 --from -1", "3 --to 1001")).exit_code == 2
+  })
+}
+
+test "a named comma gets its best scale and a loop" with scenarios {
+  with_tool(() => {
+    expect run_command("3 5 --comma 81/80 --scales 1 --max-steps 20")
+      == CommandResult { stdout: meantone.utf8_lossy() }
+    expect run_command("3 5 --comma 80/81").stdout
+      .ends_with("misses by 80/81, 21.506 cents flat.\n")
+  })
+}
+
+test "a comma that can't be tuned is refused, with the reason" with scenarios {
+  with_tool(() => {
+    expect run_command("3 5 --comma 81") == refusal(2, "--comma takes a fraction, such as 81/80")
+    expect run_command("3 5 --comma 50/49")
+      == refusal(2, "the comma has the factor 49, which these primes can't make")
+    expect run_command("3 --comma 3/3")
+      == refusal(2, "the comma is a unison, so there's nothing to erase")
+    expect run_command("3 --comma 2/1")
+      == refusal(1, "2/1 doesn't vanish in any equal division of 5 to 200 steps")
   })
 }

@@ -1,7 +1,11 @@
 // Everything that the command prints.
+import arrays
 import unicode
 import ./commas { Comma }
+import ./harmony { ChordLoop, Triad }
 import ./primes { Primes }
+import ./pump { Pump }
+import ./ratio { Ratio }
 import ./tuning { Tuning }
 
 pub fn comma_table(primes: Primes, commas: [Comma], tunings: [Tuning]) -> Text {
@@ -20,6 +24,103 @@ pub fn comma_table(primes: Primes, commas: [Comma], tunings: [Tuning]) -> Text {
 
   "Commas of {numbers(primes.values)}, simplest first\n\n"
     + unicode.format_table(rows, [:right, :right, :right])
+}
+
+// Introduces a comma, with every tuning that erases it.
+pub fn comma_heading(primes: Primes, comma: Ratio, tunings: [Tuning]) -> Text {
+  powers = if comma.fraction(primes) is none { "" } else { " = {comma.factors(primes)}" }
+  "The comma {comma.name(primes)}{powers} is {gap(comma.cents(primes).abs())} cents.\n"
+    + "It vanishes in equal divisions of {divisions(tunings)}.\n"
+}
+
+// One tuning: its primes, the scale that the loop needs, and the loop.
+pub fn scale_and_loop(primes: Primes, pump: Pump, equal: Tuning) -> Text {
+  chords = harmony.arrange(pump, primes, equal)
+  drift = pump.comma().cents(primes)
+  [
+    "== {equal.division} equal steps of {equal.cents(1.0).to_fixed(3)} cents ==\n",
+    prime_table(primes, equal),
+    scale_table(chords.scale, equal),
+    loop_table(primes, pump, chords, equal),
+    "The loop lands on its starting note. In pure intervals it misses by {pump.comma().name(primes)}, "
+      + "{gap(drift.abs())} cents {if drift > 0.0 { "sharp" } else { "flat" }}.\n",
+  ].join("\n")
+}
+
+fn prime_table(primes: Primes, equal: Tuning) -> Text {
+  var rows: List<List<Text>> = [["prime", "steps", "cents off"]]
+  for i in 1..primes.values.size {
+    error = equal.cents(equal.prime_errors[i])
+    sign = if error < 0.0 { "-" } else { "+" }
+    rows.push(["{primes.values[i]}", "{equal.prime_steps[i]}", "{sign}{error.abs().to_fixed(2)}"])
+  }
+
+  unicode.format_table(rows, [:right, :right, :right])
+}
+
+fn scale_table(scale: [Size], equal: Tuning) -> Text {
+  var rows: List<List<Text>> = [["step", "cents", "note", "to next"]]
+  for i, step in scale {
+    next = if i + 1 < scale.size { scale[i + 1] } else { equal.division }
+    cents = equal.cents(F64(step)).to_fixed(2)
+    rows.push(["{step}", cents, note_name(step, equal.division), "{next - step}"])
+  }
+
+  "Scale of {scale.size.with_noun("note", "notes")}\n"
+    + unicode.format_table(rows, [:right, :right, :left, :right])
+}
+
+fn loop_table(primes: Primes, pump: Pump, chords: ChordLoop, equal: Tuning) -> Text {
+  var rows: List<List<Text>> = [["move", "by steps", "pure root", "chord", "steps", "notes"]]
+  for k, root in pump.roots {
+    move: List<Text> = if k == 0 {
+      ["start", ""]
+    } else {
+      [
+        root.over(pump.roots[k - 1]).name(primes),
+        signed(chords.root_steps[k] - chords.root_steps[k - 1]),
+      ]
+    }
+
+    triad = in_rising_order(chords.triads[k], primes)
+    notes = harmony.notes(root, triad, equal)
+    rows.push(
+      move + [
+        root.name(primes),
+        triad.map(interval => interval.name(primes)).join(", "),
+        numbers(notes.map(step => Int(step))),
+        notes.map(step => note_name(step, equal.division)).join(" "),
+      ]
+    )
+  }
+
+  "Loop of {pump.moves.size.with_noun("chord", "chords")}\n"
+    + unicode.format_table(rows, [:left, :right])
+}
+
+fn in_rising_order(triad: Triad, primes: Primes) -> Triad {
+  var intervals = arrays.map(triad, interval => interval.within_octave(primes))
+  intervals.sort_by(interval => interval.cents(primes))
+  intervals
+}
+
+const piano_keys: List<Text> = ["C", "C#", "D", "Eb", "E", "F", "F#", "G", "Ab", "A", "Bb", "B"]
+
+// Names the nearest piano key when step 0 is C, and the whole cents from it, as in "E-14".
+fn note_name(step: Size, division: Int) -> Text {
+  cents = (step * 2400 + division) / (2 * division)
+  key = (cents + 50) / 100
+  offset = cents - key * 100
+  "{piano_keys[key % 12]}{if offset == 0 { "" } else { signed(offset) }}"
+}
+
+expect note_name(7, 12) == "G"
+expect note_name(10, 31) == "E-13"
+expect note_name(1, 31) == "C+39"
+expect note_name(30, 31) == "C-39"
+
+fn signed(n: i128) -> Text {
+  if n > 0 { "+{n}" } else { "{n}" }
 }
 
 fn divisions(tunings: [Tuning]) -> Text {
