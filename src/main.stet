@@ -1,6 +1,7 @@
 import cli
 import io
 import system
+import ./choice
 import ./commas { Comma, Weighting }
 import ./primes { Primes }
 import ./pump { Pump }
@@ -13,10 +14,15 @@ data Options {
   primes: List<Int>,
   from: Weighting = 4,        // the first weighting; a low one favors simple commas
   to: Weighting = 27,         // the last weighting; a high one favors small commas
-  max_steps: Division = 200,  // try equal divisions of up to N steps
+  pick: Count?,               // tune the comma in row N of the table
   comma: Text?,               // tune this comma, such as 81/80, and skip the search
   scales: Count = 2,          // print the best N scales
-} where from <= to, "--from is above --to"
+  steps: Division?,           // use only the equal division of N steps
+  max_steps: Division = 200,  // try equal divisions of up to N steps
+  max_chords: Count = 1000,   // refuse a loop of more than N chords
+}
+  where from <= to, "--from is above --to",
+    pick is none or comma is none, "give --pick or --comma, and not both"
 
 Options is cli.Cli { primes as "PRIME", comma as "--comma RATIO" }
 
@@ -69,6 +75,11 @@ fn print_scales(comma: Ratio, primes: Primes, tunings: [Tuning], options: Option
     fail Refusal.no_answer("{comma.name(primes)} doesn't vanish in {divisions_tried(options)}")
   }
 
+  length = Pump.length_for(comma)
+  if length > options.max_chords {
+    fail Refusal.no_answer("the loop would have {length} chords; raise --max-chords to see it")
+  }
+
   pump = Pump(comma, primes)
   print(report.comma_heading(primes, comma, erasing))
   for equal in erasing.first_items(options.scales).sorted_by(each => each.division) {
@@ -77,19 +88,39 @@ fn print_scales(comma: Ratio, primes: Primes, tunings: [Tuning], options: Option
 }
 
 fn divisions_tried(options: Options) -> Text {
+  if options.steps is some(division) { return "{division} equal steps" }
   "any equal division of {tuning.fewest_steps} to {options.max_steps} steps"
 }
 
 fn print(lines: Str) { Console.print(lines.trim_suffix("\n")) }
 
+// Returns the comma that the options choose. If they choose none, it prints the table to choose
+// from, and suggests one.
+fn choose_comma(primes: Primes, tunings: [Tuning], options: Options) -> Ratio {
+  if options.comma is some(text) { return read_comma(text, primes) }
+
+  found = find_commas(primes, options)
+  if options.pick is some(row) {
+    picked = found.get(row - 1) else fail Refusal.invalid("the table ends at row {found.size}")
+    return picked.ratio
+  }
+
+  print(report.comma_table(primes, found, tunings))
+  position = choice.suggest(found, primes, tunings)
+    else fail Refusal.no_answer("none of these commas vanishes in {divisions_tried(options)}")
+  print("\nTuning row {position + 1}. To choose another, add --pick N.\n\n")
+  found[position].ratio
+}
+
 fn run(options: Options) {
   primes = read_primes(options.primes)
-  tunings = tuning.up_to(primes, options.max_steps)
-  if options.comma is some(text) {
-    print_scales(read_comma(text, primes), primes, tunings, options)
+  tunings: List<Tuning> = if options.steps is some(division) {
+    [Tuning(primes, division)]
   } else {
-    print(report.comma_table(primes, find_commas(primes, options), tunings))
+    tuning.up_to(primes, options.max_steps)
   }
+
+  print_scales(choose_comma(primes, tunings, options), primes, tunings, options)
 }
 
 fn main() -> u8 {

@@ -48,3 +48,46 @@ test "a comma that can't be tuned is refused, with the reason" with scenarios {
       == refusal(1, "2/1 doesn't vanish in any equal division of 5 to 200 steps")
   })
 }
+
+test "with only primes, it prints the table and tunes a suggestion" with scenarios {
+  with_tool(() => {
+    table_text = """
+      Commas of 2 3 5, simplest first
+
+      #   cents  weighting  vanishes in  ratio  factors
+      1  70.672          6  7 10 13      25/24  2^-3 3^-1 5^2
+      2  21.506          6  7 12 19      81/80  2^-4 3^4 5^-1
+
+      Tuning row 2. To choose another, add --pick N.
+      """
+    expect run_command("5 3 --from 6 --to 6 --scales 1 --max-steps 20")
+      == CommandResult { stdout: "{table_text}\n\n{meantone.utf8_lossy()}" }
+  })
+}
+
+test "--pick tunes a row of the table" with scenarios {
+  with_tool(() => {
+    expect run_command("3 5 --pick 3") == run_command("3 5 --comma 128/125")
+    expect run_command("3 5 --from 7 --to 7 --pick 99").exit_code == 2
+    expect run_command("3 5 --pick 1 --comma 81/80").exit_code == 2
+  })
+}
+
+test "--steps keeps to one division, even a repeat of a smaller one" with scenarios {
+  with_tool(() => {
+    expect run_command("3 5 --comma 81/80 --steps 24").stdout.contains("== 24 equal steps")
+    expect run_command("3 5 --comma 81/80 --steps 22")
+      == refusal(1, "81/80 doesn't vanish in 22 equal steps")
+    unerased = run_command("3 --steps 13")
+    expect unerased.exit_code == 1 and unerased.stdout.starts_with("Commas of 2 3,")
+    expect unerased.stderr == "scales: none of these commas vanishes in 13 equal steps\n"
+  })
+}
+
+test "--max-chords limits the loop" with scenarios {
+  with_tool(() => {
+    expect run_command("3 5 --comma 81/80 --max-chords 4").exit_code == 0
+    expect run_command("3 5 --comma 81/80 --max-chords 3")
+      == refusal(1, "the loop would have 4 chords; raise --max-chords to see it")
+  })
+}

@@ -21,6 +21,17 @@ pub spec fn leads(move: Move, from: [Int], to: [Int]) -> Bool {
   }
 }
 
+// How many moves the comma's pump has. Each supplies one odd prime above and one below.
+pub fn Pump.length_for(comma: Ratio) -> i128 {
+  odd = comma.exponents[1..]
+  var above = i128(0), below = i128(0)
+  for exponent in odd {
+    if exponent > 0 { above += exponent } else { below -= exponent }
+  }
+
+  max(above, below)
+}
+
 // Builds a pump with as few moves as there can be. The comma needs an odd prime in it.
 pub fn Pump.new(comma: Ratio, primes: Primes) -> Pump {
   require comma.exponents.size == primes.values.size

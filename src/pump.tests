@@ -26,5 +26,6 @@ test "any comma gets a pump, and none is shorter" (powers: [Exponent; 5]) {
 
   pump = Pump(Ratio { exponents: powers.map(power => Int(power)) }, primes)
   expect pump.moves.size == max(above, below)
+  expect Pump.length_for(pump.comma()) == pump.moves.size
   expect every root in pump.roots[..pump.moves.size] { 0.0 <= root.cents(primes) < 1200.0 }
 }

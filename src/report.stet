@@ -30,7 +30,7 @@ pub fn comma_table(primes: Primes, commas: [Comma], tunings: [Tuning]) -> Text {
 pub fn comma_heading(primes: Primes, comma: Ratio, tunings: [Tuning]) -> Text {
   powers = if comma.fraction(primes) is none { "" } else { " = {comma.factors(primes)}" }
   "The comma {comma.name(primes)}{powers} is {gap(comma.cents(primes).abs())} cents.\n"
-    + "It vanishes in equal divisions of {divisions(tunings)}.\n"
+    + "Equal divisions that erase it: {divisions(tunings)}\n"
 }
 
 // One tuning: its primes, the scale that the loop needs, and the loop.
