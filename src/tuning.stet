@@ -73,8 +73,12 @@ fn Tuning.is_repeat(self) -> Bool {
   any factor in 2..=common { common % factor == 0 and @division / factor >= fewest_steps }
 }
 
-// Returns the tunings that erase the comma, best first. The best is the one whose worst prime is
-// off by the least part of a step, which doesn't favor a division just for being large.
+// A prime that's further off than this is hard to recognize.
+const tolerable_cents = 20.0
+
+// Returns the tunings that erase the comma, best first. Those with every prime tolerable lead.
+// After that, the best is the one whose worst prime is off by the least part of a step, which
+// doesn't favor a division just for being large.
 pub fn erasing(tunings: [Tuning], comma: Ratio) -> List<Tuning> {
   claim every tuning in result { tempered(tuning.prime_steps, comma.exponents) == 0 }
   claim every tuning in tunings {
@@ -83,11 +87,11 @@ pub fn erasing(tunings: [Tuning], comma: Ratio) -> List<Tuning> {
     }
   }
 
-  tunings.filter(tuning => tuning.erases(comma)).sorted_by(tuning => tuning.worst_error())
+  tunings.filter(tuning => tuning.erases(comma)).sorted_by(tuning => tuning.rank())
 }
 
-fn Tuning.worst_error(self) -> F64 {
+fn Tuning.rank(self) -> (Bool, F64) {
   var worst = 0.0
   for error in @prime_errors { worst = max(worst, error.abs()) }
-  worst
+  (@cents(worst) > tolerable_cents, worst)
 }

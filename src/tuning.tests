@@ -22,6 +22,11 @@ test "81/80 vanishes in the meantones, and the historical ones come first" {
   expect meantones[..3] == [19, 31, 12]
 }
 
+test "a coarse division doesn't win by being close for its size" {
+  ranked = divisions([3, 5, 7, 11, 13, 17, 19], "76/75", 200)
+  expect ranked.has(9) and ranked[0] > 30
+}
+
 test "a repeat is left out, unless what it repeats is too small to be listed" {
   expect divisions([3], "531441/524288", 1000) == [12]
   expect divisions([5], "128/125", 12).sorted() == [6, 9]
