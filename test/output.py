@@ -1,0 +1,119 @@
+#!/usr/bin/env python3
+"""Runs the built program at full size, and checks what it prints in Python's own arithmetic."""
+import math
+import os
+import re
+import subprocess
+import time
+from decimal import Decimal, getcontext
+from fractions import Fraction
+
+getcontext().prec = 250
+EIGHT_PRIMES = "2 3 5 7 11 13 17 19"
+
+
+def run(arguments):
+    start = time.monotonic()
+    command = [os.environ["PROGRAM"], *arguments.split()]
+    done = subprocess.run(command, capture_output=True, text=True, check=True)
+    assert time.monotonic() - start < 10, f"{arguments} is slow"
+    return done.stdout
+
+
+def powers(text):
+    """Reads "2^-4 3^4 5^-1" as pairs of a prime and its exponent."""
+    terms = (term.partition("^") for term in text.split())
+    return [(int(prime), int(exponent or 1)) for prime, _, exponent in terms]
+
+
+def ratio(text):
+    if "/" in text:
+        return Fraction(text)
+    return math.prod(Fraction(prime) ** exponent for prime, exponent in powers(text))
+
+
+def without_octaves(value):
+    top, bottom = value.numerator, value.denominator
+    return Fraction(top // (top & -top), bottom // (bottom & -bottom))
+
+
+def tempered(value, division, primes):
+    steps = 0
+    for prime in primes:
+        prime_steps = round(division * math.log2(prime))
+        for rest, sign in (value.numerator, 1), (value.denominator, -1):
+            while rest % prime == 0:
+                rest //= prime
+                steps += sign * prime_steps
+    return steps
+
+
+def table_rows(text, title):
+    """Returns the cells of each row that's under a title and its column headings."""
+    lines = text[text.index(title):].split("\n", 1)[1].lstrip("\n").split("\n\n")[0].splitlines()
+    return [re.split(r"\s{2,}", line.strip()) for line in lines[1:]]
+
+
+def check_commas(output, primes):
+    octaves = {prime: Decimal(prime).ln() / Decimal(2).ln() for prime in primes}
+    rows = table_rows(output, "Commas of")
+    for _, cents, _, divisions, *fraction, factors in rows:
+        exact = 1200 * sum(exponent * octaves[prime] for prime, exponent in powers(factors))
+        assert 0 < exact < 100
+        printed = Decimal(cents)
+        assert abs(printed - exact) <= Decimal(5).scaleb(printed.as_tuple().exponent - 1), cents
+        assert not fraction or ratio(fraction[0]) == ratio(factors)
+        for division in map(int, divisions.strip("-").split()):
+            assert sum(e * round(division * octaves[p]) for p, e in powers(factors)) == 0
+    return len(rows)
+
+
+def check_loop(section, comma, primes):
+    division = int(section.split()[0])
+    start, *rows = table_rows(section, "Loop of")
+    assert start[:2] == ["start", "1/1"] and start[2:] == rows[-1][3:]
+
+    root, step, played = Fraction(1), 0, set()
+    held = {without_octaves(ratio(tone)) for tone in start[2].split(", ")}
+    for move, by_steps, printed_root, chord, steps, _ in rows:
+        root *= ratio(move)
+        step += int(by_steps)
+        assert root == ratio(printed_root)
+        assert int(by_steps) == tempered(ratio(move), division, primes)
+        interval = without_octaves(ratio(move))
+        assert {interval.numerator, interval.denominator} <= {1, *primes}
+
+        tones = [root * ratio(tone) for tone in chord.split(", ")]
+        notes = [tempered(tone, division, primes) % division for tone in tones]
+        assert notes == [int(note) for note in steps.split()]
+        played.update(notes)
+        assert held & set(map(without_octaves, tones)), "two chords share no pure note"
+        held = set(map(without_octaves, tones))
+
+    assert step == 0, "the loop doesn't land on its starting note"
+    assert root == comma, "the pure loop doesn't miss by the comma"
+    assert sorted(played) == [int(row[0]) for row in table_rows(section, "Scale of")]
+
+
+def check(primes_text, options=""):
+    """Checks one run, and returns how many commas it lists."""
+    primes = [int(prime) for prime in primes_text.split()]
+    output = run(f"{primes_text} {options}")
+    comma = ratio(re.search(r"The comma (.*?) (=|is) ", output)[1])
+    sections = output.split("\n== ")[1:]
+    assert sections
+    for section in sections:
+        check_loop(section, comma, primes)
+    return check_commas(output, primes) if output.startswith("Commas of") else 0
+
+
+assert check(EIGHT_PRIMES, "--from 0 --to 60") > 200
+assert check(EIGHT_PRIMES, "--from 0 --to 450") > 1000  # The exponents come close to 64 bits.
+check(EIGHT_PRIMES, "--max-steps 100000")
+for row in range(1, 160, 7):
+    check(EIGHT_PRIMES, f"--pick {row} --max-steps 1000")
+
+for few in "2 3", "2 5", "2 3 5", "2 7 11 13", "2 3 5 65537":
+    check(few)
+check("2 3 5", "--comma 80/81 --scales 99")
+check("2 3", f"--comma {3 ** 665}/{2 ** 1054} --steps 665")
