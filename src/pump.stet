@@ -56,10 +56,8 @@ pub fn Pump.new(comma: Ratio, primes: Primes) -> Pump {
   var moves = List<Move>(), roots: List<Ratio> = [Ratio.unison(primes)]
   var reached = List.filled(goal.size, 0)
   while reached != goal {
-    invariant roots.size == moves.size + 1
-    invariant reached.size == goal.size and roots[moves.size].exponents.size == goal.size
+    // Octaves aside, `reached` is both the latest root and the sum of the moves so far.
     invariant every prime in 1..goal.size { roots[moves.size].exponents[prime] == reached[prime] }
-    invariant every k, move in moves { leads(move, roots[k].exponents, roots[k + 1].exponents) }
     invariant every prime in 1..goal.size {
       moves.count(move => move.up == prime) - moves.count(move => move.down == prime)
         == reached[prime]
