@@ -1,5 +1,4 @@
 // Everything that the command prints.
-import arrays
 import unicode
 import ./commas { Comma }
 import ./harmony { ChordLoop, Triad }
@@ -26,11 +25,11 @@ pub fn comma_table(primes: Primes, commas: [Comma], tunings: [Tuning]) -> Text {
     + unicode.format_table(rows, [:right, :right, :right])
 }
 
-// Introduces a comma, with every tuning that erases it.
+// Introduces a comma, with the tunings that erase it.
 pub fn comma_heading(primes: Primes, comma: Ratio, tunings: [Tuning]) -> Text {
   powers = if comma.fraction(primes) is none { "" } else { " = {comma.factors(primes)}" }
   "The comma {comma.name(primes)}{powers} is {gap(comma.cents(primes).abs())} cents.\n"
-    + "Equal divisions that erase it: {divisions(tunings)}\n"
+    + "Of the equal divisions tried, it vanishes in {divisions(tunings)}\n"
 }
 
 // One tuning: its primes, the scale that the loop needs, and the loop.
@@ -99,7 +98,8 @@ fn loop_table(primes: Primes, pump: Pump, chords: ChordLoop, equal: Tuning) -> T
 }
 
 fn in_rising_order(triad: Triad, primes: Primes) -> Triad {
-  var intervals = arrays.map(triad, interval => interval.within_octave(primes))
+  var intervals = triad
+  for edit interval in intervals { interval = interval.within_octave(primes) }
   intervals.sort_by(interval => interval.cents(primes))
   intervals
 }

@@ -1,5 +1,5 @@
 The comma 81/80 = 2^-4 3^4 5^-1 is 21.506 cents.
-Equal divisions that erase it: 5 7 12 19
+Of the equal divisions tried, it vanishes in 5 7 12 19
 
 == 19 equal steps of 63.158 cents ==
 
