@@ -13,3 +13,16 @@
 5. Every loop lands exactly on its starting note in its own tuning.
 6. Played in pure intervals, every loop misses by exactly the comma, octaves aside.
 7. Dozens of weightings over eight primes take seconds at most.
+
+## Other rules
+- Primes may come in any order and repeat. Each has to fit in a signed 64-bit integer, as does each exponent.
+- A sweep lists every row of a reduced basis that's a comma. It also lists a sum or difference of two rows, if that's smaller than every simpler comma found. The simplest comma is the one with the least numerator times denominator.
+- Each weighting starts from the last one's basis, so `--from` can change the list a little. `--pick` counts rows of the list that the same primes, `--from` and `--to` give.
+- With no comma chosen, it tunes one that a division erases. It prefers one of at most 25 cents, then one that uses the largest prime, and then the simplest.
+- `--comma` takes any fraction of the primes but 1/1, however wide. One below 1/1 gives a loop that drifts flat.
+- A division that only repeats a smaller one, as 24 repeats 12 for 2, 3 and 5, isn't tried unless `--steps` names it. `--steps` overrides `--max-steps`.
+- Divisions with every prime within 20 cents rank first. After that, the best is the one whose worst prime is off by the least part of a step. The best few are printed from small to large.
+- A scale is the notes of the division that its loop plays.
+- A loop has as few moves as it can, so a comma such as 32/31 gets only one chord. In a coarse division, a chord's notes can fall on the same step.
+- A chord is the harmonics 1, a and b for two odd primes, or its mirror image where that saves a note. With only one odd prime, b is its square.
+- A ratio whose numerator times denominator is over 2^72 is written as powers of the primes.

@@ -1,3 +1,84 @@
 # Musical Scale Inventor
 
-Finds commas among some primes, and scales and chord loops that erase them.
+Give it some primes. It finds their *commas*, the tiny gaps between nearly equal ratios, by
+all-integer LLL reduction. It then finds equal divisions of the octave in which a comma vanishes, and
+prints a scale in each, with a chord loop that only comes home because the comma is gone.
+
+    stet build && cp tmp/main tmp/scales && PATH="$PWD/tmp:$PATH"
+
+    scales 2 3 5 7                                # list commas, and tune a suggested one
+    scales 2 3 5 7 --pick 12                      # tune row 12 of that list
+    scales 2 3 5 7 --comma 225/224 --steps 22     # tune your own comma, in 22 equal
+    scales 2 3 5 7 11 13 17 19 --from 0 --to 60   # sweep more weightings
+    scales --help
+
+It exits with 2 for a request that makes no sense, and with 1 for one that has no answer.
+
+## Reading the output
+Here's part of the first command's list. At weighting k, closeness counts 2^k times as much as
+simplicity. Each row has the first weighting that found the comma, and the best three divisions that
+erase it.
+
+     #    cents  weighting  vanishes in  ratio                    factors
+     8   21.506          5  31 43 74     81/80                    2^-4 3^4 5^-1
+     9   13.795          6  31 46 77     126/125                  2 3^2 5^-3 7
+    10    7.712          4  31 72 84     225/224                  2^-5 3^2 5^2 7^-1
+    11   14.191          5  41 46 68     245/243                  3^-5 5 7^2
+    12    0.721          7  99 140 171   2401/2400                2^-5 3^-1 5^-2 7^4
+
+The third command prints this.
+
+    The comma 225/224 = 2^-5 3^2 5^2 7^-1 is 7.712 cents.
+    Of the equal divisions tried, it vanishes in 22
+
+    == 22 equal steps of 54.545 cents ==
+
+    prime  steps  cents off
+        3     35      +7.14
+        5     51      -4.50
+        7     62     +12.99
+
+    Scale of 7 notes
+    step    cents  note   to next
+       0     0.00  C            4
+       4   218.18  D+18         3
+       7   381.82  E-18         4
+      11   600.00  F#           2
+      13   709.09  G+9          2
+      15   818.18  Ab+18        5
+      20  1090.91  B-9          2
+
+    Loop of 4 chords
+    move   by steps  pure root  chord          steps    notes
+    start            1/1        1/1, 5/4, 3/2  0 7 13   C E-18 G+9
+    3/2         +13  3/2        1/1, 5/4, 3/2  13 20 4  G+9 B-9 D+18
+    5/4          +7  15/8       1/1, 6/5, 3/2  20 4 11  B-9 D+18 F#
+    6/7          -5  45/28      1/1, 5/4, 7/4  15 0 11  Ab+18 C F#
+    5/8         -15  225/224    1/1, 5/4, 3/2  0 7 13   C E-18 G+9
+
+    The loop lands on its starting note. In pure intervals it misses by 225/224, 7.712 cents sharp.
+
+The moves multiply to the comma, while their steps add up to zero. A chord is written as intervals
+above its root, and shares a pure note with the next, so singers in pure intervals would drift by
+the comma each time around. A note's name is the nearest piano key and the cents from it, starting
+from C.
+
+## What's sure
+**Proved,** for any loop or list that the program gets as far as building:
+- In pure intervals, a loop's roots go from 1/1 to exactly the comma. Octaves aside, each move is by
+  one prime over another, and the moves add up to the comma.
+- In its own tuning, a loop's last root is on the very step of its first.
+- Of the divisions tried, the ones offered for a comma are exactly those where it comes to no steps.
+  Finding each prime's nearest step is only tested.
+
+**Checked as it runs:**
+- Every reduced basis is checked, exactly, to span the original lattice and to meet the LLL
+  conditions for delta = 99/100. The check is itself tested against textbook fractions. LLL may
+  still miss the very best comma.
+- Nothing overflows silently. The logarithms and the lattice use integers of any size, and all other
+  integer arithmetic is guarded. If an exponent outgrows 64 bits, the sweep stops and says where.
+
+**Only tested:** the logarithms and cents, which commas are listed, the ranking of divisions, that a
+loop can always be built, its chords and their shared notes, the scales, and all printing.
+test/output.py rechecks the printed tables and loops in Python's arithmetic. Over eight primes, 61
+weightings took 0.01 s and 451 took 0.1 s.
