@@ -89,7 +89,7 @@ fn is_tied(triads: [Triad], pump: Pump, k: Size) -> Bool {
   })
 }
 
-// The steps within the octave that a chord is played on, in the order of the triad's intervals.
-pub fn notes(root: Ratio, triad: Triad, tuning: Tuning) -> List<Size> {
-  triad.map(interval => tuning.note(root.times(interval)))
+// The steps within the octave that a chord is played on, in the order of the intervals.
+pub fn notes(root: Ratio, intervals: [Ratio], tuning: Tuning) -> List<Size> {
+  intervals.map(interval => tuning.note(root.times(interval)))
 }

@@ -97,11 +97,10 @@ fn loop_table(primes: Primes, pump: Pump, chords: ChordLoop, equal: Tuning) -> T
     + unicode.format_table(rows, [:left, :right])
 }
 
-fn in_rising_order(triad: Triad, primes: Primes) -> Triad {
-  var intervals = triad
-  for edit interval in intervals { interval = interval.within_octave(primes) }
-  intervals.sort_by(interval => interval.cents(primes))
-  intervals
+fn in_rising_order(triad: Triad, primes: Primes) -> List<Ratio> {
+  triad
+    .map(interval => interval.within_octave(primes))
+    .sorted_by(interval => interval.cents(primes))
 }
 
 const piano_keys: List<Text> = ["C", "C#", "D", "Eb", "E", "F", "F#", "G", "Ab", "A", "Bb", "B"]
