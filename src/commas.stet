@@ -29,7 +29,7 @@ pub fn sweep(primes: Primes, from: Weighting, to: Weighting) -> List<Comma> {
 
   // Each weighting starts from the last one's answer, which is nearly reduced already. So it takes
   // only a few swaps, and the basis never holds the long entries that the original has.
-  var transform = matrix.identity(wide.logs.size)
+  var transform = matrix.identity(wide.values.size)
   for weighting in from..=to {
     transform = lll.reduce(lattice(wide, weighting), transform).transform
     for i, row in transform {
@@ -82,11 +82,12 @@ fn Finds.worth_listing(self) -> List<Comma> {
 // a last column. So in a combination of rows, the first columns measure a ratio's complexity and
 // the last one its size, and a short vector is both simple and small.
 fn lattice(primes: Primes, weighting: Weighting) -> Matrix {
-  spare_bits = primes.log_bits - lattice_bits
-  List.filled_by(primes.logs.size, i => {
-    var row = List.filled(primes.logs.size, matrix.zero())
-    row[i] = primes.logs[i].shr(spare_bits)
-    row.push(primes.logs[i].shr(spare_bits - weighting))
+  spare_bits = primes.log_bits() - lattice_bits
+  List.filled_by(primes.values.size, i => {
+    log = primes.log(i)
+    var row = List.filled(primes.values.size, matrix.zero())
+    row[i] = log.shr(spare_bits)
+    row.push(log.shr(spare_bits - weighting))
     row
   })
 }

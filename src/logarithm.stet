@@ -26,3 +26,38 @@ pub fn log2(n: Int, fraction_bits: Size) -> Integer {
 
   log
 }
+
+// A logarithm can also be written as digits, the highest first. The first has the whole part in its
+// top 6 bits.
+pub const digit_bits = 60
+pub const first_digit_fraction_bits = 54
+pub type Digit = Int where 0 <= it < 1 << digit_bits
+
+pub fn fraction_bits_in(digit_count: Int) -> Size {
+  first_digit_fraction_bits + digit_bits * (digit_count - 1)
+}
+
+// Returns the first digits of log2(prime), with the same error as `log2` has.
+pub fn digits(prime: Int, count: Size) -> List<Digit> {
+  if count <= stored_digits and stored_primes.find(prime) is some(position) {
+    return copy stored_logs[position * stored_digits..][..count]
+  }
+
+  computed_digits(prime, count)
+}
+
+fn computed_digits(prime: Int, count: Size) -> List<Digit> {
+  log = log2(prime, fraction_bits_in(count)).magnitude
+  List.filled_by(count, place => {
+    digit = log.shr(digit_bits * (count - 1 - place)).low_bits(digit_bits)
+    Digit(digit.to_u64() else panic("it has 60 bits"))
+  })
+}
+
+// Nearly all music keeps to these primes, so their logarithms are computed as the program is built,
+// with enough digits for the heaviest weighting.
+const stored_primes = [2, 3, 5, 7, 11, 13, 17, 19, 23, 29, 31, 37, 41, 43, 47, 53, 59, 61]
+const stored_digits = 21
+
+const stored_logs: List<Digit> =
+  stored_primes.flat_map(prime => computed_digits(prime, stored_digits))

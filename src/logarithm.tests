@@ -21,3 +21,18 @@ test "256 bits match a reference" {
   expect log2((1 << 61) - 1, 256).to_radix(16)
     == "3cfffffffffffffff4755c4d6a3e80f415ecf148a2682fe78b7039bf87c22f0d79"
 }
+
+test "a stored logarithm has the digits that a fresh one would, but for the last place" {
+  prime = each(stored_primes)
+  count = each(1, 4, stored_digits, stored_digits + 1)
+  stored = digits(prime, count)
+  fresh = computed_digits(prime, count)
+  expect stored[..count - 1] == fresh[..count - 1]
+  expect 0 <= stored[count - 1] - fresh[count - 1] <= 1
+}
+
+test "digits begin with the whole part" {
+  expect digits(2, 2) == [1 << 54, 0]
+  expect digits(3, 2) == [0x65_7006_8e7e_f5a1, 0xe7e_802c_4828_1a2e]
+  expect digits((1 << 61) - 1, 1) == [(61 << 54) - 1]
+}

@@ -1,16 +1,18 @@
 // The primes that a composer's intervals are made from.
 import big { Integer }
-import ./logarithm
+import ./logarithm { Digit, digit_bits }
 
-const usual_log_bits = 192
+const usual_log_digits = 4
 
 // Distinct primes in rising order. The first is always 2, the octave, and there's at least one
 // more.
 pub type Primes {
   pub readonly values: List<Int>,
-  pub readonly logs: List<Integer>,  // in base 2, with `log_bits` bits after the point
-  pub readonly log_bits: Size,
-} where values.size >= 2, logs.size == values.size
+  pub readonly float_logs: List<F64>,  // in base 2, like the rest
+
+  // log_digits[place][i] is a digit of the logarithm of prime i, and place 0 is the highest.
+  pub readonly log_digits: List<List<Digit>>,
+} where values.size >= 2, float_logs.size == values.size
 
 pub type PrimesError = not_prime(Int) | only_the_octave
 
@@ -24,14 +26,30 @@ pub fn Primes.new(numbers: [Int]) -> Primes {
 
   values.sort()
   if values.size < 2 { fail PrimesError.only_the_octave }
-  with_logs(values, usual_log_bits)
+  with_logs(values, usual_log_digits)
 }
 
-// Returns the same primes, with this many more bits in each logarithm.
-pub fn Primes.widened(self, more_bits: Size) -> Primes { with_logs(@values, @log_bits + more_bits) }
+// Returns the same primes, with at least this many more bits in each logarithm.
+pub fn Primes.widened(self, more_bits: Size) -> Primes {
+  with_logs(@values, @log_digits.size + more_bits.ceil_div(digit_bits))
+}
 
-fn with_logs(values: [Int], log_bits: Size) -> Primes {
-  Primes { values, logs: values.map(prime => logarithm.log2(prime, log_bits)), log_bits }
+fn with_logs(values: [Int], digit_count: Size) -> Primes {
+  logs = values.map(prime => logarithm.digits(prime, digit_count))
+  Primes {
+    values,
+    float_logs: values.map(prime => F64(prime).log2()),
+    log_digits: List.filled_by(digit_count, place => logs.map(log => log[place])),
+  }
+}
+
+pub fn Primes.log_bits(self) -> Size { logarithm.fraction_bits_in(@log_digits.size) }
+
+// The logarithm of the prime at this position, with `log_bits` bits after the point.
+pub fn Primes.log(self, position: Size) -> Integer {
+  var log = Integer.from_int(0)
+  for digits in @log_digits { log = log.shl(digit_bits).add_int(digits[position]) }
+  log
 }
 
 // No composite number below 2^64 passes the Miller-Rabin test for all of these bases.

@@ -1,6 +1,6 @@
 // Pure intervals, as powers of the primes.
 import big { Integer, Nat }
-import ./matrix
+import ./measure
 import ./primes { Primes }
 
 // One exponent for each of the Primes. Over 2, 3 and 5, the ratio 81/80 is [-4, 4, -1].
@@ -67,17 +67,9 @@ pub fn Ratio.within_octave(self, primes: Primes) -> Ratio {
   claim result.exponents.size == @exponents.size
   claim every prime in 1..@exponents.size { result.exponents[prime] == @exponents[prime] }
 
-  octaves = @log(primes).shr(primes.log_bits).to_int() else panic("a note is within 2^63 octaves")
   var exponents = @exponents
-  exponents[0] -= octaves
+  exponents[0] -= measure.whole_octaves(@exponents, primes)
   Ratio { exponents }
-}
-
-// The size in octaves, with `primes.log_bits` bits after the point.
-fn Ratio.log(self, primes: Primes) -> Integer {
-  var sum = matrix.zero()
-  for i, exponent in @exponents { sum = sum.add(primes.logs[i].mul_int(exponent)) }
-  sum
 }
 
 pub fn Ratio.is_unison(self) -> Bool { @exponents.all(exponent => exponent == 0) }
@@ -85,25 +77,12 @@ pub fn Ratio.is_unison(self) -> Bool { @exponents.all(exponent => exponent == 0)
 // The base-2 logarithm of the numerator times the denominator, also known as the Tenney height.
 pub fn Ratio.complexity(self, primes: Primes) -> F64 {
   var bits = 0.0
-  for i, exponent in @exponents { bits += F64(exponent).abs() * F64(primes.values[i]).log2() }
+  for i, exponent in @exponents { bits += F64(exponent).abs() * primes.float_logs[i] }
   bits
 }
 
 // The interval's size, which is negative if it falls.
-pub fn Ratio.cents(self, primes: Primes) -> F64 {
-  if @is_unison() { return 0.0 }
-
-  // Each logarithm is off by under 2.
-  sum = @log(primes)
-  var error = matrix.zero()
-  for exponent in @exponents { error = error.add(Integer.from_int(exponent).abs().shl(1)) }
-
-  // A comma's terms almost cancel, so widen the logarithms until the error is too small for a float
-  // to show. Only the unison's true sum is 0, so that always happens.
-  if sum.abs().compare(error.shl(64)) < 0 { return @cents(primes.widened(primes.log_bits)) }
-  sum.mul_int(1200).divide_to_float(matrix.one().shl(primes.log_bits))
-    else panic("64-bit exponents fit a float")
-}
+pub fn Ratio.cents(self, primes: Primes) -> F64 { measure.cents(@exponents, primes) }
 
 // Past this complexity, a fraction has too many digits to read.
 const longest_fraction_bits = 72.0
@@ -111,10 +90,10 @@ const longest_fraction_bits = 72.0
 pub fn Ratio.fraction(self, primes: Primes) -> Text? {
   if @complexity(primes) > longest_fraction_bits { return none }
 
-  var top = matrix.one(), bottom = matrix.one()
+  var top = i128(1), bottom = i128(1)
   for i, exponent in @exponents {
-    power = Integer.from_int(primes.values[i]).pow(exponent.abs())
-    if exponent > 0 { top = top.mul(power) } else { bottom = bottom.mul(power) }
+    for _ in 0..exponent { top *= primes.values[i] }
+    for _ in exponent..0 { bottom *= primes.values[i] }
   }
 
   "{top}/{bottom}"

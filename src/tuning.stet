@@ -17,12 +17,12 @@ pub type Tuning {
 }
 
 pub fn Tuning.new(primes: Primes, division: Division) -> Tuning {
-  unit = matrix.one().shl(primes.log_bits)
+  unit = matrix.one().shl(primes.log_bits())
   var prime_steps = List<Int>(), prime_errors = List<F64>()
-  for log in primes.logs {
-    exact = log.mul_int(division)
-    nearest = exact.add(unit.shr(1)).shr(primes.log_bits)
-    error = nearest.shl(primes.log_bits).sub(exact)
+  for i in 0..primes.values.size {
+    exact = primes.log(i).mul_int(division)
+    nearest = exact.add(unit.shr(1)).shr(primes.log_bits())
+    error = nearest.shl(primes.log_bits()).sub(exact)
     prime_steps.push(nearest.to_int() else panic("a prime is under 64 octaves"))
     prime_errors.push(error.divide_to_float(unit) else panic("it's at most half a step"))
   }
