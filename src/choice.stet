@@ -1,22 +1,21 @@
 // Suggests a comma when the composer hasn't chosen one.
 import ./commas { Comma }
+import ./divisions { Best }
 import ./primes { Primes }
-import ./tuning { Tuning }
 
 // Erasing a wider comma than this bends the chords badly. The syntonic and Pythagorean ones pass.
 const gentle_cents = 25.0
 
-// Returns the position of a comma that one of the tunings erases. It prefers a gentle one, then one
-// that uses the largest prime, and then the earliest.
-pub fn suggest(commas: [Comma], primes: Primes, tunings: [Tuning]) -> Size? {
-  List
-    .filled_by(commas.size, i => Size(i))
-    .filter(i => tunings.any(equal => equal.erases(commas[i].ratio)))
-    .min_by(
-      i => (
-        commas[i].cents > gentle_cents,
-        commas[i].ratio.exponents[primes.values.size - 1] == 0,
-        i,
-      )
-    )
+// Returns the position of a comma that some division erases. It prefers a gentle one, then one that
+// uses the largest prime, and then the earliest.
+pub fn suggest(commas: [Comma], primes: Primes, best: [Best]) -> Size? {
+  var choice: Size? = none, fewest_faults = 4
+  for i, comma in commas {
+    if best[i].is_empty() { continue }
+    lacks_largest_prime = comma.ratio.exponents[primes.values.size - 1] == 0
+    faults = 2 * Int(comma.cents > gentle_cents) + Int(lacks_largest_prime)
+    if faults < fewest_faults { (choice, fewest_faults) = (i, faults) }
+  }
+
+  choice
 }

@@ -1,10 +1,11 @@
 import ./commas
+import ./divisions { Divisions }
 import ./tuning { Division }
 
 fn suggestion(odd_primes: [Int], division: Division) -> Text? {
   primes = Primes(odd_primes)
   found = commas.sweep(primes, 4, 20)
-  position = try suggest(found, primes, [Tuning(primes, division)])
+  position = try suggest(found, primes, Divisions.only(division).best_erasing(primes, found))
   found[position].ratio.name(primes)
 }
 

@@ -3,6 +3,7 @@ import io
 import system
 import ./choice
 import ./commas { Comma, Weighting }
+import ./divisions { Divisions }
 import ./primes { Primes }
 import ./pump { Pump }
 import ./ratio { Ratio }
@@ -69,8 +70,8 @@ fn find_commas(primes: Primes, options: Options) -> List<Comma> {
   found
 }
 
-fn print_scales(comma: Ratio, primes: Primes, tunings: [Tuning], options: Options) {
-  erasing = tuning.erasing(tunings, comma)
+fn print_scales(comma: Ratio, primes: Primes, tried: Divisions, options: Options) {
+  erasing = tried.erasing(primes, comma)
   if erasing.is_empty() {
     fail Refusal.no_answer("{comma.name(primes)} doesn't vanish in {divisions_tried(options)}")
   }
@@ -82,8 +83,8 @@ fn print_scales(comma: Ratio, primes: Primes, tunings: [Tuning], options: Option
 
   pump = Pump(comma, primes)
   print(report.comma_heading(primes, comma, erasing))
-  for equal in erasing.first_items(options.scales).sorted_by(each => each.division) {
-    print("\n" + report.scale_and_loop(primes, pump, equal))
+  for division in erasing.first_items(options.scales).sorted() {
+    print("\n" + report.scale_and_loop(primes, pump, Tuning(primes, division)))
   }
 }
 
@@ -96,7 +97,7 @@ fn print(lines: Str) { Console.print(lines.trim_suffix("\n")) }
 
 // Returns the comma that the options choose. If they choose none, it prints the table to choose
 // from, and suggests one.
-fn choose_comma(primes: Primes, tunings: [Tuning], options: Options) -> Ratio {
+fn choose_comma(primes: Primes, tried: Divisions, options: Options) -> Ratio {
   if options.comma is some(text) { return read_comma(text, primes) }
 
   found = find_commas(primes, options)
@@ -105,8 +106,9 @@ fn choose_comma(primes: Primes, tunings: [Tuning], options: Options) -> Ratio {
     return picked.ratio
   }
 
-  print(report.comma_table(primes, found, tunings))
-  position = choice.suggest(found, primes, tunings)
+  best = tried.best_erasing(primes, found)
+  print(report.comma_table(primes, found, best))
+  position = choice.suggest(found, primes, best)
     else fail Refusal.no_answer("none of these commas vanishes in {divisions_tried(options)}")
   print("\nTuning row {position + 1}. To choose another, add --pick N.\n\n")
   found[position].ratio
@@ -114,13 +116,13 @@ fn choose_comma(primes: Primes, tunings: [Tuning], options: Options) -> Ratio {
 
 fn run(options: Options) {
   primes = read_primes(options.primes)
-  tunings: List<Tuning> = if options.steps is some(division) {
-    [Tuning(primes, division)]
+  tried = if options.steps is some(division) {
+    Divisions.only(division)
   } else {
-    tuning.up_to(primes, options.max_steps)
+    Divisions.up_to(primes, options.max_steps)
   }
 
-  print_scales(choose_comma(primes, tunings, options), primes, tunings, options)
+  print_scales(choose_comma(primes, tried, options), primes, tried, options)
 }
 
 fn main() -> u8 {

@@ -11,17 +11,23 @@ import ./primes { Primes }
 pub fn whole_octaves(exponents: [Int], primes: Primes) -> Int {
   if error_of(exponents) is some(error) {
     sum = digit_sum(exponents, primes.log_digits[0])
-    octaves = (sum - error) >> first_digit_fraction_bits
-    if octaves == (sum + error) >> first_digit_fraction_bits { return Int(octaves) }
+    whole = (sum - error) >> first_digit_fraction_bits
+    if whole == (sum + error) >> first_digit_fraction_bits { return Int(whole) }
   }
 
   full_whole_octaves(exponents, primes)
 }
 
-// The float that's nearest to the size in cents, which is negative if the interval falls.
-pub fn cents(exponents: [Int], primes: Primes) -> F64 {
+// The floats that are nearest to the size, which is negative if the interval falls.
+pub fn cents(exponents: [Int], primes: Primes) -> F64 { size(exponents, primes, 1200) }
+pub fn octaves(exponents: [Int], primes: Primes) -> F64 { size(exponents, primes, 1) }
+
+// How many of a unit make an octave.
+type PerOctave = Int where 1 <= it <= 1200
+
+fn size(exponents: [Int], primes: Primes, per_octave: PerOctave) -> F64 {
   if exponents.all(exponent => exponent == 0) { return 0.0 }
-  leading_cents(exponents, primes) else full_cents(exponents, primes)
+  leading_size(exponents, primes, per_octave) else full_size(exponents, primes, per_octave)
 }
 
 // Bounds the error of a sum of digits, in units of its last place. The octave's logarithm is exact,
@@ -45,7 +51,7 @@ const kept_bits = 112
 
 // Adds one place after another, while the terms cancel, and stops when both ends of the error round
 // to the same float.
-fn leading_cents(exponents: [Int], primes: Primes) -> F64? {
+fn leading_size(exponents: [Int], primes: Primes, per_octave: PerOctave) -> F64? {
   error = try error_of(exponents)
   var sum = i128(0), fraction_bits = first_digit_fraction_bits - digit_bits, dropped_bits = 0
   for place, digits in primes.log_digits {
@@ -60,8 +66,8 @@ fn leading_cents(exponents: [Int], primes: Primes) -> F64? {
     doubt = (error >> dropped_bits) + place + 2
     if sum.abs() >> 56 > doubt {
       excess = max(bit_width(sum) - kept_bits, 0)
-      least = nearest_float(((sum.abs() - doubt) >> excess) * 1200)
-      most = nearest_float((((sum.abs() + doubt) >> excess) + 1) * 1200)
+      least = nearest_float(((sum.abs() - doubt) >> excess) * per_octave)
+      most = nearest_float((((sum.abs() + doubt) >> excess) + 1) * per_octave)
       if least == most and fraction_bits < 1000 {
         return (if sum < 0 { -least } else { least }) * power_of_two(excess - fraction_bits)
       }
@@ -101,7 +107,7 @@ fn full_whole_octaves(exponents: [Int], primes: Primes) -> Int {
     else panic("a note is within 2^63 octaves")
 }
 
-fn full_cents(exponents: [Int], primes: Primes) -> F64 {
+fn full_size(exponents: [Int], primes: Primes, per_octave: PerOctave) -> F64 {
   // Each logarithm is off by under 2.
   sum = full_log(exponents, primes)
   var error = matrix.zero()
@@ -110,9 +116,9 @@ fn full_cents(exponents: [Int], primes: Primes) -> F64 {
   // A comma's terms almost cancel, so widen the logarithms until the error is too small for a float
   // to show. Only the unison's true sum is 0, so that always happens.
   if sum.abs().compare(error.shl(64)) < 0 {
-    return full_cents(exponents, primes.widened(primes.log_bits()))
+    return full_size(exponents, primes.widened(primes.log_bits()), per_octave)
   }
 
-  sum.mul_int(1200).divide_to_float(matrix.one().shl(primes.log_bits()))
+  sum.mul_int(per_octave).divide_to_float(matrix.one().shl(primes.log_bits()))
     else panic("64-bit exponents fit a float")
 }

@@ -2,7 +2,8 @@ import ./commas
 
 fn expect_full_answers(exponents: [Int], primes: Primes) {
   if exponents.all(exponent => exponent == 0) { return }
-  expect cents(exponents, primes) == full_cents(exponents, primes)
+  expect cents(exponents, primes) == full_size(exponents, primes, 1200)
+  expect octaves(exponents, primes) == full_size(exponents, primes, 1)
   if cents(exponents, primes).abs() < 1e21 {
     expect whole_octaves(exponents, primes) == full_whole_octaves(exponents, primes)
   }
@@ -18,7 +19,7 @@ test "they do for commas, whose terms cancel, and seldom need the rest" {
   primes = Primes([3, 5, 7]).widened(200)
   found = commas.sweep(primes, 0, 200)
   for comma in found { expect_full_answers(comma.ratio.exponents, primes) }
-  expect found.all(comma => leading_cents(comma.ratio.exponents, primes) is not none)
+  expect found.all(comma => leading_size(comma.ratio.exponents, primes, 1200) is not none)
 }
 
 test "they do for whole octaves, and for a hair on either side of one" {
@@ -30,6 +31,6 @@ test "they do for whole octaves, and for a hair on either side of one" {
 test "exponents too large to add up quickly are still measured" {
   primes = Primes([3, 5, 7, 11, 13])
   exponents = List.filled(6, Int.max_value())
-  expect leading_cents(exponents, primes) is none
+  expect leading_size(exponents, primes, 1200) is none
   expect cents(exponents, primes).is_near(1200.0 * F64(30030).log2() * F64(2).powi(63), 1e12)
 }

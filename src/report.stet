@@ -1,21 +1,21 @@
 // Everything that the command prints.
 import unicode
 import ./commas { Comma }
+import ./divisions { Best }
 import ./harmony { ChordLoop, Triad }
 import ./primes { Primes }
 import ./pump { Pump }
 import ./ratio { Ratio }
-import ./tuning { Tuning }
+import ./tuning { Division, Tuning }
 
-pub fn comma_table(primes: Primes, commas: [Comma], tunings: [Tuning]) -> Text {
+pub fn comma_table(primes: Primes, commas: [Comma], best: [Best]) -> Text {
   var rows: List<List<Text>> = [["#", "cents", "weighting", "vanishes in", "ratio", "factors"]]
   for i, comma in commas {
-    best = divisions(tuning.erasing(tunings, comma.ratio).first_items(3))
     rows.push([
       "{i + 1}",
       gap(comma.cents),
       "{comma.weighting}",
-      if best.is_empty() { "-" } else { best },
+      if best[i].is_empty() { "-" } else { in_order(best[i].divisions()) },
       comma.ratio.fraction(primes) else "",
       comma.ratio.factors(primes),
     ])
@@ -26,10 +26,10 @@ pub fn comma_table(primes: Primes, commas: [Comma], tunings: [Tuning]) -> Text {
 }
 
 // Introduces a comma, with the tunings that erase it.
-pub fn comma_heading(primes: Primes, comma: Ratio, tunings: [Tuning]) -> Text {
+pub fn comma_heading(primes: Primes, comma: Ratio, erasing: [Division]) -> Text {
   powers = if comma.fraction(primes) is none { "" } else { " = {comma.factors(primes)}" }
   "The comma {comma.name(primes)}{powers} is {gap(comma.cents(primes).abs())} cents.\n"
-    + "Of the equal divisions tried, it vanishes in {divisions(tunings)}\n"
+    + "Of the equal divisions tried, it vanishes in {in_order(erasing)}\n"
 }
 
 // One tuning: its primes, the scale that the loop needs, and the loop.
@@ -122,9 +122,7 @@ fn signed(n: i128) -> Text {
   if n > 0 { "+{n}" } else { "{n}" }
 }
 
-fn divisions(tunings: [Tuning]) -> Text {
-  numbers(tunings.map(each => Int(each.division)).sorted())
-}
+fn in_order(list: [Division]) -> Text { numbers(list.map(division => Int(division)).sorted()) }
 
 fn numbers(list: [Int]) -> Text { list.map(n => "{n}").join(" ") }
 

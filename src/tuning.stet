@@ -1,5 +1,7 @@
-// Equal divisions of the octave, and the commas that vanish in them.
-import ./matrix
+// An equal division of the octave, and what it does to pure intervals.
+import hint
+import ./logarithm { first_digit_fraction_bits }
+import ./measure
 import ./primes { Primes }
 import ./ratio { Ratio }
 
@@ -17,17 +19,36 @@ pub type Tuning {
 }
 
 pub fn Tuning.new(primes: Primes, division: Division) -> Tuning {
-  unit = matrix.one().shl(primes.log_bits())
-  var prime_steps = List<Int>(), prime_errors = List<F64>()
-  for i in 0..primes.values.size {
-    exact = primes.log(i).mul_int(division)
-    nearest = exact.add(unit.shr(1)).shr(primes.log_bits())
-    error = nearest.shl(primes.log_bits()).sub(exact)
-    prime_steps.push(nearest.to_int() else panic("a prime is under 64 octaves"))
-    prime_errors.push(error.divide_to_float(unit) else panic("it's at most half a step"))
-  }
+  prime_steps = List.filled_by(primes.values.size, i => nearest_step(primes, i, division))
+
+  // An error in steps is the gap in octaves between that many octaves and `division` of the prime.
+  prime_errors = List.filled_by(prime_steps.size, i => {
+    var gap = List.filled(prime_steps.size, 0)
+    gap[0] = prime_steps[i]
+    gap[i] -= division
+    measure.octaves(gap, primes)
+  })
 
   Tuning { division, prime_steps, prime_errors }
+}
+
+// The step that's nearest to the prime at this position.
+pub inline fn nearest_step(primes: Primes, position: Size, division: Division) -> Int {
+  // The first digit is less than 2 too low, so it decides unless that could carry into the step.
+  unit = 1 << first_digit_fraction_bits
+  steps = i128(primes.log_digits[0][position]) * division + unit / 2
+  if Int(steps & (unit - 1)) < unit - 2 * division {
+    return Int(steps >> first_digit_fraction_bits)
+  }
+
+  nearest_step_by_all_digits(primes, position, division)
+}
+
+fn nearest_step_by_all_digits(primes: Primes, position: Size, division: Division) -> Int {
+  hint.no_inline()
+  var half_steps = List.filled(primes.values.size, 0)
+  half_steps[position] = 2 * division
+  (measure.whole_octaves(half_steps, primes) + 1) / 2
 }
 
 // How many steps a pure interval becomes, in exact arithmetic.
@@ -55,43 +76,14 @@ pub fn Tuning.note(self, ratio: Ratio) -> Size { Int(@steps(ratio).floor_mod(@di
 
 pub fn Tuning.cents(self, steps: F64) -> F64 { steps * 1200.0 / F64(@division) }
 
-// Returns the divisions up to `most`, without those that only repeat a smaller one, as 24 repeats
-// 12 for the primes up to 5.
-pub fn up_to(primes: Primes, most: Division) -> List<Tuning> {
-  var tunings = List<Tuning>()
-  for division in fewest_steps..=most {
-    tuning = Tuning(primes, division)
-    if not tuning.is_repeat() { tunings.push(tuning) }
-  }
-
-  tunings
-}
-
-fn Tuning.is_repeat(self) -> Bool {
-  var common = 0
-  for steps in @prime_steps { common = common.gcd(steps) }
-  any factor in 2..=common { common % factor == 0 and @division / factor >= fewest_steps }
-}
-
 // A prime that's further off than this is hard to recognize.
-const tolerable_cents = 20.0
+pub const tolerable_cents = 20
 
-// Returns the tunings that erase the comma, best first. Those with every prime tolerable lead.
-// After that, the best is the one whose worst prime is off by the least part of a step, which
-// doesn't favor a division just for being large.
-pub fn erasing(tunings: [Tuning], comma: Ratio) -> List<Tuning> {
-  claim every tuning in result { tempered(tuning.prime_steps, comma.exponents) == 0 }
-  claim every tuning in tunings {
-    if tempered(tuning.prime_steps, comma.exponents) == 0 {
-      result.any(kept => identical(kept, tuning))
-    }
-  }
-
-  tunings.filter(tuning => tuning.erases(comma)).sorted_by(tuning => tuning.rank())
-}
-
-fn Tuning.rank(self) -> (Bool, F64) {
+// The lower, the better. Tunings with every prime tolerable lead. After that, the best is the one
+// whose worst prime is off by the least part of a step, which doesn't favor a division just for
+// being large.
+pub fn Tuning.rank(self) -> (Bool, F64, Division) {
   var worst = 0.0
   for error in @prime_errors { worst = max(worst, error.abs()) }
-  (@cents(worst) > tolerable_cents, worst)
+  (@cents(worst) > F64(tolerable_cents), worst, @division)
 }

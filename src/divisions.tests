@@ -1,0 +1,57 @@
+import ./commas
+import ./plain_tunings { awkward_primes }
+
+fn erasing(odd_primes: [Int], comma: Str, most: Division) -> List<Division> {
+  primes = Primes(odd_primes)
+  Divisions.up_to(primes, most).erasing(primes, Ratio.parse(comma, primes))
+}
+
+test "81/80 vanishes in the meantones, and the historical ones come first" {
+  meantones = erasing([3, 5], "81/80", 60)
+  expect meantones.sorted() == [5, 7, 12, 19, 26, 31, 43, 45, 50, 55]
+  expect meantones[..3] == [19, 31, 12]
+}
+
+test "a coarse division doesn't win by being close for its size" {
+  ranked = erasing([3, 5, 7, 11, 13, 17, 19], "76/75", 200)
+  expect ranked.has(9) and ranked[0] > 30
+}
+
+test "a repeat is left out, unless what it repeats is too small to be listed" {
+  expect erasing([3], "531441/524288", 1000) == [12]
+  expect erasing([5], "128/125", 12).sorted() == [6, 9]
+}
+
+test "an octave never vanishes" { expect erasing([3], "2/1", 1000).is_empty() }
+
+fn expect_plain_answers(primes: Primes, found: [Comma], tried: Divisions, most: Division) {
+  plain = plain_tunings.up_to(primes, most)
+  best = tried.best_erasing(primes, found)
+  for i, comma in found {
+    expected = plain_tunings.erasing(plain, comma.ratio)
+    expect tried.erasing(primes, comma.ratio) == expected
+    expect best[i].divisions() == expected.first_items(3)
+  }
+}
+
+const some_primes: List<Int> = [3, 5, 7, 11, 37, 65537] + awkward_primes
+type Choice = Int where 0 <= it < 10
+type Few = Int where 5 <= it <= 400
+
+test "the divisions for each comma are the plain ones" (choices: [Choice; 3], most: Few) {
+  primes = Primes(choices.map(choice => some_primes[choice]))
+  found = commas.sweep(primes, 0, 24)
+  expect_plain_answers(primes, found, Divisions.up_to(primes, most), most)
+}
+
+test "ranks that the leading bits can't tell apart are settled exactly" {
+  primes = Primes([each(awkward_primes)])
+  unison = Comma { ratio: Ratio.unison(primes), cents: 0.0, weighting: 0 }
+  expect_plain_answers(primes, [unison], Divisions.up_to(primes, 300), 300)
+}
+
+test "a comma whose steps are zero in their low bits alone doesn't vanish" {
+  primes = Primes([3])
+  octaves = Comma { ratio: Ratio { exponents: [1 << 16, 0] }, cents: 0.0, weighting: 0 }
+  expect Divisions.up_to(primes, 100).best_erasing(primes, [octaves])[0].is_empty()
+}

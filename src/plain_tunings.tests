@@ -1,0 +1,64 @@
+// The plain way to find and rank the divisions that erase a comma, for tests to compare with.
+import ./matrix
+import ./primes { Primes }
+import ./ratio { Ratio }
+import ./tuning { Division }
+
+// Their logarithms are a hair below 61, either side of 62 + 1/2, and above 62 + 1/60, which is 20
+// cents.
+pub const awkward_primes: List<Int> = [
+  (1 << 61) - 1,
+  6_521_908_912_666_391_063,
+  6_521_908_912_666_391_129,
+  4_665_271_228_809_715_547,
+]
+
+pub data PlainTuning { division: Division, steps: List<Int>, errors: List<F64> }
+
+pub fn tune(primes: Primes, division: Division) -> PlainTuning {
+  unit = matrix.one().shl(primes.log_bits())
+  var steps = List<Int>(), errors = List<F64>()
+  for i in 0..primes.values.size {
+    exact = primes.log(i).mul_int(division)
+    nearest = exact.add(unit.shr(1)).shr(primes.log_bits())
+    error = nearest.shl(primes.log_bits()).sub(exact)
+    steps.push(nearest.to_int() else panic("a prime is under 64 octaves"))
+    errors.push(error.divide_to_float(unit) else panic("it's at most half a step"))
+  }
+
+  PlainTuning { division, steps, errors }
+}
+
+// Returns the tunings best first, without the repeats.
+pub fn up_to(primes: Primes, most: Division) -> List<PlainTuning> {
+  var tunings = List<PlainTuning>()
+  for division in 5..=most {
+    equal = tune(primes, division)
+    if not is_repeat(equal) { tunings.push(equal) }
+  }
+
+  tunings.sorted_by(equal => rank(equal))
+}
+
+fn is_repeat(equal: PlainTuning) -> Bool {
+  var common = 0
+  for steps in equal.steps { common = common.gcd(steps) }
+  any factor in 2..=common { common % factor == 0 and equal.division / factor >= 5 }
+}
+
+fn rank(equal: PlainTuning) -> (Bool, F64) {
+  var worst = 0.0
+  for error in equal.errors { worst = max(worst, error.abs()) }
+  (worst * 1200.0 / F64(equal.division) > 20.0, worst)
+}
+
+pub fn erasing(tunings: [PlainTuning], comma: Ratio) -> List<Division> {
+  var found = List<Division>()
+  for equal in tunings {
+    var total = i128(0)
+    for i, exponent in comma.exponents { total += i128(exponent) * equal.steps[i] }
+    if total == 0 { found.push(equal.division) }
+  }
+
+  found
+}
