@@ -1,13 +1,10 @@
 // Finds commas as the short vectors of a lattice.
 import big { Integer }
+import ./lattice { Weighting }
 import ./lll
-import ./matrix { Matrix }
+import ./matrix
 import ./primes { Primes }
 import ./ratio { Ratio }
-
-// At weighting k, a ratio's size counts 2^k times as much as its complexity. By 1000, the exponents
-// of a dozen primes have long outgrown 64 bits.
-pub type Weighting = Int where 0 <= it <= 1000
 
 // A rising interval, and the first weighting that found it.
 pub data Comma { ratio: Ratio, cents: F64, weighting: Weighting }
@@ -16,9 +13,6 @@ pub data ExponentOverflow { weighting: Weighting }
 
 // Anything from a semitone up is heard as a step, and not as a mistuning.
 const widest_cents = 100.0
-
-// The lattice's entries have this many bits after the point.
-const lattice_bits = 16
 
 // Returns commas with the simplest first. It lists each one that's a row of the reduced basis at
 // some weighting. A good comma can fall just outside every basis, as 81/80 does when 7 is among the
@@ -31,7 +25,7 @@ pub fn sweep(primes: Primes, from: Weighting, to: Weighting) -> List<Comma> {
   // only a few swaps, and the basis never holds the long entries that the original has.
   var transform = matrix.identity(wide.values.size)
   for weighting in from..=to {
-    transform = lll.reduce(lattice(wide, weighting), transform).transform
+    transform = lll.reduce(lattice.rows(wide, weighting), transform).transform
     for i, row in transform {
       finds.add(row, wide, weighting, :row)
       for other in transform[..i] {
@@ -76,18 +70,4 @@ fn Finds.worth_listing(self) -> List<Comma> {
   }
 
   commas
-}
-
-// Row i stands for prime i. It has the prime's logarithm in column i, and 2^weighting times that in
-// a last column. So in a combination of rows, the first columns measure a ratio's complexity and
-// the last one its size, and a short vector is both simple and small.
-fn lattice(primes: Primes, weighting: Weighting) -> Matrix {
-  spare_bits = primes.log_bits() - lattice_bits
-  List.filled_by(primes.values.size, i => {
-    log = primes.log(i)
-    var row = List.filled(primes.values.size, matrix.zero())
-    row[i] = log.shr(spare_bits)
-    row.push(log.shr(spare_bits - weighting))
-    row
-  })
 }

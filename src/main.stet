@@ -2,8 +2,9 @@ import cli
 import io
 import system
 import ./choice
-import ./commas { Comma, Weighting }
+import ./commas { Comma }
 import ./divisions { Divisions }
+import ./lattice { Weighting }
 import ./primes { Primes }
 import ./pump { Pump }
 import ./ratio { Ratio }

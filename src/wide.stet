@@ -13,7 +13,7 @@ pub const short_room = 8
 
 // In two's complement, with the lowest digit first. A digit's spare bits let a whole column of
 // products be added up in an i128.
-pub type Wide<room> { digits: [Digit; room] = [0; room] }
+pub type Wide<room> { pub readonly digits: [Digit; room] = [0; room] }
 
 pub inline fn Wide.of<room>(n: i128) -> Wide<room> { Wide<room>.of_columns(n, 0, 0) }
 

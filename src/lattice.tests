@@ -1,0 +1,60 @@
+import big { Integer }
+import ./lll
+
+const eight = [2, 3, 5, 7, 11, 13, 17, 9_223_372_036_854_775_783]
+
+fn exponents_of(row: [Integer]) -> Exponents {
+  var exponents = [0; most_primes]
+  for i, entry in row {
+    exponents[i] = entry.to_int() else panic("the weighting is light enough")
+  }
+
+  exponents
+}
+
+fn integer(n: Wide<8>) -> Integer {
+  var sum = Integer.from_int(n.leading(240))
+  for place in reverse 0..4 { sum = sum.shl(60).add_int(n.digits[place]) }
+  sum
+}
+
+test "nine primes don't fit" { expect Lattice.of(Primes(eight[..] + [19])) is none }
+
+test "the points of a reduced basis have the dot products of its rows" {
+  (rank, weighting) = each((2, 0), (3, 38), (3, 39), (5, 98), (5, 99), (8, 60), (8, 300))
+  primes = Primes(eight[..rank]).widened(weighting)
+  reduction = lll.reduce(rows(primes, weighting), matrix.identity(rank))
+  var lattice = Lattice.of(primes) else panic("there are at most eight")
+  lattice.weight(weighting)
+
+  points = reduction.transform.map(row => lattice.point(exponents_of(row)) else panic("it's short"))
+  for i, point in points {
+    for j, other in points {
+      expected = matrix.dot(reduction.basis[i], reduction.basis[j])
+      expect integer(lattice.dot<8>(point, other)) == expected
+      if lattice.shorten(point)?.dot(other) is some(short) { expect short == expected.to_int() }
+    }
+  }
+}
+
+test "any points are measured and subtracted exactly, or refused" (
+  first: Exponents,
+  second: Exponents,
+  times: i32,
+  weighting: u8,
+) {
+  primes = Primes(eight).widened(weighting)
+  var lattice = Lattice.of(primes) else panic("there are eight")
+  lattice.weight(weighting)
+  basis = matrix.product(matrix.of_ints([copy first[..], copy second[..]]), rows(primes, weighting))
+  var point = lattice.point(first) else return
+  other = lattice.point(second) else return
+  expect integer(lattice.dot<8>(point, other)) == matrix.dot(basis[0], basis[1])
+  if lattice.shorten(point)?.dot(other) is some(short) {
+    expect short == matrix.dot(basis[0], basis[1]).to_int()
+  }
+
+  if not point.subtract_multiple(times, other) { return }
+  expect every i in 0..most_primes { point.exponents[i] == first[i] - i128(times) * second[i] }
+  expect Integer.from_i128(point.size) == basis[0][8].sub(basis[1][8].mul_int(times))
+}

@@ -1,0 +1,88 @@
+import sim
+import ./certificate { Reduction }
+import ./lattice as lattices { Rank, Weighting }
+import ./lll
+import ./matrix { Matrix }
+import ./primes { Primes }
+
+fn is_confirmed(primes: Primes, weighting: Weighting, transform: Matrix) -> Bool {
+  var small = Lattice.of(primes) else panic("there are at most eight")
+  small.weight(weighting)
+  var rows = [[0; most_primes]; most_primes]
+  for i, row in transform {
+    for j, entry in row {
+      rows[i][j] = entry.to_int() else panic("the weighting is light enough")
+    }
+  }
+
+  confirms(small, rows)
+}
+
+fn is_certified(primes: Primes, weighting: Weighting, transform: Matrix) -> Bool {
+  original = lattices.rows(primes, weighting)
+  certificate.is_valid(original, Reduction {
+    basis: matrix.product(transform, original),
+    transform,
+  })
+}
+
+fn reduced(primes: Primes, weighting: Weighting) -> Matrix {
+  lll.reduce(lattices.rows(primes, weighting), matrix.identity(primes.values.size)).transform
+}
+
+const eight = [2, 3, 5, 7, 11, 13, 17, 37]
+
+test "it confirms reduced bases, whether or not their dot products fit in a word" {
+  (rank, weighting) = each((2, 0), (2, 50), (4, 1), (4, 120), (8, 0), (8, 60), (8, 250))
+  primes = Primes(eight[..rank]).widened(weighting)
+  expect is_confirmed(primes, weighting, reduced(primes, weighting))
+}
+
+test "it refuses a reduced basis of only half the lattice" {
+  weighting = each(0, 9, 50)
+  primes = Primes([3, 5]).widened(weighting)
+  half = matrix.of_ints([[1, 0, 0], [0, 1, 0], [0, 0, 2]])
+  rows = matrix.product(half, lattices.rows(primes, weighting))
+  transform = matrix.product(lll.reduce(rows, matrix.identity(3)).transform, half)
+  expect not is_confirmed(primes, weighting, transform)
+}
+
+test "it refuses dependent rows" {
+  last: List<Int> = each([0, 0], [1, 0])
+  expect not is_confirmed(Primes([3]), 0, matrix.of_ints([[1, 0], last]))
+}
+
+type Light = Int where 0 <= it <= 70
+
+// Each way of spoiling a basis is slight, so that it sometimes stays reduced.
+test "it never confirms a basis that the certificate refuses" (rank: Rank, weighting: Light) {
+  primes = Primes(eight[..rank]).widened(weighting + 1)
+  transform = reduced(primes, weighting)
+  for _ in 0..6 {
+    var spoiled = copy transform, checked_at = weighting
+    (i, j) = (Sim.below(rank), Sim.below(rank))
+    match Sim.below(3) {
+      0 => spoiled.swap(i, j)
+      1 => spoiled[i] = List.filled_by(rank, k => transform[i][k].sub(transform[j][k]))
+      else => checked_at += 1
+    }
+
+    if is_confirmed(primes, checked_at, spoiled) {
+      expect is_certified(primes, checked_at, spoiled)
+    }
+  }
+}
+
+fn passes(first: Int, between: Int, second: Int) -> Bool {
+  var gram = Gram { entries: [[0; most_primes]; most_primes], shift: 0 }
+  gram.entries[0][0] = first
+  gram.entries[1][0] = between
+  gram.entries[1][1] = second
+  gram.eliminate(2) is not none
+}
+
+test "a condition that's within the error of failing isn't confirmed" {
+  expect passes(1_000_000, each(499_998, -499_998), 1_000_000)
+  expect not passes(1_000_000, each(500_000, -500_000), 1_000_000)
+  expect passes(1_000_000, 0, 990_002) and not passes(1_000_000, 0, 990_000)
+}
