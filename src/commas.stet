@@ -1,15 +1,11 @@
 // Finds commas as the short vectors of a lattice.
-import big { Integer }
 import ./lattice { Weighting }
-import ./lll
-import ./matrix
 import ./primes { Primes }
 import ./ratio { Ratio }
+import ./sweep as sweeps { ExponentOverflow, Sweep }
 
 // A rising interval, and the first weighting that found it.
 pub data Comma { ratio: Ratio, cents: F64, weighting: Weighting }
-
-pub data ExponentOverflow { weighting: Weighting }
 
 // Anything from a semitone up is heard as a step, and not as a mistuning.
 const widest_cents = 100.0
@@ -19,18 +15,14 @@ const widest_cents = 100.0
 // primes, so it also lists a sum or difference of two rows if that's smaller than all before it.
 pub fn sweep(primes: Primes, from: Weighting, to: Weighting) -> List<Comma> {
   wide = primes.widened(to)
-  var finds = Finds {}
-
-  // Each weighting starts from the last one's answer, which is nearly reduced already. So it takes
-  // only a few swaps, and the basis never holds the long entries that the original has.
-  var transform = matrix.identity(wide.values.size)
+  var finds = Finds {}, reductions = Sweep(wide)
   for weighting in from..=to {
-    transform = lll.reduce(lattice.rows(wide, weighting), transform).transform
-    for i, row in transform {
+    reductions.reduce(wide, weighting)
+    for i, row in reductions.basis {
       finds.add(row, wide, weighting, :row)
-      for other in transform[..i] {
-        finds.add(List.filled_by(row.size, k => row[k].add(other[k])), wide, weighting, :pair)
-        finds.add(List.filled_by(row.size, k => row[k].sub(other[k])), wide, weighting, :pair)
+      for other in reductions.basis[..i] {
+        finds.add(combined(row, 1, other, weighting), wide, weighting, :pair)
+        finds.add(combined(row, -1, other, weighting), wide, weighting, :pair)
       }
     }
   }
@@ -38,18 +30,21 @@ pub fn sweep(primes: Primes, from: Weighting, to: Weighting) -> List<Comma> {
   finds.worth_listing()
 }
 
+fn combined(row: Ratio, sign: Int, other: Ratio, weighting: Weighting) -> Ratio {
+  Ratio {
+    exponents: List.filled_by(row.exponents.size, k => {
+      sum = i128(row.exponents[k]) + sign * other.exponents[k]
+      if sum.abs() > Int.max_value() { fail ExponentOverflow { weighting } }
+      Int(sum)
+    }),
+  }
+}
+
 type Source = row | pair
 type Find { comma: Comma, complexity: F64, source: Source }
 type Finds { by_ratio: Map<Ratio, Find> = Map() }
 
-fn Finds.add(
-  edit self,
-  exponents: [Integer],
-  primes: Primes,
-  weighting: Weighting,
-  source: Source,
-) {
-  found = Ratio.of_big(exponents) else fail ExponentOverflow { weighting }
+fn Finds.add(edit self, found: Ratio, primes: Primes, weighting: Weighting, source: Source) {
   cents = found.cents(primes)
   if cents.abs() >= widest_cents { return }
 

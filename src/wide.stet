@@ -15,6 +15,7 @@ pub const short_room = 8
 // products be added up in an i128.
 pub type Wide<room> { pub readonly digits: [Digit; room] = [0; room] }
 
+pub fn Wide.zero<room>() -> Wide<room> { Wide<room> {} }
 pub inline fn Wide.of<room>(n: i128) -> Wide<room> { Wide<room>.of_columns(n, 0, 0) }
 
 // The number low + middle * 2^60 + high * 2^120.
@@ -88,6 +89,8 @@ pub type Divisor<room> {
   pub readonly twos: Size = 0,
 }
 
+pub fn Divisor.new<room>() -> Divisor<room> { Divisor<room> {} }
+
 pub fn Divisor.set<room>(edit self, n: Wide<room>) {
   @odd = n.digits
   var zero_digits = 0
@@ -120,6 +123,8 @@ pub inline fn Divisor.digits_for<room>(self, bits: Size) -> Size { (bits + @twos
 
 // A number over a divisor's odd part. Only the digits that were asked for are known.
 pub type Factor<room> { digits: [Digit; room] = [0; room] }
+
+pub fn Factor.new<room>() -> Factor<room> { Factor<room> {} }
 
 pub type Sign = Int where -1 <= it <= 1
 

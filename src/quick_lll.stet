@@ -1,0 +1,256 @@
+// The all-integer LLL of lll.stet in integers of a fixed width, for up to eight primes.
+//
+// It keeps the same exact volumes and numerators, and takes the same steps. It gives up if a number
+// might not fit, or if the leading bits of two numbers don't show which is larger.
+//
+// One bound keeps every number in range. Column j holds the squared volume of the first j rows
+// times dot products of shadows of rows, and no shadow is longer than its row.
+import ./lattice { Exponents, Lattice, Point, Rank, most_primes }
+import ./logarithm { digit_bits }
+import ./wide { Divisor, Factor, Wide, short_room }
+
+type Row = Int where 0 <= it < most_primes
+
+pub type GaveUp {}
+
+// A volume is from `leading` to `leading + 1`, times 2^shift.
+const leading_bits = 30
+
+type Estimate {
+  leading: Int where 1 << (leading_bits - 1) <= it < 1 << leading_bits = 1 << (leading_bits - 1),
+  shift: Int where -leading_bits < it < 1 << 16 = 1 - leading_bits,
+}
+
+fn Estimate.bits(self) -> Size { @shift + leading_bits }
+
+// What every row needs in order to have row k's shadow taken out of it.
+type Step<room> {
+  divisor: Divisor<room> = Divisor<room>.new(),  // the volume before row k
+  pivot: Factor<room> = Factor<room>.new(),      // the volume with row k, over that
+  has_divisor: Bool = false,
+  pivot_digits: Size = 0,
+}
+
+// It can be used again and again, which saves clearing its tables.
+pub type Reducer<room> {
+  points: [Point; most_primes] = [Point.origin(); most_primes],
+
+  // minors[i][i] is the squared volume of rows 0 to i, and [i][j] is mu(i, j) times minors[j][j].
+  // A row's are only worked out once the reduction reaches it, so earlier swaps cost it nothing.
+  minors: [[Wide<room>; most_primes]; most_primes] =
+    [[Wide<room>.zero(); most_primes]; most_primes],
+  reached: Size = 0,
+
+  volumes: [Estimate; most_primes + 1] = [Estimate {}; most_primes + 1],  // of the first i rows
+  length_bits: Size = 0,  // No reached row's squared length has ever had more.
+  steps: [Step<room>; most_primes] = [Step<room> {}; most_primes],
+}
+
+pub fn Reducer.new<room>() -> Reducer<room> { Reducer<room> {} }
+
+// Reduces the lattice, beginning from `transform`. If it gives up, that's left as it was.
+pub fn Reducer.reduce<room>(edit self, lattice: Lattice, edit transform: [Exponents; most_primes]) {
+  @reached = 0
+  @length_bits = 0
+  for i in 0..lattice.rank { @points[i] = lattice.point(transform[i]) else fail GaveUp {} }
+
+  @reach(lattice, 0)
+  var k = 1  // The rows before k are reduced.
+  while k < lattice.rank {
+    if k == @reached { @reach(lattice, k) }
+    @shorten(lattice, k, k - 1)
+    if @needs_swap(k) {
+      @swap_with_previous(k)
+      k = max(k - 1, 1)
+    } else {
+      for j in reverse 0..k - 1 { @shorten(lattice, k, j) }
+      k += 1
+    }
+  }
+
+  for i in 0..lattice.rank { transform[i] = @points[i].exponents }
+}
+
+// The entries of column j are under 2^this in size.
+inline fn Reducer.column_bits<room>(self, j: Row) -> Size { @volumes[j].bits() + @length_bits }
+
+// Fails unless a number this large has room, with enough over to read its leading bits.
+inline fn check_room<room>(bits: Size) {
+  if bits + leading_bits + 2 > room * digit_bits { fail GaveUp {} }
+}
+
+// Works out row i's minors from its dot products, as `lll.Reducer.new` does.
+fn Reducer.reach<room>(edit self, lattice: Lattice, i: Row) {
+  if room == short_room { @start_short_row(lattice, i) } else { @start_long_row(lattice, i) }
+  for k in Int(room == short_room)..i { @take_out_shadow(i, k) }
+  @estimate_volume(i)
+  @steps[i].has_divisor = false
+  @steps[i].pivot_digits = 0
+  @reached = i + 1
+}
+
+// Where the dot products fit in a word, row 0's shadow can be taken out at once.
+inline fn Reducer.start_short_row<room>(edit self, lattice: Lattice, i: Row) {
+  point = lattice.shorten(@points[i]) else fail GaveUp {}
+  @note_length(point.dot(@points[i]) else fail GaveUp {})
+  with_first = point.dot(@points[0]) else fail GaveUp {}
+  @minors[i][0] = Wide<room>.of(with_first)
+  pivot = @minors[0][0].leading(0)
+  for j in 1..=i {
+    dot = point.dot(@points[j]) else fail GaveUp {}
+    @minors[i][j] = Wide<room>.of(i128(pivot) * dot - i128(with_first) * @minors[j][0].leading(0))
+  }
+}
+
+inline fn Reducer.note_length<room>(edit self, squared_length: Int) {
+  @length_bits = max(@length_bits, u64(squared_length).bit_width())
+  if @length_bits >= digit_bits { fail GaveUp {} }
+}
+
+fn Reducer.start_long_row<room>(edit self, lattice: Lattice, i: Row) {
+  for j in 0..=i { @minors[i][j] = lattice.dot<room>(@points[i], @points[j]) }
+  @length_bits = max(@length_bits, @minors[i][i].bit_width())
+}
+
+// Returns how many digits a quotient by the volume of the first k rows needs, if it has this many
+// bits, and gets that divisor ready.
+inline fn Reducer.prepare_division<room>(edit self, k: Row, bits: Size) -> Size {
+  edit step = @steps[k]
+  if not step.has_divisor {
+    if k == 0 {
+      step.divisor.set(Wide<room>.of(1))
+    } else {
+      step.divisor.set(@minors[k - 1][k - 1])
+    }
+
+    step.has_divisor = true
+  }
+
+  count = step.divisor.digits_for(bits)
+  if count > room { fail GaveUp {} }
+  count
+}
+
+inline fn Reducer.take_out_shadow<room>(edit self, i: Row, k: Row) {
+  count = @prepare_division(k, @column_bits(k + 1))
+  edit step = @steps[k]
+  if step.pivot_digits < count {
+    step.pivot.set(1, @minors[k][k], step.divisor, count)
+    step.pivot_digits = count
+  }
+
+  var shadow = Factor<room>.new()
+  shadow.set(-1, @minors[i][k], step.divisor, count)
+  for j in k + 1..i {
+    @minors.edit_two(i, j, (row, other) => {
+      row[j].combine(step.pivot, shadow, other[k], step.divisor.twos, count)
+    })
+  }
+
+  @minors[i].edit_two(i, k, (own, other) => {
+    own.combine(step.pivot, shadow, other, step.divisor.twos, count)
+  })
+}
+
+// Reads the leading bits of minors[i][i].
+inline fn Reducer.estimate_volume<room>(edit self, i: Row) {
+  check_room<room>(@column_bits(i))
+  shift = max(@column_bits(i) - (digit_bits - 1), 0)
+  leading = @minors[i][i].leading(shift)
+  excess = u64(leading).bit_width() - leading_bits
+  if excess < 0 { fail GaveUp {} }
+  @volumes[i + 1] = Estimate { leading: leading >> excess, shift: shift + excess }
+}
+
+// Returns minors[i][j] on the scale of the estimate of minors[j][j], rounded down.
+inline fn Reducer.numerator<room>(self, i: Row, j: Row) -> Int {
+  shift = @volumes[j + 1].shift
+  if @column_bits(j) > shift + digit_bits - 1 { fail GaveUp {} }
+  @minors[i][j].leading(shift)
+}
+
+// Subtracts the multiple of row j from row k that brings mu(k, j) within a half of zero.
+inline fn Reducer.shorten<room>(edit self, lattice: Lattice, k: Row, j: Row) {
+  numerator = @numerator(k, j)
+  volume = @volumes[j + 1].leading
+  if 2 * (numerator.abs() + 1) < volume { return }
+
+  // The numerator is off by under 1, and so is each of the volumes that are taken from it.
+  times = i32((2 * numerator + volume).floor_div(2 * volume))
+  rest = numerator - volume * times
+  if 2 * (rest.abs() + Int(times).abs() + 1) >= volume { fail GaveUp {} }
+  @subtract_row(lattice, k, j, times)
+}
+
+fn Reducer.subtract_row<room>(edit self, lattice: Lattice, k: Row, j: Row, times: i32) {
+  fits = @points.edit_two(k, j, (point, other) => point.subtract_multiple(times, other))
+  if not fits { fail GaveUp {} }
+
+  point = @points[k]
+  if room == short_room {
+    @note_length(lattice.shorten(point)?.dot(point) else fail GaveUp {})
+  } else {
+    @length_bits = max(@length_bits, lattice.dot<short_room>(point, point).bit_width())
+  }
+
+  @minors.edit_two(k, j, (row, other) => {
+    for column in 0..=j {
+      check_room<room>(@volumes[column].bits() + @length_bits)
+      row[column].subtract_multiple(times, other[column])
+    }
+  })
+}
+
+// The Lovász condition fails exactly when a swap would take more than 1% off the volume before row
+// k. With its neighbors as a and c, that volume b would become (a * c + minors[k][k - 1]^2) / b.
+inline fn Reducer.needs_swap<room>(self, k: Row) -> Bool {
+  (a, b, c) = (@volumes[k - 1], @volumes[k], @volumes[k + 1])
+  scale = a.shift + c.shift - 2 * b.shift
+  if scale > 2 { return false }
+
+  between = @numerator(k, k - 1)
+  cross = (((a.leading * c.leading) << 2) >> min(2 - scale, 63)) + between * between
+  limit = b.leading * b.leading / 100 * 99
+
+  // Each factor is off by under 1 in 2^29, and the terms by under 2^34 together.
+  if (cross - limit).abs() < 1 << 35 { fail GaveUp {} }
+  cross < limit
+}
+
+// Swaps rows k - 1 and k. That changes only one volume, the one before row k.
+fn Reducer.swap_with_previous<room>(edit self, k: Row) {
+  has_later_rows = k + 1 < @reached
+  count = @prepare_division(k, if has_later_rows { @column_bits(k) } else { @volumes[k].bits() })
+  divisor = @steps[k].divisor
+  var after = Factor<room>.new(), between = Factor<room>.new()
+  after.set(1, @minors[k][k], divisor, count)
+  between.set(1, @minors[k][k - 1], divisor, count)
+
+  var volume = if k == 1 { Wide<room>.of(1) } else { @minors[k - 2][k - 2] }
+  if has_later_rows {
+    var before = Factor<room>.new(), minus_between = Factor<room>.new()
+    before.set(1, volume, divisor, count)
+    minus_between.set(-1, @minors[k][k - 1], divisor, count)
+    for edit row in @minors[k + 1..@reached] {
+      var upper = row[k - 1]
+      upper.combine(after, minus_between, row[k], divisor.twos, count)
+      row.edit_two(k - 1, k, (lower, other) => {
+        lower.combine(between, before, other, divisor.twos, count)
+      })
+
+      row[k] = upper
+    }
+  }
+
+  volume.combine(after, between, @minors[k][k - 1], divisor.twos, count)
+  @minors[k - 1][k - 1] = volume
+  @minors.edit_two(k - 1, k, (row, other) => {
+    for j in 0..k - 1 { swap(edit row[j], edit other[j]) }
+  })
+
+  @points.swap(k - 1, k)
+  @estimate_volume(k - 1)
+  @steps[k - 1].pivot_digits = 0
+  @steps[k].pivot_digits = 0
+  @steps[k].has_divisor = false
+}

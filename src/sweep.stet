@@ -1,0 +1,69 @@
+// Reduces the lattice at one weighting after another.
+//
+// Each weighting starts from the last one's answer, which is nearly reduced already. So it takes
+// only a few swaps, and the basis never holds the long entries that the original has.
+import ./certificate { Reduction }
+import ./lattice { Exponents, Lattice, Weighting, most_primes }
+import ./lll
+import ./matrix { Matrix }
+import ./primes { Primes }
+import ./quick_check
+import ./quick_lll { Reducer }
+import ./ratio { Ratio }
+import ./wide { short_room }
+
+pub data ExponentOverflow { weighting: Weighting }
+
+// Eight primes need about this many digits by the time that their exponents reach 64 bits.
+const long_room = 24
+
+pub type Sweep {
+  pub readonly basis: List<Ratio>,
+  lattice: Lattice?,  // It's none if there are too many primes for the quick reducers.
+  short: Reducer<short_room> = Reducer<short_room>.new(),
+  long: Box<Reducer<long_room>>? = none,
+}
+
+// The primes need as many more bits as the heaviest weighting.
+pub fn Sweep.new(primes: Primes) -> Sweep {
+  basis = List.filled_by(primes.values.size, i => Ratio.of_prime(primes, i))
+  Sweep { basis, lattice: Lattice.of(primes) }
+}
+
+pub fn Sweep.reduce(edit self, primes: Primes, weighting: Weighting) {
+  if @reduce_quickly(primes, weighting) { return }
+
+  start = matrix.of_ints(@basis.map(ratio => ratio.exponents))
+  @basis = lll.reduce(lattice.rows(primes, weighting), start).transform
+    .map(row => { Ratio.of_big(row) else fail ExponentOverflow { weighting } })
+}
+
+// Returns false, and leaves the basis alone, if the general reducer is needed.
+fn Sweep.reduce_quickly(edit self, primes: Primes, weighting: Weighting) -> Bool {
+  edit small = @lattice else return false
+  small.weight(weighting)
+  var transform = [[0; most_primes]; most_primes]
+  for i, ratio in @basis { transform[i][..small.rank].copy_from(ratio.exponents) }
+
+  // The numbers grow with the weighting, so the short reducer is dropped once it has given up.
+  if @long is none {
+    @short.reduce(small, edit transform) catch _ { @long = Box.of(Reducer<long_room>.new()) }
+  }
+
+  if edit @long is some(long) {
+    long.reduce(small, edit transform) catch _ { return false }
+  }
+
+  if transform.any(row => row.has(Int.min_value())) { return false }
+  if not quick_check.confirms(small, transform) { certify(primes, weighting, transform) }
+  for i, edit ratio in @basis { ratio.exponents.copy_from(transform[i][..small.rank]) }
+  true
+}
+
+fn certify(primes: Primes, weighting: Weighting, exponents: [Exponents]) {
+  rank = primes.values.size
+  original = lattice.rows(primes, weighting)
+  transform = matrix.of_ints(exponents[..rank].map(row => copy row[..rank]))
+  reduction = Reduction { basis: matrix.product(transform, original), transform }
+  if not certificate.is_valid(original, reduction) { panic("a reduction failed its exact check") }
+}
