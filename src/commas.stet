@@ -1,8 +1,10 @@
 // Finds commas as the short vectors of a lattice.
+import sorted/numbers
+import ./finds { Find, Finds, Id }
 import ./lattice { Weighting }
 import ./primes { Primes }
 import ./ratio { Ratio }
-import ./sweep as sweeps { ExponentOverflow, Sweep }
+import ./sweep { ExponentOverflow, Sweep }
 
 // A rising interval, and the first weighting that found it.
 pub data Comma { ratio: Ratio, cents: F64, weighting: Weighting }
@@ -10,59 +12,203 @@ pub data Comma { ratio: Ratio, cents: F64, weighting: Weighting }
 // Anything from a semitone up is heard as a step, and not as a mistuning.
 const widest_cents = 100.0
 
+// A row of one weighting's basis.
+type Row {
+  id: Id,
+  is_falling: Bool,  // The find is then its inverse.
+  is_new: Bool,      // It wasn't in the last weighting's basis.
+}
+
 // Returns commas with the simplest first. It lists each one that's a row of the reduced basis at
 // some weighting. A good comma can fall just outside every basis, as 81/80 does when 7 is among the
 // primes, so it also lists a sum or difference of two rows if that's smaller than all before it.
 pub fn sweep(primes: Primes, from: Weighting, to: Weighting) -> List<Comma> {
   wide = primes.widened(to)
-  var finds = Finds {}, reductions = Sweep(wide)
+  rank = primes.values.size
+  var finds = Finds(rank, rank * (to - from + 2) / 2), rows = List<Row>(), reductions = Sweep(wide)
+  rows.reserve_exact(rank * (to - from + 1))
   for weighting in from..=to {
     reductions.reduce(wide, weighting)
-    for i, row in reductions.basis {
-      finds.add(row, wide, weighting, :row)
-      for other in reductions.basis[..i] {
-        finds.add(combined(row, 1, other, weighting), wide, weighting, :pair)
-        finds.add(combined(row, -1, other, weighting), wide, weighting, :pair)
-      }
+    if has_overflowing_pair(reductions.basis) { fail ExponentOverflow { weighting } }
+    for i, ratio in reductions.basis {
+      (id, is_falling) = finds.add(ratio, wide, turn(weighting, rank, i, 0))
+      rows.push(Row { id, is_falling, is_new: finds.mark_as_row(id, weighting) })
     }
   }
 
-  finds.worth_listing()
+  add_pairs(edit finds, rows, wide, from)
+  worth_listing(finds.into_list(), rank)
 }
 
-fn combined(row: Ratio, sign: Int, other: Ratio, weighting: Weighting) -> Ratio {
-  Ratio {
-    exponents: List.filled_by(row.exponents.size, k => {
-      sum = i128(row.exponents[k]) + sign * other.exponents[k]
-      if sum.abs() > Int.max_value() { fail ExponentOverflow { weighting } }
-      Int(sum)
-    }),
+// Numbers the candidates in the order that they come up. Each row is followed by its sum and its
+// difference with each earlier row.
+fn turn(weighting: Weighting, rank: Size, row: Size, after_row: Size) -> Size {
+  (weighting * rank + row) * 2 * rank + after_row
+}
+
+fn weighting_of(find: Find, rank: Size) -> Weighting { find.first_turn / (2 * rank * rank) }
+
+fn has_overflowing_pair(basis: [Ratio]) -> Bool {
+  var all_bits = 0
+  for ratio in basis {
+    for exponent in ratio.exponents { all_bits |= exponent ^ (exponent >> 63) }
+  }
+
+  if all_bits < 1 << 61 { return false }
+  any i, ratio in basis {
+    basis[..i].any(other => {
+      any k, exponent in ratio.exponents {
+        i128(exponent.abs()) + other.exponents[k].abs() > Int.max_value()
+      }
+    })
   }
 }
 
-type Source = row | pair
-type Find { comma: Comma, complexity: F64, source: Source }
-type Finds { by_ratio: Map<Ratio, Find> = Map() }
+// A pair matters if it's a row at a later weighting, or if no row is both simpler and smaller. Few
+// are either, and the rest are ruled out from what's known of the two rows, without being built.
+fn add_pairs(edit finds: Finds, rows: [Row], primes: Primes, from: Weighting) {
+  rank = primes.values.size
+  frontier = Frontier(finds.list)
+  terms = Terms(finds.list, primes)
+  var pair = Ratio.unison(primes)
+  for number in 0..rows.size / rank {
+    basis = rows.chunk(number, rank)
+    for i, row in basis {
+      for j, other in basis[..i] {
+        if not (row.is_new | other.is_new) { continue }
+        least_complexities = terms.least_complexities(row.id, other.id)
+        for side in 0..2 {
+          sign = 1 - 2 * side
+          is_difference = (row.is_falling != other.is_falling) != (sign < 0)
+          its_turn = turn(from + number, rank, i, 1 + 2 * j + Int(is_difference))
+          a = finds.list[row.id]
+          b = finds.list[other.id]
+          least_cents = (a.cents + F64(sign) * b.cents).abs() - (a.cents + b.cents) * 1e-15
+          if frontier.rules_out(least_cents, least_complexities[side])
+              and not finds.may_have_later(a.hash +% sign *% b.hash, its_turn) {
+            continue
+          }
 
-fn Finds.add(edit self, found: Ratio, primes: Primes, weighting: Weighting, source: Source) {
-  cents = found.cents(primes)
-  if cents.abs() >= widest_cents { return }
+          for k, edit exponent in pair.exponents {
+            exponent = a.ratio.exponents[k] + sign * b.ratio.exponents[k]
+          }
 
-  ratio = if cents > 0.0 { found } else { found.inverse() }
-  edit find = @by_ratio.get_or_insert_by(ratio, () => {
-    comma = Comma { ratio, cents: cents.abs(), weighting }
-    Find { comma, complexity: ratio.complexity(primes), source }
-  })
-
-  if source == :row { find.source = :row }
+          _ = finds.add(pair, primes, its_turn)
+        }
+      }
+    }
+  }
 }
 
-fn Finds.worth_listing(self) -> List<Comma> {
+const lanes = 8
+
+// Each row's exponents times their logarithms, roughly, in blocks that fill a vector.
+type Terms { blocks: List<[F32; lanes]>, blocks_per_row: Size, doubt: F32 }
+
+fn Terms.new(rows: [Find], primes: Primes) -> Terms {
+  blocks_per_row = primes.values.size.ceil_div(lanes)
+  var blocks = List.filled(rows.size * blocks_per_row, [F32(0); lanes])
+  for id, row in rows {
+    for k, exponent in row.ratio.exponents {
+      blocks[id * blocks_per_row + k / lanes][k % lanes] = F32(F64(exponent) * primes.float_logs[k])
+    }
+  }
+
+  // A term is rounded twice, and then once more for each sum that it goes into.
+  Terms { blocks, blocks_per_row, doubt: F32(blocks_per_row + 8) * F32.epsilon() }
+}
+
+// Lower bounds on the complexities of the sum and the difference of two rows.
+inline fn Terms.least_complexities(self, id: Id, other: Id) -> [F64; 2] {
+  var sums = [F32(0); lanes], differences = [F32(0); lanes]
+  for block in 0..@blocks_per_row {
+    a = @blocks[id * @blocks_per_row + block]
+    b = @blocks[other * @blocks_per_row + block]
+    for k in 0..lanes { sums[k] += (a[k] + b[k]).abs() }
+    for k in 0..lanes { differences[k] += (a[k] - b[k]).abs() }
+  }
+
+  // Together they come to at least the sizes of all the terms.
+  (sum, difference) = (total(sums), total(differences))
+  error = (sum + difference) * @doubt
+  [F64(sum - error), F64(difference - error)]
+}
+
+inline fn total(terms: [F32; lanes]) -> F32 {
+  var half = [F32(0); 4]
+  for k in 0..4 { half[k] = terms[k] + terms[k + 4] }
+  (half[0] + half[2]) + (half[1] + half[3])
+}
+
+// For each band of sizes, from the widest comma down, the complexity of the simplest row that's in
+// a smaller band.
+type Frontier { simplest_below: List<F64> }
+
+// Each halving of the size is four bands.
+fn band(cents: F64) -> Int { Int(widest_cents.bits() >> 50) - Int(cents.bits() >> 50) }
+
+fn Frontier.new(rows: [Find]) -> Frontier {
+  var simplest_below = List<F64>()
+  for row in rows {
+    above = band(row.cents) - 1
+    if above < 0 { continue }
+    simplest_below.grow_to(above + 1, F64.infinity())
+    simplest_below[above] = min(simplest_below[above], row.complexity)
+  }
+
+  for i in reverse 1..simplest_below.size {
+    simplest_below[i - 1] = min(simplest_below[i - 1], simplest_below[i])
+  }
+
+  Frontier { simplest_below }
+}
+
+// Returns true if a pair that's at least this large and this complex can't be listed, and can't
+// keep another off the list unless a row does too.
+inline fn Frontier.rules_out(self, cents: F64, complexity: F64) -> Bool {
+  cents >= widest_cents
+    or (cents > 0.0
+      and @simplest_below.get(band(cents)) is some(simplest)
+      and simplest < complexity)
+}
+
+fn worth_listing(take finds: List<Find>, rank: Size) -> List<Comma> {
   var commas = List<Comma>(), smallest = widest_cents
-  for find in @by_ratio.values().sorted_by(each => (each.complexity, each.comma.cents)) {
-    if find.source == :row or find.comma.cents < smallest { commas.push(find.comma) }
-    smallest = min(smallest, find.comma.cents)
+  commas.reserve_exact(finds.size)
+  for position in simplest_first(finds) {
+    edit find = finds[Int(position)]
+    if find.cents < smallest or (find.is_row() and find.cents < widest_cents) {
+      ratio = Ratio { exponents: find.ratio.exponents.take() }
+      commas.push(Comma { ratio, cents: find.cents, weighting: weighting_of(find, rank) })
+    }
+
+    smallest = min(smallest, find.cents)
   }
 
   commas
+}
+
+// Returns the positions of the finds. They're sorted by the leading bits of their complexities, and
+// then any that tie by all that's known of them.
+fn simplest_first(finds: [Find]) -> List<u64> {
+  bits = u64(finds.size).bit_width()
+  position_mask = (u64(1) << bits) - 1
+  var keys = List.filled_by(finds.size, i => (finds[i].complexity.bits() & ~position_mask) | u64(i))
+  numbers.sort_u64s(edit keys)
+
+  var start = 0
+  for end in 1..=keys.size {
+    if end < keys.size and keys[end] >> bits == keys[start] >> bits { continue }
+    for edit key in keys[start..end] { key &= position_mask }
+    if end - start > 1 {
+      keys[start..end].sort_by(position => {
+        find = finds[Int(position)]
+        (find.complexity, find.cents, find.first_turn)
+      })
+    }
+
+    start = end
+  }
+
+  keys
 }

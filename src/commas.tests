@@ -1,3 +1,6 @@
+import ./plain_commas
+import ./plain_tunings { awkward_primes }
+
 fn names(odd_primes: [Int], from: Weighting, to: Weighting) -> List<Text> {
   primes = Primes(odd_primes)
   sweep(primes, from, to).map(comma => comma.ratio.name(primes))
@@ -51,4 +54,42 @@ test "every comma is small, rising and listed once" (odd: [Odd; 3], from: Light,
 
 test "exponents that outgrow 64 bits stop the sweep" {
   expect sweep(Primes([3]), 100, 200) fails ExponentOverflow { .. }
+}
+
+fn expect_plain_commas(odd_primes: [Int], from: Weighting, to: Weighting) {
+  primes = Primes(odd_primes)
+  expected = plain_commas.listed(primes, from, to) catch overflow {
+    _ = sweep(primes, from, to) catch e {
+      expect e == overflow
+      return
+    }
+
+    panic("the sweep missed an overflow")
+  }
+
+  expect sweep(primes, from, to) == expected
+}
+
+test "the list is the plain sweep's, for eight primes and for more" {
+  set_time_limit(120s)
+  expect_plain_commas([3, 7, 11, 17, 23, 29, 37], 0, 60)
+  expect_plain_commas([3, 5, 7, 11, 13, 17, 19, 23, 29, 31], 4, 14)
+}
+
+test "it stops at the same weighting, whether a row overflows first or a pair" {
+  set_time_limit(120s)
+  odd_primes: List<Int> = each([3], [5], [7], [3, 5], [3, 7], [5, 11])
+  expect_plain_commas(odd_primes, 55 * (odd_primes.size + 1), 70 * (odd_primes.size + 1))
+}
+
+// The awkward primes give commas whose sizes and complexities are the same as floats.
+const some_primes: List<Int> = [3, 5, 7, 11, 13, 37, 257, 65537] + awkward_primes
+type Choice = Int where 0 <= it < 12
+
+test "the list is the plain sweep's, for any primes" (
+  choices: [Choice; 4],
+  from: Light,
+  more: Light,
+) {
+  expect_plain_commas(choices.map(choice => some_primes[choice]), from, from + more)
 }

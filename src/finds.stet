@@ -1,0 +1,114 @@
+// The distinct intervals that a sweep comes across, where an interval and its inverse count as one.
+import ./lattice { Weighting }
+import ./primes { Primes }
+import ./ratio { Ratio }
+
+// A position in the list of finds.
+pub type Id = u32
+
+pub data Find {
+  ratio: Ratio,  // It rises.
+  cents: F64,
+  complexity: F64,
+  hash: Int,  // The hash of a sum of intervals is the sum of their hashes, wrapped.
+  first_turn: Size,
+  last_as_row: i32 = never_a_row,  // a weighting
+}
+
+const never_a_row = -2
+
+pub fn Find.is_row(self) -> Bool { @last_as_row != never_a_row }
+
+pub type Finds {
+  pub readonly list: List<Find>,
+  multipliers: List<Int>,
+
+  // A hash table that's at most a quarter full. Each slot is 0, or an Id plus 1.
+  slots: List<u32>,
+}
+
+pub fn Finds.new(rank: Size, expected: Size) -> Finds {
+  var multipliers = List<Int>(), seed = u64(1)
+  for _ in 0..rank {
+    seed = (seed ^ (seed >> 29)) *% 0x9e37_79b9_7f4a_7c15 +% 1
+    multipliers.push(Int.wrap(seed | 1))
+  }
+
+  var list = List<Find>()
+  list.reserve_exact(2 * expected)
+  Finds { list, multipliers, slots: List.filled(8 << u64(expected).bit_width(), 0) }
+}
+
+pub fn Finds.into_list(take self) -> List<Find> { take @list }
+
+// A hash and its negative have the same first slot.
+inline fn Finds.first_slot(self, hash: Int) -> Size {
+  Int(u64.wrap(max(hash, 0 -% hash) <<% 1).mul_high(u64(@slots.size)))
+}
+
+inline fn Finds.next_slot(self, slot: Size) -> Size { (slot + 1) & (@slots.size - 1) }
+
+// Returns the interval's find, and true if that's its inverse.
+pub fn Finds.add(edit self, ratio: Ratio, primes: Primes, turn: Size) -> (Id, Bool) {
+  var hash = 0
+  for k, exponent in ratio.exponents { hash = hash +% exponent *% @multipliers[k] }
+
+  var slot = @first_slot(hash)
+  while @slots[slot] != 0 {
+    id = @slots[slot] - 1
+    edit find = @list[id]
+    for sign in [1, -1] {
+      if find.hash == sign *% hash and is_multiple(find.ratio, sign, ratio) {
+        find.first_turn = min(find.first_turn, turn)
+        return (id, sign < 0)
+      }
+    }
+
+    slot = @next_slot(slot)
+  }
+
+  cents = ratio.cents(primes)
+  is_falling = not (cents > 0.0)
+  sign = 1 - 2 * Int(is_falling)
+  @list.push(Find {
+    ratio: Ratio { exponents: ratio.exponents.map(exponent => sign * exponent) },
+    cents: cents.abs(),
+    complexity: ratio.complexity(primes),
+    hash: sign *% hash,
+    first_turn: turn,
+  })
+
+  @slots[slot] = u32(@list.size)
+  if 4 * @list.size > @slots.size { @grow() }
+  (u32(@list.size - 1), is_falling)
+}
+
+inline fn is_multiple(ratio: Ratio, sign: Int, other: Ratio) -> Bool {
+  every k, exponent in ratio.exponents { exponent == sign * other.exponents[k] }
+}
+
+fn Finds.grow(edit self) {
+  @slots = List.filled(2 * @slots.size, 0)
+  for id, find in @list {
+    var slot = @first_slot(find.hash)
+    while @slots[slot] != 0 { slot = @next_slot(slot) }
+    @slots[slot] = u32(id + 1)
+  }
+}
+
+// Returns true unless it was a row at the last weighting too.
+pub fn Finds.mark_as_row(edit self, id: Id, weighting: Weighting) -> Bool {
+  replace(edit @list[id].last_as_row, i32(weighting)) != weighting - 1
+}
+
+// Returns false if no interval with this hash was first found after this turn.
+pub inline fn Finds.may_have_later(self, hash: Int, turn: Size) -> Bool {
+  var slot = @first_slot(hash)
+  while @slots[slot] != 0 {
+    find = @list[@slots[slot] - 1]
+    if ((find.hash == hash) | (find.hash == 0 -% hash)) & (find.first_turn > turn) { return true }
+    slot = @next_slot(slot)
+  }
+
+  false
+}
