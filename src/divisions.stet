@@ -4,7 +4,7 @@ import ./commas { Comma }
 import ./primes { Primes }
 import ./ranking { Grade, Grader }
 import ./ratio { Ratio }
-import ./tuning { Division, fewest_steps, nearest_step }
+import ./tuning { Division, fewest_steps, most_steps, nearest_step }
 
 pub type Divisions { ranked: List<Division> }  // The best is first.
 
@@ -57,10 +57,17 @@ pub fn Divisions.erasing(self, primes: Primes, comma: Ratio) -> List<Division> {
 const best_count = 3
 
 // The best few divisions that erase a comma, best first.
-pub type Best { found: [Division; best_count] = [fewest_steps; best_count], size: Size = 0 }
+pub type Best { found: [Division; best_count] = [most_steps; best_count], size: Size = 0 }
   where size <= best_count
 
 pub fn Best.divisions(self) -> [Division] { @found[..@size] }
+
+// Its first places have the same divisions.
+pub fn Best.smallest_first(self) -> [Division; best_count] {
+  [a, b, c] = @found
+  [min(min(a, b), c), max(min(a, b), min(max(a, b), c)), max(max(a, b), c)]
+}
+
 pub fn Best.is_empty(self) -> Bool { @size == 0 }
 fn Best.is_full(self) -> Bool { @size == best_count }
 

@@ -1,10 +1,12 @@
 import cli
 import io
-import system
+import system { Stdout }
 import ./choice
+import ./comma_table
 import ./commas { Comma }
 import ./divisions { Divisions }
 import ./lattice { Weighting }
+import ./page { Page, piece_size }
 import ./primes { Primes }
 import ./pump { Pump }
 import ./ratio { Ratio }
@@ -71,7 +73,7 @@ fn find_commas(primes: Primes, options: Options) -> List<Comma> {
   found
 }
 
-fn print_scales(comma: Ratio, primes: Primes, tried: Divisions, options: Options) {
+fn print_scales(edit page: Page, comma: Ratio, primes: Primes, tried: Divisions, options: Options) {
   erasing = tried.erasing(primes, comma)
   if erasing.is_empty() {
     fail Refusal.no_answer("{comma.name(primes)} doesn't vanish in {divisions_tried(options)}")
@@ -83,9 +85,10 @@ fn print_scales(comma: Ratio, primes: Primes, tried: Divisions, options: Options
   }
 
   pump = Pump(comma, primes)
-  print(report.comma_heading(primes, comma, erasing))
+  report.add_heading(edit page, primes, comma, erasing)
   for division in erasing.first_items(options.scales).sorted() {
-    print("\n" + report.scale_and_loop(primes, pump, Tuning(primes, division)))
+    report.add_scale_and_loop(edit page, primes, pump, Tuning(primes, division))
+    if page.size >= piece_size { print(edit page) }
   }
 }
 
@@ -94,11 +97,14 @@ fn divisions_tried(options: Options) -> Text {
   "any equal division of {tuning.fewest_steps} to {options.max_steps} steps"
 }
 
-fn print(lines: Str) { Console.print(lines.trim_suffix("\n")) }
+fn print(edit page: Page) {
+  Stdout.write(page.bytes())
+  page.clear()
+}
 
 // Returns the comma that the options choose. If they choose none, it prints the table to choose
 // from, and suggests one.
-fn choose_comma(primes: Primes, tried: Divisions, options: Options) -> Ratio {
+fn choose_comma(edit page: Page, primes: Primes, tried: Divisions, options: Options) -> Ratio {
   if options.comma is some(text) { return read_comma(text, primes) }
 
   found = find_commas(primes, options)
@@ -108,14 +114,14 @@ fn choose_comma(primes: Primes, tried: Divisions, options: Options) -> Ratio {
   }
 
   best = tried.best_erasing(primes, found)
-  print(report.comma_table(primes, found, best))
+  comma_table.write(edit page, primes, found, best, print)
   position = choice.suggest(found, primes, best)
     else fail Refusal.no_answer("none of these commas vanishes in {divisions_tried(options)}")
-  print("\nTuning row {position + 1}. To choose another, add --pick N.\n\n")
+  page.add("\nTuning row {position + 1}. To choose another, add --pick N.\n\n")
   found[position].ratio
 }
 
-fn run(options: Options) {
+fn run(edit page: Page, options: Options) {
   primes = read_primes(options.primes)
   tried = if options.steps is some(division) {
     Divisions.only(division)
@@ -123,17 +129,21 @@ fn run(options: Options) {
     Divisions.up_to(primes, options.max_steps)
   }
 
-  print_scales(choose_comma(primes, tried, options), primes, tried, options)
+  comma = choose_comma(edit page, primes, tried, options)
+  print_scales(edit page, comma, primes, tried, options)
 }
 
 fn main() -> u8 {
   options = cli.read<Options>("scales") catch e { return cli.report(e) }
-  run(options) catch refusal {
+  var page = Page()
+  run(edit page, options) catch refusal {
+    print(edit page)
     return match refusal {
       :invalid(message) => io.report(2, "scales: {system.unquoted_line(message)}")
       :no_answer(message) => io.report(1, "scales: {system.unquoted_line(message)}")
     }
   }
 
+  print(edit page)
   0
 }

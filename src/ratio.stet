@@ -87,7 +87,8 @@ pub fn Ratio.cents(self, primes: Primes) -> F64 { measure.cents(@exponents, prim
 // Past this complexity, a fraction has too many digits to read.
 const longest_fraction_bits = 72.0
 
-pub fn Ratio.fraction(self, primes: Primes) -> Text? {
+// The numerator and the denominator.
+pub fn Ratio.terms(self, primes: Primes) -> (i128, i128)? {
   if @complexity(primes) > longest_fraction_bits { return none }
 
   var top = i128(1), bottom = i128(1)
@@ -96,6 +97,11 @@ pub fn Ratio.fraction(self, primes: Primes) -> Text? {
     for _ in exponent..0 { bottom *= primes.values[i] }
   }
 
+  (top, bottom)
+}
+
+pub fn Ratio.fraction(self, primes: Primes) -> Text? {
+  (top, bottom) = try @terms(primes)
   "{top}/{bottom}"
 }
 

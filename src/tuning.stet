@@ -8,8 +8,11 @@ import ./ratio { Ratio }
 // Fewer steps than this hardly make a scale.
 pub const fewest_steps = 5
 
-// The steps in an octave. At the top of the range, a step is about a hundredth of a cent.
-pub type Division = Int where fewest_steps <= it <= 100_000
+// With this many, a step is about a hundredth of a cent.
+pub const most_steps = 100_000
+
+// The steps in an octave.
+pub type Division = Int where fewest_steps <= it <= most_steps
 
 // Each prime is tuned to its nearest step, and any other interval is built from those.
 pub type Tuning {
