@@ -1,36 +1,58 @@
 // The equal divisions that are tried, and which of them erase a comma.
+import bitset { BitSet }
 import masks
 import ./commas { Comma }
 import ./primes { Primes }
 import ./ranking { Grade, Grader }
 import ./ratio { Ratio }
 import ./tuning { Division, fewest_steps, most_steps, nearest_step }
+import ./walk { Walk }
 
-pub type Divisions { ranked: List<Division> }  // The best is first.
+pub type Divisions {
+  tried: BitSet,
+  shortlist: List<Division>,  // The best of them, with the best first.
+}
 
-pub fn Divisions.only(division: Division) -> Divisions { Divisions { ranked: [division] } }
+// Most commas vanish three times among this many, and a walk finds the rest.
+const usual_shortlist = 2048
+
+pub fn Divisions.only(division: Division) -> Divisions {
+  Divisions { tried: BitSet.of([division]), shortlist: [division] }
+}
 
 // The divisions up to `most`, without those that only repeat a smaller one, as 24 repeats 12 for
 // the primes up to 5.
 pub fn Divisions.up_to(primes: Primes, most: Division) -> Divisions {
+  can_walk = primes.values.size <= walk.most_primes
+  Divisions.with_shortlist(primes, most, if can_walk { usual_shortlist } else { most })
+}
+
+fn Divisions.with_shortlist(primes: Primes, most: Division, length: Size) -> Divisions {
   grader = Grader(primes)
-  var is_repeat = List.filled(most + 1, false), grades = List<Grade>()
-  grades.reserve_exact(most)
+  var tried = BitSet(), grades = List<Grade>(), last_kept = Grade.max_value()
+  _ = tried.add_range(fewest_steps, most + 1)
+  grades.reserve_exact(min(most, 2 * length))
   for division in fewest_steps..=most {
-    if is_repeat[division] { continue }
+    if not tried.has(division) { continue }
     grade = grader.grade(primes, division)
-    grades.push(grade)
+    if not ranking.is_clearly_worse(grade, last_kept) { grades.push(grade) }
+    if grades.size == 2 * length {
+      ranking.sort(edit grades, primes)
+      grades.truncate(length)
+      last_kept = grades[length - 1]
+    }
 
     // A multiple of a division has that multiple of its errors, until one passes half a step.
     if not ranking.may_be_within_a_quarter_step(grade) { continue }
     for factor in 2..=most / division {
       if not repeats(primes, division, factor) { break }
-      is_repeat[factor * division] = true
+      tried.remove(factor * division)
     }
   }
 
   ranking.sort(edit grades, primes)
-  Divisions { ranked: grades.map(grade => ranking.division_of(grade)) }
+  shortlist = grades.first_items(length).map(grade => ranking.division_of(grade))
+  Divisions { tried, shortlist }
 }
 
 // Returns true if the division that's `factor` times as fine tunes every prime the same.
@@ -51,7 +73,20 @@ inline fn erases(primes: Primes, division: Division, comma: Ratio) -> Bool {
 
 // Returns all that erase the comma, best first.
 pub fn Divisions.erasing(self, primes: Primes, comma: Ratio) -> List<Division> {
-  @ranked.filter(division => erases(primes, division, comma))
+  var found = List<Division>()
+  @tried.each_in(0, finest_that_may_erase(primes, comma) + 1, division => {
+    if erases(primes, division, comma) { found.push(division) }
+  })
+
+  ranking.best_first(found, primes)
+}
+
+// Each odd prime is off by at most half a step, so a comma can't vanish once it's more steps than
+// all of those together. The extra step is far more than the floats are off by.
+fn finest_that_may_erase(primes: Primes, comma: Ratio) -> Size {
+  most_off = comma.exponents[1..].sum(exponent => F64(exponent).abs()) / 2.0
+  finest = most_off * 1200.0 / comma.cents(primes).abs() + 1.0
+  if finest < F64(most_steps) { finest.to_int_clamped(0, most_steps) } else { most_steps }
 }
 
 const best_count = 3
@@ -71,12 +106,17 @@ pub fn Best.smallest_first(self) -> [Division; best_count] {
 pub fn Best.is_empty(self) -> Bool { @size == 0 }
 fn Best.is_full(self) -> Bool { @size == best_count }
 
+fn Best.add(edit self, division: Division) {
+  @found[@size] = division
+  @size += 1
+}
+
 // Returns one for each comma.
 pub fn Divisions.best_erasing(self, primes: Primes, found: [Comma]) -> List<Best> {
   var best = List.filled(found.size, Best {})
   var waiting = List.filled_by(found.size, i => Size(i))
   var low_steps = List.filled(primes.values.size, [u16(0); batch_size])
-  for batch in @ranked.chunks(batch_size) {
+  for batch in @shortlist.chunks(batch_size) {
     if waiting.is_empty() { break }
     for i, edit row in low_steps {
       for lane, division in batch { row[lane] = u16.wrap(nearest_step(primes, i, division)) }
@@ -86,11 +126,7 @@ pub fn Divisions.best_erasing(self, primes: Primes, found: [Comma]) -> List<Best
       var lanes = may_erase(low_steps, found[i].ratio.exponents)
       while lanes != 0 and not best[i].is_full() {
         division = batch.get(masks.first_set_bit(lanes)) else break
-        if erases(primes, division, found[i].ratio) {
-          best[i].found[best[i].size] = division
-          best[i].size += 1
-        }
-
+        if erases(primes, division, found[i].ratio) { best[i].add(division) }
         lanes = masks.clear_first_set_bit(lanes)
       }
 
@@ -98,7 +134,30 @@ pub fn Divisions.best_erasing(self, primes: Primes, found: [Comma]) -> List<Best
     })
   }
 
+  if @shortlist.size < @tried.count() { @search_all(primes, found, waiting, edit best) }
   best
+}
+
+// Finds the best for the commas that the shortlist doesn't have enough for.
+fn Divisions.search_all(self, primes: Primes, found: [Comma], waiting: [Size], edit best: [Best]) {
+  if waiting.is_empty() { return }
+
+  path = Walk(primes, @tried.last() else panic("some were left off the shortlist"))
+  for group in waiting.chunks(walk.group_size) {
+    var erasing = List.filled(group.size, List<Division>())
+    path.each_candidate(primes, group.map(i => found[i].ratio.exponents[..]), (lane, division) => {
+      if @tried.has(division) and erases(primes, division, found[group[lane]].ratio) {
+        erasing[lane].push(division)
+      }
+    })
+
+    for lane, i in group {
+      best[i] = Best {}
+      for division in ranking.best_first(erasing[lane], primes).first_items(best_count) {
+        best[i].add(division)
+      }
+    }
+  }
 }
 
 const batch_size = 64

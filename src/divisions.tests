@@ -44,10 +44,30 @@ test "the divisions for each comma are the plain ones" (choices: [Choice; 3], mo
   expect_plain_answers(primes, found, Divisions.up_to(primes, most), most)
 }
 
+type Short = Int where 1 <= it <= 70
+
+test "they're the same with any shortlist" (choices: [Choice; 3], most: Few, length: Short) {
+  primes = Primes(choices.map(choice => some_primes[choice]))
+  found = commas.sweep(primes, 0, 30)
+  expect_plain_answers(primes, found, Divisions.with_shortlist(primes, most, length), most)
+}
+
+test "they're the same for several groups of commas, and for too many primes to walk with" {
+  set_time_limit(120s)
+  primes = Primes([3, 5, 7, 11, 13, 17, 19, 23, 29][..each(8, 9)])
+  found = commas.sweep(primes, 70, 100)
+  expect_plain_answers(primes, found, Divisions.up_to(primes, 2200), 2200)
+}
+
 test "ranks that the leading bits can't tell apart are settled exactly" {
   primes = Primes([each(awkward_primes)])
   unison = Comma { ratio: Ratio.unison(primes), cents: 0.0, weighting: 0 }
-  expect_plain_answers(primes, [unison], Divisions.up_to(primes, 300), 300)
+  expect_plain_answers(
+    primes,
+    [unison],
+    Divisions.with_shortlist(primes, 300, each(2, 5, 300)),
+    300,
+  )
 }
 
 test "a comma whose steps are zero in their low bits alone doesn't vanish" {

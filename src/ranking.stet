@@ -61,6 +61,13 @@ pub fn is_clearly_worse(grade: Grade, other: Grade) -> Bool {
   grade >> division_bits > (other >> division_bits) + error_doubt
 }
 
+pub fn best_first(divisions: [Division], primes: Primes) -> List<Division> {
+  grader = Grader(primes)
+  var grades = divisions.map(division => grader.grade(primes, division))
+  sort(edit grades, primes)
+  grades.map(grade => division_of(grade))
+}
+
 // Puts the best first.
 pub fn sort(edit grades: [Grade], primes: Primes) {
   numbers.sort_u64s(edit grades)
