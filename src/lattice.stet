@@ -35,19 +35,20 @@ pub type Rank = Int where 2 <= it <= most_primes
 pub type Exponents = [Int; most_primes]
 
 // A logarithm is under 64.
-type Square = Int where 0 <= it < 1 << (2 * (6 + fraction_bits))
+type OwnEntry = i32 where 0 <= it < 1 << (6 + fraction_bits)
+type CutBits = Int where 1 <= it <= digit_bits
 
 // The same lattice as `rows`, in machine words.
 pub type Lattice {
   pub readonly rank: Rank,
   pub readonly weighting: Weighting = 0,
-  pub readonly squares: [Square; most_primes],  // of each row's entry in its own column
+  pub readonly own_entries: [OwnEntry; most_primes],  // each row's, in its own column
   log_digits: List<[Digit; most_primes]>,
 
   // The last column is this many whole digits of the logarithms, and then the top of the next.
   whole_digits: Size = 0,
   cut_digits: [Digit; most_primes] = [0; most_primes],
-  cut_bits: Size = 0,
+  cut_bits: CutBits = 1,
 }
 
 // Returns none if there are too many primes.
@@ -56,12 +57,12 @@ pub fn Lattice.of(primes: Primes) -> Lattice? {
   var log_digits = List.filled(primes.log_digits.size, [Digit(0); most_primes])
   for place, digits in primes.log_digits { log_digits[place][..rank].copy_from(digits) }
 
-  var squares = [Square(0); most_primes]
+  var own_entries = [OwnEntry(0); most_primes]
   for i, digit in log_digits[0] {
-    squares[i] = (digit >> (first_digit_fraction_bits - fraction_bits)).pow(2)
+    own_entries[i] = i32(digit >> (first_digit_fraction_bits - fraction_bits))
   }
 
-  var lattice = Lattice { rank, squares, log_digits }
+  var lattice = Lattice { rank, own_entries, log_digits }
   lattice.weight(0)
   lattice
 }
@@ -86,24 +87,20 @@ pub fn Point.origin() -> Point { Point {} }
 
 // Returns none if the point is too far out.
 pub inline fn Lattice.point(self, exponents: Exponents) -> Point? {
+  // The terms of a short vector cancel, so the sum stays small as its places are added.
   var size = i128(0)
   for digits in @log_digits[..@whole_digits] {
-    size = try next_place(size, digit_bits, exponents, digits)
+    size = (try Partial.of(size)) * (1 << digit_bits) + digit_sum(exponents, digits)
   }
 
-  size = try next_place(size, @cut_bits, exponents, @cut_digits)
+  size = (try Partial.of(size)) * (1 << @cut_bits) + digit_sum(exponents, @cut_digits)
   Point { exponents, size: try LastEntry.of(size) }
 }
 
-// The terms of a short vector cancel, so the sum stays small as its places are added.
-inline fn next_place(
-  size: i128,
-  bits: Size,
-  exponents: Exponents,
-  digits: [Digit; most_primes],
-) -> i128? {
-  if not -(1 << 66) < size < 1 << 66 { return none }
-  var sum = size * (1 << bits)
+type Partial = i128 where -(1 << 66) < it < 1 << 66
+
+inline fn digit_sum(exponents: Exponents, digits: [Digit; most_primes]) -> i128 {
+  var sum = i128(0)
   for i in 0..most_primes { sum += i128(exponents[i]) * digits[i] }
   sum
 }
@@ -119,24 +116,27 @@ pub inline fn Point.subtract_multiple(edit self, times: i32, other: Point) -> Bo
   true
 }
 
-// A point that's ready for dot products in one word. Each exponent is multiplied by its square.
-pub type ShortPoint { scaled: Exponents, size: Int }
+// A point whose dot products are under 2^62.
+pub type ShortPoint { entries: [Short; most_primes] = [0; most_primes], last: Short = 0 }
+type Short = i32 where -(1 << 29) <= it < 1 << 29
 
-// Returns none if that doesn't fit.
-pub inline fn Lattice.shorten(self, point: Point) -> ShortPoint? {
-  var scaled = [0; most_primes]
-  for i in 0..most_primes { scaled[i] = try point.exponents[i].checked_mul(@squares[i]) }
-  ShortPoint { scaled, size: try Int.of(point.size) }
-}
+pub fn ShortPoint.origin() -> ShortPoint { ShortPoint {} }
 
-// Returns none if the product doesn't fit in a word.
-pub inline fn ShortPoint.dot(self, other: Point) -> Int? {
-  var sum = try @size.checked_mul(try Int.of(other.size))
+// Returns false, and leaves this point of no use, if the other is too far out.
+pub inline fn ShortPoint.set(edit self, lattice: Lattice, point: Point) -> Bool {
   for i in 0..most_primes {
-    sum = try sum.checked_add(try @scaled[i].checked_mul(other.exponents[i]))
+    exponent = i32.of(point.exponents[i]) else return false
+    @entries[i] = Short.of(Int(exponent) * lattice.own_entries[i]) else return false
   }
 
-  sum
+  @last = Short.of(point.size) else return false
+  true
+}
+
+pub inline fn ShortPoint.dot(self, other: ShortPoint) -> Int {
+  var sum = 0
+  for i in 0..most_primes { sum += Int(@entries[i]) * other.entries[i] }
+  sum + Int(@last) * other.last
 }
 
 // The dot product of any two points.
@@ -145,7 +145,8 @@ pub fn Lattice.dot<room>(self, a: Point, b: Point) -> Wide<room> {
   (b_low, b_high) = halves(b.size)
   var low = i128(a_low) * b_low, middle = i128(a_low) * b_high + i128(a_high) * b_low
   for i in 0..most_primes {
-    (scaled_low, scaled_high) = halves(i128(a.exponents[i]) * @squares[i])
+    (scaled_low, scaled_high) =
+      halves(i128(a.exponents[i]) * (Int(@own_entries[i]) * @own_entries[i]))
     low += i128(scaled_low) * b.exponents[i]
     middle += i128(scaled_high) * b.exponents[i]
   }

@@ -1,5 +1,6 @@
 import big { Integer }
 import ./lll
+import ./wide { Window }
 
 const eight = [2, 3, 5, 7, 11, 13, 17, 9_223_372_036_854_775_783]
 
@@ -13,9 +14,14 @@ fn exponents_of(row: [Integer]) -> Exponents {
 }
 
 fn integer(n: Wide<8>) -> Integer {
-  var sum = Integer.from_int(n.leading(240))
+  var sum = Integer.from_int(n.leading(Window<8>(240)))
   for place in reverse 0..4 { sum = sum.shl(60).add_int(n.digits[place]) }
   sum
+}
+
+fn short_dot(lattice: Lattice, a: Point, b: Point) -> Int? {
+  var short_a = ShortPoint.origin(), short_b = ShortPoint.origin()
+  if short_a.set(lattice, a) and short_b.set(lattice, b) { short_a.dot(short_b) } else { none }
 }
 
 test "nine primes don't fit" { expect Lattice.of(Primes(eight[..] + [19])) is none }
@@ -32,7 +38,7 @@ test "the points of a reduced basis have the dot products of its rows" {
     for j, other in points {
       expected = matrix.dot(reduction.basis[i], reduction.basis[j])
       expect integer(lattice.dot<8>(point, other)) == expected
-      if lattice.shorten(point)?.dot(other) is some(short) { expect short == expected.to_int() }
+      if short_dot(lattice, point, other) is some(short) { expect short == expected.to_int() }
     }
   }
 }
@@ -50,7 +56,7 @@ test "any points are measured and subtracted exactly, or refused" (
   var point = lattice.point(first) else return
   other = lattice.point(second) else return
   expect integer(lattice.dot<8>(point, other)) == matrix.dot(basis[0], basis[1])
-  if lattice.shorten(point)?.dot(other) is some(short) {
+  if short_dot(lattice, point, other) is some(short) {
     expect short == matrix.dot(basis[0], basis[1]).to_int()
   }
 

@@ -3,7 +3,8 @@
 // Every number here is an integer with a bound on its error, and a condition only counts as met if
 // it holds for all values within the bounds. So a yes is as sure as the certificate's, and a no
 // only means that the certificate has to be asked. It shares none of the reducer's steps.
-import ./lattice { Exponents, Lattice, Point, most_primes }
+import ./lattice { Exponents, Lattice, Point, Rank, ShortPoint, most_primes }
+import ./wide { Window }
 
 // The dot products are all scaled alike, so that the largest has this many bits.
 const kept_bits = 31
@@ -27,18 +28,18 @@ pub fn confirms(lattice: Lattice, transform: [Exponents; most_primes]) -> Bool {
 
 // Returns false if a dot product doesn't fit in a word.
 inline fn Gram.set_short(edit self, lattice: Lattice, points: [Point; most_primes]) -> Bool {
-  var longest = 0
+  var short = [ShortPoint.origin(); most_primes], longest = 0
   for i in 0..lattice.rank {
-    point = lattice.shorten(points[i]) else return false
-    for j in 0..=i { @entries[i][j] = point.dot(points[j]) else return false }
-    longest = max(longest, @entries[i][i])
+    if not short[i].set(lattice, points[i]) { return false }
+    longest = max(longest, short[i].dot(short[i]))
   }
 
-  @shift = max(u64(longest).bit_width() - kept_bits, 0)
+  shift = max(u64(longest).bit_width() - kept_bits, 0)
   for i in 0..lattice.rank {
-    for j in 0..=i { @entries[i][j] >>= @shift }
+    for j in 0..=i { @entries[i][j] = short[i].dot(short[j]) >> shift }
   }
 
+  @shift = shift
   true
 }
 
@@ -48,9 +49,10 @@ fn Gram.set_long(edit self, lattice: Lattice, points: [Point; most_primes]) {
     @shift = max(@shift, lattice.dot<8>(point, point).bit_width() - kept_bits)
   }
 
+  window = Window<8>(@shift)
   for i in 0..lattice.rank {
     for j in 0..=i {
-      @entries[i][j] = lattice.dot<8>(points[i], points[j]).leading(@shift)
+      @entries[i][j] = lattice.dot<8>(points[i], points[j]).leading(window)
     }
   }
 }
@@ -58,7 +60,7 @@ fn Gram.set_long(edit self, lattice: Lattice, points: [Point; most_primes]) {
 // Takes each row's shadow out of the later ones, so that entry [k][k] becomes |b*(k)|^2, and [i][k]
 // mu(i, k) times that. If the LLL conditions are sure to hold, it returns n such that the squared
 // volume is at most 2^n.
-inline fn Gram.eliminate(edit self, rank: Int) -> Int? {
+inline fn Gram.eliminate(edit self, rank: Rank) -> Int? {
   var error = 1, volume = Product {}
   for k in 0..rank {
     pivot = @entries[k][k]
@@ -93,7 +95,10 @@ inline fn Gram.eliminate(edit self, rank: Int) -> Int? {
 // ratios is at least 2^weighting. It's only just above, so the volume is under 3.1 * 2^n.
 inline fn least_volume_bits(lattice: Lattice) -> Int {
   var volume = Product {}
-  for square in lattice.squares[..lattice.rank] { volume.times_rounding_down(square >> 16) }
+  for entry in lattice.own_entries[..lattice.rank] {
+    volume.times_rounding_down((Int(entry) * entry) >> 16)
+  }
+
   volume.times_rounding_down(lattice.rank)
   volume.bits() - 1 + 16 * lattice.rank + 2 * lattice.weighting
 }

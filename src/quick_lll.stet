@@ -5,11 +5,13 @@
 //
 // One bound keeps every number in range. Column j holds the squared volume of the first j rows
 // times dot products of shadows of rows, and no shadow is longer than its row.
-import ./lattice { Exponents, Lattice, Point, Rank, most_primes }
+import ./lattice { Exponents, Lattice, Point, ShortPoint, most_primes }
 import ./logarithm { digit_bits }
-import ./wide { Divisor, Factor, Wide, short_room }
+import ./wide { Divisor, Factor, Wide, Window, short_room }
 
 type Row = Int where 0 <= it < most_primes
+type RowCount = Int where 0 <= it <= most_primes
+type Bits = Int where 0 <= it < 1 << 16
 
 pub type GaveUp {}
 
@@ -21,7 +23,7 @@ type Estimate {
   shift: Int where -leading_bits < it < 1 << 16 = 1 - leading_bits,
 }
 
-fn Estimate.bits(self) -> Size { @shift + leading_bits }
+inline fn Estimate.bits(self) -> Int { @shift + leading_bits }
 
 // What every row needs in order to have row k's shadow taken out of it.
 type Step<room> {
@@ -34,19 +36,21 @@ type Step<room> {
 // It can be used again and again, which saves clearing its tables.
 pub type Reducer<room> {
   points: [Point; most_primes] = [Point.origin(); most_primes],
+  short_points: [ShortPoint; most_primes] = [ShortPoint.origin(); most_primes],  // if room is short
 
   // minors[i][i] is the squared volume of rows 0 to i, and [i][j] is mu(i, j) times minors[j][j].
   // A row's are only worked out once the reduction reaches it, so earlier swaps cost it nothing.
   minors: [[Wide<room>; most_primes]; most_primes] =
     [[Wide<room>.zero(); most_primes]; most_primes],
-  reached: Size = 0,
+  reached: RowCount = 0,
 
   volumes: [Estimate; most_primes + 1] = [Estimate {}; most_primes + 1],  // of the first i rows
-  length_bits: Size = 0,  // No reached row's squared length has ever had more.
+  length_bits: Bits = 0,  // No reached row's squared length has ever had more.
+  windows: [Window<room>; most_primes],  // where each column has the scale of its volume's estimate
   steps: [Step<room>; most_primes] = [Step<room> {}; most_primes],
 }
 
-pub fn Reducer.new<room>() -> Reducer<room> { Reducer<room> {} }
+pub fn Reducer.new<room>() -> Reducer<room> { Reducer { windows: [Window<room>(0); most_primes] } }
 
 // Reduces the lattice, beginning from `transform`. If it gives up, that's left as it was.
 pub fn Reducer.reduce<room>(edit self, lattice: Lattice, edit transform: [Exponents; most_primes]) {
@@ -72,7 +76,7 @@ pub fn Reducer.reduce<room>(edit self, lattice: Lattice, edit transform: [Expone
 }
 
 // The entries of column j are under 2^this in size.
-inline fn Reducer.column_bits<room>(self, j: Row) -> Size { @volumes[j].bits() + @length_bits }
+inline fn Reducer.column_bits<room>(self, j: Row) -> Int { @volumes[j].bits() + @length_bits }
 
 // Fails unless a number this large has room, with enough over to read its leading bits.
 inline fn check_room<room>(bits: Size) {
@@ -91,19 +95,20 @@ fn Reducer.reach<room>(edit self, lattice: Lattice, i: Row) {
 
 // Where the dot products fit in a word, row 0's shadow can be taken out at once.
 inline fn Reducer.start_short_row<room>(edit self, lattice: Lattice, i: Row) {
-  point = lattice.shorten(@points[i]) else fail GaveUp {}
-  @note_length(point.dot(@points[i]) else fail GaveUp {})
-  with_first = point.dot(@points[0]) else fail GaveUp {}
+  @measure_short_row(lattice, i)
+  point = @short_points[i]
+  with_first = point.dot(@short_points[0])
   @minors[i][0] = Wide<room>.of(with_first)
-  pivot = @minors[0][0].leading(0)
+  pivot = @minors[0][0].to_int()
   for j in 1..=i {
-    dot = point.dot(@points[j]) else fail GaveUp {}
-    @minors[i][j] = Wide<room>.of(i128(pivot) * dot - i128(with_first) * @minors[j][0].leading(0))
+    dot = point.dot(@short_points[j])
+    @minors[i][j] = Wide<room>.of(i128(pivot) * dot - i128(with_first) * @minors[j][0].to_int())
   }
 }
 
-inline fn Reducer.note_length<room>(edit self, squared_length: Int) {
-  @length_bits = max(@length_bits, u64(squared_length).bit_width())
+inline fn Reducer.measure_short_row<room>(edit self, lattice: Lattice, i: Row) {
+  if not @short_points[i].set(lattice, @points[i]) { fail GaveUp {} }
+  @length_bits = max(@length_bits, u64(@short_points[i].dot(@short_points[i])).bit_width())
   if @length_bits >= digit_bits { fail GaveUp {} }
 }
 
@@ -135,20 +140,20 @@ inline fn Reducer.take_out_shadow<room>(edit self, i: Row, k: Row) {
   count = @prepare_division(k, @column_bits(k + 1))
   edit step = @steps[k]
   if step.pivot_digits < count {
-    step.pivot.set(1, @minors[k][k], step.divisor, count)
+    step.pivot.set(false, @minors[k][k], step.divisor, count)
     step.pivot_digits = count
   }
 
   var shadow = Factor<room>.new()
-  shadow.set(-1, @minors[i][k], step.divisor, count)
+  shadow.set(true, @minors[i][k], step.divisor, count)
   for j in k + 1..i {
     @minors.edit_two(i, j, (row, other) => {
-      row[j].combine(step.pivot, shadow, other[k], step.divisor.twos, count)
+      row[j].combine(step.pivot, shadow, other[k], step.divisor, count)
     })
   }
 
   @minors[i].edit_two(i, k, (own, other) => {
-    own.combine(step.pivot, shadow, other, step.divisor.twos, count)
+    own.combine(step.pivot, shadow, other, step.divisor, count)
   })
 }
 
@@ -156,17 +161,17 @@ inline fn Reducer.take_out_shadow<room>(edit self, i: Row, k: Row) {
 inline fn Reducer.estimate_volume<room>(edit self, i: Row) {
   check_room<room>(@column_bits(i))
   shift = max(@column_bits(i) - (digit_bits - 1), 0)
-  leading = @minors[i][i].leading(shift)
+  leading = @minors[i][i].leading(Window<room>(shift))
   excess = u64(leading).bit_width() - leading_bits
   if excess < 0 { fail GaveUp {} }
   @volumes[i + 1] = Estimate { leading: leading >> excess, shift: shift + excess }
+  @windows[i] = Window<room>(shift + excess)
 }
 
 // Returns minors[i][j] on the scale of the estimate of minors[j][j], rounded down.
 inline fn Reducer.numerator<room>(self, i: Row, j: Row) -> Int {
-  shift = @volumes[j + 1].shift
-  if @column_bits(j) > shift + digit_bits - 1 { fail GaveUp {} }
-  @minors[i][j].leading(shift)
+  if @column_bits(j) >= @volumes[j + 1].shift + digit_bits { fail GaveUp {} }
+  @minors[i][j].leading(@windows[j])
 }
 
 // Subtracts the multiple of row j from row k that brings mu(k, j) within a half of zero.
@@ -186,10 +191,10 @@ fn Reducer.subtract_row<room>(edit self, lattice: Lattice, k: Row, j: Row, times
   fits = @points.edit_two(k, j, (point, other) => point.subtract_multiple(times, other))
   if not fits { fail GaveUp {} }
 
-  point = @points[k]
   if room == short_room {
-    @note_length(lattice.shorten(point)?.dot(point) else fail GaveUp {})
+    @measure_short_row(lattice, k)
   } else {
+    point = @points[k]
     @length_bits = max(@length_bits, lattice.dot<short_room>(point, point).bit_width())
   }
 
@@ -218,37 +223,38 @@ inline fn Reducer.needs_swap<room>(self, k: Row) -> Bool {
 }
 
 // Swaps rows k - 1 and k. That changes only one volume, the one before row k.
-fn Reducer.swap_with_previous<room>(edit self, k: Row) {
+inline fn Reducer.swap_with_previous<room>(edit self, k: Row) {
   has_later_rows = k + 1 < @reached
   count = @prepare_division(k, if has_later_rows { @column_bits(k) } else { @volumes[k].bits() })
   divisor = @steps[k].divisor
   var after = Factor<room>.new(), between = Factor<room>.new()
-  after.set(1, @minors[k][k], divisor, count)
-  between.set(1, @minors[k][k - 1], divisor, count)
+  after.set(false, @minors[k][k], divisor, count)
+  between.set(false, @minors[k][k - 1], divisor, count)
 
   var volume = if k == 1 { Wide<room>.of(1) } else { @minors[k - 2][k - 2] }
   if has_later_rows {
     var before = Factor<room>.new(), minus_between = Factor<room>.new()
-    before.set(1, volume, divisor, count)
-    minus_between.set(-1, @minors[k][k - 1], divisor, count)
+    before.set(false, volume, divisor, count)
+    minus_between.set(true, @minors[k][k - 1], divisor, count)
     for edit row in @minors[k + 1..@reached] {
       var upper = row[k - 1]
-      upper.combine(after, minus_between, row[k], divisor.twos, count)
+      upper.combine(after, minus_between, row[k], divisor, count)
       row.edit_two(k - 1, k, (lower, other) => {
-        lower.combine(between, before, other, divisor.twos, count)
+        lower.combine(between, before, other, divisor, count)
       })
 
       row[k] = upper
     }
   }
 
-  volume.combine(after, between, @minors[k][k - 1], divisor.twos, count)
+  volume.combine(after, between, @minors[k][k - 1], divisor, count)
   @minors[k - 1][k - 1] = volume
   @minors.edit_two(k - 1, k, (row, other) => {
     for j in 0..k - 1 { swap(edit row[j], edit other[j]) }
   })
 
   @points.swap(k - 1, k)
+  @short_points.swap(k - 1, k)
   @estimate_volume(k - 1)
   @steps[k - 1].pivot_digits = 0
   @steps[k].pivot_digits = 0

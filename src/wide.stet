@@ -16,7 +16,12 @@ pub const short_room = 8
 pub type Wide<room> { pub readonly digits: [Digit; room] = [0; room] }
 
 pub fn Wide.zero<room>() -> Wide<room> { Wide<room> {} }
-pub inline fn Wide.of<room>(n: i128) -> Wide<room> { Wide<room>.of_columns(n, 0, 0) }
+
+pub inline fn Wide.of<room>(n: i128) -> Wide<room> {
+  var digits = [low_digit(n >> 127); room]
+  for place in 0..3 { digits[place] = low_digit(n >> (place * digit_bits)) }
+  Wide { digits }
+}
 
 // The number low + middle * 2^60 + high * 2^120.
 pub inline fn Wide.of_columns<room>(low: i128, middle: i128, high: i128) -> Wide<room> {
@@ -43,11 +48,20 @@ inline fn joined(low: Digit, high: Int, offset: Offset) -> Digit {
   ((low >> offset) | (high <<% (digit_bits - offset))) & digit_mask
 }
 
-// Returns the number over 2^shift, rounded down. That has to be under 2^59 in size.
-pub inline fn Wide.leading<room>(self, shift: Size) -> Int {
-  place = shift / digit_bits
-  signed(joined(@digits[place], @digits[place + 1], shift % digit_bits))
+// Where to read a number's leading bits.
+pub type Window<room> { place: Size = 0, offset: Offset = 0 } where place + 1 < room
+
+pub inline fn Window.new<room>(shift: Size) -> Window<room> {
+  Window { place: shift / digit_bits, offset: shift % digit_bits }
 }
+
+// Returns the number over 2^shift, rounded down. That has to be under 2^59 in size.
+pub inline fn Wide.leading<room>(self, window: Window<room>) -> Int {
+  signed(joined(@digits[window.place], @digits[window.place + 1], window.offset))
+}
+
+// The number has to be under 2^59 in size.
+pub inline fn Wide.to_int<room>(self) -> Int { signed(@digits[0]) }
 
 // The number can't be negative.
 pub inline fn Wide.bit_width<room>(self) -> Size {
@@ -60,15 +74,15 @@ pub inline fn Wide.bit_width<room>(self) -> Size {
 
 // The difference has to fit.
 pub inline fn Wide.subtract_multiple<room>(edit self, times: i32, other: Wide<room>) {
-  if -3 <= times <= 3 {
-    var carry = 0
-    for place in 0..room {
-      sum = carry + @digits[place] - Int(times) * other.digits[place]
-      @digits[place] = sum & digit_mask
-      carry = sum >> digit_bits
-    }
-  } else {
-    @subtract_large_multiple(times, other)
+  if times != 1 and times != -1 { return @subtract_large_multiple(times, other) }
+
+  // Flipping every bit and adding 1 negates a number.
+  flip = if times > 0 { digit_mask } else { 0 }
+  var carry = flip & 1
+  for place in 0..room {
+    sum = carry + @digits[place] + (other.digits[place] ^ flip)
+    @digits[place] = sum & digit_mask
+    carry = sum >> digit_bits
   }
 }
 
@@ -86,7 +100,8 @@ fn Wide.subtract_large_multiple<room>(edit self, times: i32, other: Wide<room>) 
 pub type Divisor<room> {
   odd: [Digit; room] = [0; room],
   minus_inverse: Int = 0,  // of the odd part's lowest digit, modulo 2^64
-  pub readonly twos: Size = 0,
+  twos: Size = 0,
+  offset: Offset = 0,  // the twos that are over from whole digits
 }
 
 pub fn Divisor.new<room>() -> Divisor<room> { Divisor<room> {} }
@@ -94,15 +109,15 @@ pub fn Divisor.new<room>() -> Divisor<room> { Divisor<room> {} }
 pub fn Divisor.set<room>(edit self, n: Wide<room>) {
   @odd = n.digits
   var zero_digits = 0
-  while @odd[0] == 0 {
-    if zero_digits == room { panic("a divisor isn't zero") }
-    drop_lowest(edit @odd)
-    zero_digits += 1
+  if @odd[0] == 0 {
+    zero_digits = @odd.find_where(digit => digit != 0) else panic("a divisor isn't zero")
+    drop_lowest(edit @odd, zero_digits * digit_bits)
   }
 
-  offset = @odd[0].trailing_zeros()
+  offset = Offset(@odd[0].trailing_zeros())
   for place in 0..room - 1 { @odd[place] = joined(@odd[place], @odd[place + 1], offset) }
   @odd[room - 1] >>= offset
+  @offset = offset
   @twos = zero_digits * digit_bits + offset
 
   // The first guess has 5 right bits, and each of Newton's steps doubles them.
@@ -111,52 +126,85 @@ pub fn Divisor.set<room>(edit self, n: Wide<room>) {
   @minus_inverse = 0 -% inverse
 }
 
-// Divides by 2^60.
-fn drop_lowest<room>(edit digits: [Digit; room]) {
+// Divides by as many whole digits as these bits make.
+fn drop_lowest<room>(edit digits: [Digit; room], bits: Size) {
   hint.no_inline()
-  for place in 0..room - 1 { digits[place] = digits[place + 1] }
-  digits[room - 1] = (signed(digits[room - 1]) >> digit_bits) & digit_mask
+  count = bits / digit_bits
+  sign = (signed(digits[room - 1]) >> 63) & digit_mask
+  for place in 0..room {
+    digits[place] = if place + count < room { digits[place + count] } else { sign }
+  }
 }
 
 // How many digits to work with, if a quotient by this divisor is under 2^bits in size.
-pub inline fn Divisor.digits_for<room>(self, bits: Size) -> Size { (bits + @twos) / digit_bits + 1 }
+pub inline fn Divisor.digits_for<room>(self, bits: Size) -> Size {
+  max((bits + @twos) / digit_bits + 1, 2)
+}
 
 // A number over a divisor's odd part. Only the digits that were asked for are known.
 pub type Factor<room> { digits: [Digit; room] = [0; room] }
 
 pub fn Factor.new<room>() -> Factor<room> { Factor<room> {} }
 
-pub type Sign = Int where -1 <= it <= 1
-
-// Sets the first `count` digits to those of sign * n / divisor.
-pub fn Factor.set<room>(edit self, sign: Sign, n: Wide<room>, divisor: Divisor<room>, count: Size) {
-  require count <= room
-
-  hint.no_inline()
-  if room > short_room { return @divide(sign, n, divisor, count) }
-  match count {
-    0..=2 => @divide(sign, n, divisor, 2)
-    3 => @divide(sign, n, divisor, 3)
-    4 => @divide(sign, n, divisor, 4)
-    5 => @divide(sign, n, divisor, 5)
-    6 => @divide(sign, n, divisor, 6)
-    7 => @divide(sign, n, divisor, 7)
-    else => @divide(sign, n, divisor, 8)
-  }
-}
-
-// Hensel's division works from the lowest digit up. Each digit of the quotient is the one that
-// clears a digit of the remainder.
-inline fn Factor.divide<room>(
+// Sets the first `count` digits to those of n / divisor, or of its negative.
+pub fn Factor.set<room>(
   edit self,
-  sign: Sign,
+  is_negated: Bool,
   n: Wide<room>,
   divisor: Divisor<room>,
   count: Size,
 ) {
-  var sum = i128(0)
+  require count <= room
+
+  hint.no_inline()
+  if room > short_room { return @divide_long(is_negated, n, divisor, count) }
+  match count {
+    0..=2 => divide<room, 2>(edit self, is_negated, n, divisor)
+    3 => divide<room, 3>(edit self, is_negated, n, divisor)
+    4 => divide<room, 4>(edit self, is_negated, n, divisor)
+    5 => divide<room, 5>(edit self, is_negated, n, divisor)
+    6 => divide<room, 6>(edit self, is_negated, n, divisor)
+    7 => divide<room, 7>(edit self, is_negated, n, divisor)
+    else => divide<room, 8>(edit self, is_negated, n, divisor)
+  }
+}
+
+// Hensel's division works from the lowest digit up. Each digit of the quotient is the one that
+// clears a digit of the remainder, so it's the quotient of the negative that comes out. Flipping
+// every bit of n and adding 1 turns that around.
+inline fn divide<room, count>(
+  edit quotient: Factor<room>,
+  is_negated: Bool,
+  n: Wide<room>,
+  divisor: Divisor<room>,
+) {
+  flip = if is_negated { 0 } else { digit_mask }
+  var carry = u64(flip & 1)
   for place in 0..count {
-    sum += -sign * n.digits[place]
+    var sum = i128(carry) + (n.digits[place] ^ flip)
+    for i in 0..count {
+      if i < place { sum += i128(quotient.digits[i]) * divisor.odd[place - i] }
+    }
+
+    digit = (Int.wrap(sum) *% divisor.minus_inverse) & digit_mask
+    quotient.digits[place] = digit
+    carry = u64((sum + i128(digit) * divisor.odd[0]) >> digit_bits)
+  }
+}
+
+fn Factor.divide_long<room>(
+  edit self,
+  is_negated: Bool,
+  n: Wide<room>,
+  divisor: Divisor<room>,
+  count: Size,
+) {
+  require count <= room
+
+  flip = if is_negated { 0 } else { digit_mask }
+  var sum = i128(flip & 1)
+  for place in 0..count {
+    sum += n.digits[place] ^ flip
     for i in 0..place { sum += i128(@digits[i]) * divisor.odd[place - i] }
     @digits[place] = (Int.wrap(sum) *% divisor.minus_inverse) & digit_mask
     sum = (sum + i128(@digits[place]) * divisor.odd[0]) >> digit_bits
@@ -165,37 +213,64 @@ inline fn Factor.divide<room>(
 
 // Changes the number to (p * self + q * other) / divisor, which has to be whole. The factors are p
 // and q over the divisor, and `count` comes from its `digits_for`.
-pub fn Wide.combine<room>(
+pub simd fn Wide.combine<room>(
   edit self,
   p: Factor<room>,
   q: Factor<room>,
   other: Wide<room>,
-  twos: Size,
+  divisor: Divisor<room>,
   count: Size,
 ) {
   require 1 <= count <= room
 
   hint.no_inline()
-  offset = twos % digit_bits
+  offset = divisor.offset
   if room > short_room {
-    @add_products(p, q, other, offset, count)
+    @add_long_products(p, q, other, offset, count)
   } else {
     match count {
-      1 => @add_products(p, q, other, offset, 1)
-      2 => @add_products(p, q, other, offset, 2)
-      3 => @add_products(p, q, other, offset, 3)
-      4 => @add_products(p, q, other, offset, 4)
-      5 => @add_products(p, q, other, offset, 5)
-      6 => @add_products(p, q, other, offset, 6)
-      7 => @add_products(p, q, other, offset, 7)
-      else => @add_products(p, q, other, offset, 8)
+      1..=2 => add_products<room, 2>(edit self, p, q, other, offset)
+      3 => add_products<room, 3>(edit self, p, q, other, offset)
+      4 => add_products<room, 4>(edit self, p, q, other, offset)
+      5 => add_products<room, 5>(edit self, p, q, other, offset)
+      6 => add_products<room, 6>(edit self, p, q, other, offset)
+      7 => add_products<room, 7>(edit self, p, q, other, offset)
+      else => add_products<room, 8>(edit self, p, q, other, offset)
     }
   }
 
-  for _ in 0..twos / digit_bits { drop_lowest(edit @digits) }
+  if divisor.twos >= digit_bits { drop_lowest(edit @digits, divisor.twos) }
 }
 
-inline fn Wide.add_products<room>(
+inline fn add_products<room, count>(
+  edit n: Wide<room>,
+  p: Factor<room>,
+  q: Factor<room>,
+  other: Wide<room>,
+  offset: Offset,
+) {
+  old_digits = copy n.digits
+  var last = Digit(0), carry = u64(0)
+  for place in 0..count {
+    var sum = i128(carry)
+    for i in 0..count {
+      if i <= place {
+        sum += i128(p.digits[i]) * old_digits[place - i]
+        sum += i128(q.digits[i]) * other.digits[place - i]
+      }
+    }
+
+    if place > 0 { n.digits[place - 1] = joined(last, low_digit(sum), offset) }
+    last = low_digit(sum)
+    carry = u64(sum >> digit_bits)
+  }
+
+  top = signed(last)
+  n.digits[count - 1] = (top >> offset) & digit_mask
+  for place in count..room { n.digits[place] = (top >> 63) & digit_mask }
+}
+
+fn Wide.add_long_products<room>(
   edit self,
   p: Factor<room>,
   q: Factor<room>,
@@ -203,11 +278,12 @@ inline fn Wide.add_products<room>(
   offset: Offset,
   count: Size,
 ) {
+  require 1 <= count <= room
+
   var total = [Digit(0); room], sum = i128(0)
   for place in 0..count {
     for i in 0..=place {
-      sum += i128(p.digits[i]) * @digits[place - i]
-      sum += i128(q.digits[i]) * other.digits[place - i]
+      sum += i128(p.digits[i]) * @digits[place - i] + i128(q.digits[i]) * other.digits[place - i]
     }
 
     total[place] = low_digit(sum)
@@ -220,5 +296,5 @@ inline fn Wide.add_products<room>(
   }
 
   @digits[count - 1] = (top >> offset) & digit_mask
-  for place in count..room { @digits[place] = (top >> 63) & digit_mask }
+  @digits[count..].fill((top >> 63) & digit_mask)
 }

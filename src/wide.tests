@@ -41,7 +41,7 @@ test "columns carry into one number" (low: Column, middle: Column, high: Column)
 
 test "leading bits and widths are those of big integers" (shift: u8) {
   n = any_integer(Int(shift) + 58)
-  expect wide_of<8>(n).leading(shift) == n.shr(shift).to_int()
+  expect wide_of<8>(n).leading(Window<8>(shift)) == n.shr(shift).to_int()
   expect wide_of<8>(n.abs()).bit_width() == n.magnitude.bit_length()
 }
 
@@ -65,10 +65,10 @@ fn expect_exact_combination<room>() {
   var divisor = Divisor<room> {}, of_p = Factor<room> {}, of_rest = Factor<room> {}
   divisor.set(wide_of<room>(by))
   count = divisor.digits_for(bits)
-  of_p.set(1, wide_of<room>(p), divisor, count)
-  of_rest.set(-1, wide_of<room>(rest), divisor, count)
+  of_p.set(false, wide_of<room>(p), divisor, count)
+  of_rest.set(true, wide_of<room>(rest), divisor, count)
   var combined = wide_of<room>(n)
-  combined.combine(of_p, of_rest, Wide<room>.of(-1), divisor.twos, count)
+  combined.combine(of_p, of_rest, Wide<room>.of(-1), divisor, count)
   expect divisor.twos == twos and combined.integer() == quotient
 }
 
