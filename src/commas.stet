@@ -70,34 +70,38 @@ fn add_pairs(edit finds: Finds, rows: [Row], primes: Primes, from: Weighting) {
   rank = primes.values.size
   frontier = Frontier(finds.list)
   terms = Terms(finds.list, primes)
-  var pair = Ratio.unison(primes)
+  var basis = List<Summary>()
   for number in 0..rows.size / rank {
-    basis = rows.chunk(number, rank)
-    for i, row in basis {
-      for j, other in basis[..i] {
-        if not (row.is_new | other.is_new) { continue }
-        least_complexities = terms.least_complexities(row.id, other.id)
-        for side in 0..2 {
-          sign = 1 - 2 * side
-          is_difference = (row.is_falling != other.is_falling) != (sign < 0)
-          its_turn = turn(from + number, rank, i, 1 + 2 * j + Int(is_difference))
-          a = finds.list[row.id]
-          b = finds.list[other.id]
-          least_cents = (a.cents + F64(sign) * b.cents).abs() - (a.cents + b.cents) * 1e-15
-          if frontier.rules_out(least_cents, least_complexities[side])
-              and not finds.may_have_later(a.hash +% sign *% b.hash, its_turn) {
-            continue
-          }
+    basis.clear()
+    for row in rows.chunk(number, rank) { basis.push(Summary(row, finds.list[row.id])) }
+    for i, a in basis {
+      first_turn = turn(from + number, rank, i, 1)
+      for j, b in basis[..i] {
+        if not (a.row.is_new | b.row.is_new) { continue }
 
-          for k, edit exponent in pair.exponents {
-            exponent = a.ratio.exponents[k] + sign * b.ratio.exponents[k]
-          }
+        // The finds rise, so their sum is the rows' difference if just one of the rows falls.
+        is_crossed = a.row.is_falling != b.row.is_falling
+        (sum_turn, difference_turn) = (2 * j + Int(is_crossed), 2 * j + Int(not is_crossed))
+        (sum_complexity, difference_complexity) = terms.least_complexities(a.row.id, b.row.id)
+        doubt = (a.cents + b.cents) * 1e-15
+        if not frontier.rules_out(a.cents + b.cents - doubt, sum_complexity)
+            or finds.may_have_later(a.hash +% b.hash, first_turn + sum_turn) {
+          finds.add_pair(a.row.id, 1, b.row.id, primes, first_turn + sum_turn)
+        }
 
-          _ = finds.add(pair, primes, its_turn)
+        if not frontier.rules_out((a.cents - b.cents).abs() - doubt, difference_complexity)
+            or finds.may_have_later(a.hash -% b.hash, first_turn + difference_turn) {
+          finds.add_pair(a.row.id, -1, b.row.id, primes, first_turn + difference_turn)
         }
       }
     }
   }
+}
+
+type Summary { row: Row, hash: Int, cents: F64 }
+
+fn Summary.new(row: Row, find: Find) -> Summary {
+  Summary { row, hash: find.hash, cents: find.cents }
 }
 
 const lanes = 8
@@ -119,7 +123,7 @@ fn Terms.new(rows: [Find], primes: Primes) -> Terms {
 }
 
 // Lower bounds on the complexities of the sum and the difference of two rows.
-inline fn Terms.least_complexities(self, id: Id, other: Id) -> [F64; 2] {
+inline fn Terms.least_complexities(self, id: Id, other: Id) -> (F64, F64) {
   var sums = [F32(0); lanes], differences = [F32(0); lanes]
   for block in 0..@blocks_per_row {
     a = @blocks[id * @blocks_per_row + block]
@@ -131,7 +135,7 @@ inline fn Terms.least_complexities(self, id: Id, other: Id) -> [F64; 2] {
   // Together they come to at least the sizes of all the terms.
   (sum, difference) = (total(sums), total(differences))
   error = (sum + difference) * @doubt
-  [F64(sum - error), F64(difference - error)]
+  (F64(sum - error), F64(difference - error))
 }
 
 inline fn total(terms: [F32; lanes]) -> F32 {

@@ -116,21 +116,21 @@ pub fn Divisions.best_erasing(self, primes: Primes, found: [Comma]) -> List<Best
   var best = List.filled(found.size, Best {})
   var waiting = List.filled_by(found.size, i => Size(i))
   var low_steps = List.filled(primes.values.size, [u16(0); batch_size])
+  is_short = found.map(comma => has_few_steps(comma))
   for batch in @shortlist.chunks(batch_size) {
     if waiting.is_empty() { break }
-    for i, edit row in low_steps {
-      for lane, division in batch { row[lane] = u16.wrap(nearest_step(primes, i, division)) }
-    }
-
+    for i, edit row in low_steps { fill_low_steps(edit row, primes, i, batch) }
     waiting.retain(i => {
-      var lanes = may_erase(low_steps, found[i].ratio.exponents)
-      while lanes != 0 and not best[i].is_full() {
+      comma = found[i].ratio
+      edit its_best = best[i]
+      var lanes = may_erase(low_steps, comma.exponents)
+      while lanes != 0 and not its_best.is_full() {
         division = batch.get(masks.first_set_bit(lanes)) else break
-        if erases(primes, division, found[i].ratio) { best[i].add(division) }
+        if is_short[i] or erases(primes, division, comma) { its_best.add(division) }
         lanes = masks.clear_first_set_bit(lanes)
       }
 
-      not best[i].is_full()
+      not its_best.is_full()
     })
   }
 
@@ -160,7 +160,21 @@ fn Divisions.search_all(self, primes: Primes, found: [Comma], waiting: [Size], e
   }
 }
 
+// Returns true if the comma is under 2^16 steps in every division, so that the low bits are all.
+// Its size then comes to under a twelfth of the division, and its primes' errors to under 50,000.
+fn has_few_steps(comma: Comma) -> Bool {
+  comma.cents < 100.0 and comma.ratio.exponents.sum(exponent => F64(exponent).abs()) < 100_000.0
+}
+
 const batch_size = 64
+
+fn fill_low_steps(edit row: [u16; batch_size], primes: Primes, position: Size, batch: [Division]) {
+  require position < primes.short_logs.size, batch.size <= batch_size
+
+  for lane, division in batch {
+    row[lane] = u16.wrap(nearest_step(primes, position, division))
+  }
+}
 
 // Has a bit for each division of a batch in which the low 16 bits of the comma's steps are zero.
 simd fn may_erase(low_steps: [[u16; batch_size]], exponents: [Int]) -> u64 {

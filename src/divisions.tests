@@ -72,6 +72,11 @@ test "ranks that the leading bits can't tell apart are settled exactly" {
 
 test "a comma whose steps are zero in their low bits alone doesn't vanish" {
   primes = Primes([3])
-  octaves = Comma { ratio: Ratio { exponents: [1 << 16, 0] }, cents: 0.0, weighting: 0 }
+  octaves = Comma {
+    ratio: Ratio { exponents: [1 << 16, 0] },
+    cents: 1200.0 * 65_536.0,
+    weighting: 0,
+  }
+
   expect Divisions.up_to(primes, 100).best_erasing(primes, [octaves])[0].is_empty()
 }

@@ -22,6 +22,7 @@ pub fn Find.is_row(self) -> Bool { @last_as_row != never_a_row }
 pub type Finds {
   pub readonly list: List<Find>,
   multipliers: List<Int>,
+  scratch: List<Int>,  // room for the exponents of a pair
 
   // A hash table that's at most a quarter full. Each slot is 0, or an Id plus 1.
   slots: List<u32>,
@@ -36,7 +37,8 @@ pub fn Finds.new(rank: Size, expected: Size) -> Finds {
 
   var list = List<Find>()
   list.reserve_exact(2 * expected)
-  Finds { list, multipliers, slots: List.filled(8 << u64(expected).bit_width(), 0) }
+  slots = List.filled(8 << u64(expected).bit_width(), u32(0))
+  Finds { list, multipliers, scratch: List.filled(rank, 0), slots }
 }
 
 pub fn Finds.into_list(take self) -> List<Find> { take @list }
@@ -52,16 +54,33 @@ inline fn Finds.next_slot(self, slot: Size) -> Size { (slot + 1) & (@slots.size 
 pub fn Finds.add(edit self, ratio: Ratio, primes: Primes, turn: Size) -> (Id, Bool) {
   var hash = 0
   for k, exponent in ratio.exponents { hash = hash +% exponent *% @multipliers[k] }
+  @add_hashed(ratio, hash, primes, turn)
+}
 
+// Adds the sum or the difference of two finds.
+pub fn Finds.add_pair(edit self, id: Id, sign: Int, other: Id, primes: Primes, turn: Size) {
+  var pair = Ratio { exponents: @scratch.take() }
+  (a, b) = (@list[id].ratio.exponents[..], @list[other].ratio.exponents[..])
+  for k, edit exponent in pair.exponents { exponent = a[k] + sign * b[k] }
+  _ = @add_hashed(pair, @list[id].hash +% sign *% @list[other].hash, primes, turn)
+  @scratch = take pair.exponents
+}
+
+inline fn Finds.add_hashed(
+  edit self,
+  ratio: Ratio,
+  hash: Int,
+  primes: Primes,
+  turn: Size,
+) -> (Id, Bool) {
   var slot = @first_slot(hash)
   while @slots[slot] != 0 {
     id = @slots[slot] - 1
     edit find = @list[id]
-    for sign in [1, -1] {
-      if find.hash == sign *% hash and is_multiple(find.ratio, sign, ratio) {
-        find.first_turn = min(find.first_turn, turn)
-        return (id, sign < 0)
-      }
+    is_same = find.hash == hash and find.ratio == ratio
+    if is_same or (find.hash == 0 -% hash and are_inverse(find.ratio.exponents, ratio.exponents)) {
+      find.first_turn = min(find.first_turn, turn)
+      return (id, not is_same)
     }
 
     slot = @next_slot(slot)
@@ -83,8 +102,10 @@ pub fn Finds.add(edit self, ratio: Ratio, primes: Primes, turn: Size) -> (Id, Bo
   (u32(@list.size - 1), is_falling)
 }
 
-inline fn is_multiple(ratio: Ratio, sign: Int, other: Ratio) -> Bool {
-  every k, exponent in ratio.exponents { exponent == sign * other.exponents[k] }
+inline fn are_inverse(exponents: [Int], other: [Int]) -> Bool {
+  require exponents.size == other.size
+
+  every k, exponent in exponents { exponent == -other[k] }
 }
 
 fn Finds.grow(edit self) {

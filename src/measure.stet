@@ -32,11 +32,14 @@ fn size(exponents: [Int], primes: Primes, per_octave: PerOctave) -> F64 {
 
 // Bounds the error of a sum of digits, in units of its last place. The octave's logarithm is exact,
 // and the others are off by under 2. Returns none if such a sum might not fit in 126 bits.
-fn error_of(exponents: [Int]) -> i128? {
-  var error = i128(0)
-  for exponent in exponents[1..] { error += 2 * i128(exponent).abs() }
-  if error < 1 << 65 { error } else { none }
+inline fn error_of(exponents: [Int]) -> Error? {
+  var total = u64(0)
+  for exponent in exponents[1..] { total = try total.checked_add(u64(i128(exponent).abs())) }
+
+  2 * i128(total)
 }
+
+type Error = i128 where 0 <= it < 1 << 65
 
 inline fn digit_sum(exponents: [Int], digits: [Digit]) -> i128 {
   require exponents.size == digits.size
@@ -46,53 +49,35 @@ inline fn digit_sum(exponents: [Int], digits: [Digit]) -> i128 {
   sum
 }
 
-// This leaves room to multiply by 1200.
-const kept_bits = 112
-
-// Adds one place after another, while the terms cancel, and stops when both ends of the error round
-// to the same float.
+// Adds one place after another while the terms cancel. It returns none unless both ends of the
+// error round to the same float.
 fn leading_size(exponents: [Int], primes: Primes, per_octave: PerOctave) -> F64? {
   error = try error_of(exponents)
-  var sum = i128(0), fraction_bits = first_digit_fraction_bits - digit_bits, dropped_bits = 0
-  for place, digits in primes.log_digits {
-    // A sum that has no room for a whole digit is past its error, so it can't cancel any further.
-    // The later places are then cut short to match it.
-    shift = if dropped_bits > 0 { 0 } else { (126 - bit_width(sum)).clamp(0, digit_bits) }
-    dropped_bits += digit_bits - shift
-    if dropped_bits > 126 { return none }
-    sum = (sum << shift) + (digit_sum(exponents, digits) >> dropped_bits)
-    fraction_bits += shift
-
-    doubt = (error >> dropped_bits) + place + 2
-    if sum.abs() >> 56 > doubt {
-      excess = max(bit_width(sum) - kept_bits, 0)
-      least = nearest_float(((sum.abs() - doubt) >> excess) * per_octave)
-      most = nearest_float((((sum.abs() + doubt) >> excess) + 1) * per_octave)
-      if least == most and fraction_bits < 1000 {
-        return (if sum < 0 { -least } else { least }) * power_of_two(excess - fraction_bits)
-      }
-    }
+  var sum = i128(0), places = 0
+  while -(1 << 66) < sum < 1 << 66 {
+    sum = sum * (1 << digit_bits) + digit_sum(exponents, try primes.log_digits.get(places))
+    places += 1
   }
 
-  none
-}
+  // The sum is past its error now, so it can't cancel any further. It's scaled so that its product
+  // with the unit has about 126 bits, and the next place fills in any that this uncovers.
+  shift = 126 - (64 + u64(sum.abs() >> 64).bit_width()) - u64(per_octave).bit_width()
+  var doubt = i128(2)
+  if shift > 0 {
+    next = digit_sum(exponents, try primes.log_digits.get(places))
+    sum = sum * (1 << shift) + (next >> (digit_bits - shift))
+    doubt += error >> (digit_bits - shift)
+  } else {
+    sum >>= -shift
+    doubt += error >> -shift
+  }
 
-inline fn bit_width(n: i128) -> Int {
-  high = u64(n.abs() >> 64)
-  if high > 0 { 64 + high.bit_width() } else { u64(n.abs()).bit_width() }
-}
-
-// The bits that don't fit in an Int are kept as one, so that the number is only rounded once.
-inline fn nearest_float(n: i128) -> F64 {
-  excess = max(bit_width(n) - 62, 0)
-  top = n >> excess
-  F64(Int(top) | Int(top << excess != n)) * power_of_two(excess)
-}
-
-inline fn power_of_two(exponent: Int) -> F64 {
-  require -1022 <= exponent <= 1023
-
-  F64.from_bits(u64(exponent + 1023) << 52)
+  // The lowest bit stands for all that are cut off, so that the size is only rounded once.
+  least = F64(Int(((sum.abs() - doubt) * per_octave) >> 64) | 1)
+  most = F64(Int(((sum.abs() + doubt) * per_octave) >> 64) | 1)
+  power = 64 - logarithm.fraction_bits_in(places) - shift
+  if least != most or power < -1022 { return none }
+  (if sum < 0 { -least } else { least }) * F64.from_bits(u64(power + 1023) << 52)
 }
 
 // The size in octaves, with `primes.log_bits()` bits after the point.

@@ -1,18 +1,23 @@
 // The primes that a composer's intervals are made from.
 import big { Integer }
-import ./logarithm { Digit, digit_bits }
+import ./logarithm { Digit, digit_bits, first_digit_fraction_bits }
 
 const usual_log_digits = 4
+
+// A logarithm that's short enough to multiply by any division in one word. It's under 2 too low.
+pub const short_log_bits = 40
+pub type ShortLog = Int where 0 <= it < 64 << short_log_bits
 
 // Distinct primes in rising order. The first is always 2, the octave, and there's at least one
 // more.
 pub type Primes {
   pub readonly values: List<Int>,
   pub readonly float_logs: List<F64>,  // in base 2, like the rest
+  pub readonly short_logs: List<ShortLog>,
 
   // log_digits[place][i] is a digit of the logarithm of prime i, and place 0 is the highest.
   pub readonly log_digits: List<List<Digit>>,
-} where values.size >= 2, float_logs.size == values.size
+} where values.size >= 2, float_logs.size == values.size, short_logs.size == values.size
 
 pub type PrimesError = not_prime(Int) | only_the_octave
 
@@ -39,6 +44,7 @@ fn with_logs(values: [Int], digit_count: Size) -> Primes {
   Primes {
     values,
     float_logs: values.map(prime => F64(prime).log2()),
+    short_logs: logs.map(log => log[0] >> (first_digit_fraction_bits - short_log_bits)),
     log_digits: List.filled_by(digit_count, place => logs.map(log => log[place])),
   }
 }

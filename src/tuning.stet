@@ -1,8 +1,7 @@
 // An equal division of the octave, and what it does to pure intervals.
 import hint
-import ./logarithm { first_digit_fraction_bits }
 import ./measure
-import ./primes { Primes }
+import ./primes { Primes, short_log_bits }
 import ./ratio { Ratio }
 
 // Fewer steps than this hardly make a scale.
@@ -37,13 +36,10 @@ pub fn Tuning.new(primes: Primes, division: Division) -> Tuning {
 
 // The step that's nearest to the prime at this position.
 pub inline fn nearest_step(primes: Primes, position: Size, division: Division) -> Int {
-  // The first digit is less than 2 too low, so it decides unless that could carry into the step.
-  unit = 1 << first_digit_fraction_bits
-  steps = i128(primes.log_digits[0][position]) * division + unit / 2
-  if Int(steps & (unit - 1)) < unit - 2 * division {
-    return Int(steps >> first_digit_fraction_bits)
-  }
-
+  // The short logarithm decides, unless its error could carry into the step.
+  unit = 1 << short_log_bits
+  steps = primes.short_logs[position] * division + unit / 2
+  if (steps & (unit - 1)) < unit - 2 * most_steps { return steps >> short_log_bits }
   nearest_step_by_all_digits(primes, position, division)
 }
 

@@ -4,8 +4,7 @@
 // one more. So a comma's steps grow by one of a few amounts, which a table can hold, and each
 // division costs an addition where a dot product would take a multiplication for each prime.
 import masks
-import ./logarithm { first_digit_fraction_bits }
-import ./primes { Primes }
+import ./primes { Primes, short_log_bits }
 import ./tuning { Division, fewest_steps, nearest_step }
 
 // One for the octave, and one for each bit of a byte.
@@ -26,10 +25,11 @@ pub fn Walk.new(primes: Primes, most: Division) -> Walk {
   var extra_steps = List.filled(most - fewest_steps + 1, u8(0))
   for i in 1..primes.values.size {
     usual = usual_gain(primes, i)
-    var last = nearest_step(primes, i, fewest_steps)
-    for division in fewest_steps + 1..=most {
-      steps = nearest_step(primes, i, division)
-      extra_steps[division - fewest_steps] |= u8((steps - last - usual) << (i - 1))
+    bit = u8(1) << (i - 1)
+    var last = nearest_step(primes, i, fewest_steps) - usual
+    for at, edit bits in extra_steps {
+      steps = nearest_step(primes, i, fewest_steps + at)
+      bits |= if steps - last == usual { 0 } else { bit }
       last = steps
     }
   }
@@ -38,7 +38,7 @@ pub fn Walk.new(primes: Primes, most: Division) -> Walk {
 }
 
 fn usual_gain(primes: Primes, position: Size) -> Int {
-  primes.log_digits[0][position] >> first_digit_fraction_bits
+  primes.short_logs[position] >> short_log_bits
 }
 
 // Calls `visit` with a position in the group and a division, wherever the low 16 bits of that
