@@ -2,7 +2,7 @@
 import ./commas { Comma }
 import ./divisions { Best }
 import ./gap { Gap }
-import ./page { Label, Page, digit_count, piece_size }
+import ./page { Page, digit_count, piece_size, write_number }
 import ./primes { Primes }
 
 // Adds the table to the page. It calls `print` along the way, which has to empty the page.
@@ -26,7 +26,7 @@ pub fn write(edit page: Page, primes: Primes, commas: [Comma], best: [Best], pri
   page.add("  weighting  {"vanishes in".pad_end(best_width)}  {"ratio".pad_end(ratio_width)}")
   page.add("  factors\n")
 
-  labels = primes.values.map(prime => Label(" {prime}^-"))
+  labels = primes.values.map(prime => Label(prime))
   for i, comma in commas {
     page.add_spaces(number_width - digit_count(u64(i + 1)))
     page.add_number(u64(i + 1))
@@ -47,7 +47,7 @@ pub fn write(edit page: Page, primes: Primes, commas: [Comma], best: [Best], pri
     }
 
     page.add_spaces(ratio_start + ratio_width + 1 - page.size)
-    for k, exponent in comma.ratio.exponents { add_factor(edit page, labels[k], exponent) }
+    add_factors(edit page, labels, comma.ratio.exponents)
     page.add_byte('\n')
     if page.size >= piece_size { print(edit page) }
   }
@@ -72,11 +72,36 @@ fn add_term(edit page: Page, term: i128) {
   if u64.of(term) is some(short) { page.add_number(short) } else { page.add("{term}") }
 }
 
-// The label is like " 5^-". Exponents are too varied to branch on, so all of a factor is written,
-// and what isn't wanted is taken back.
-inline fn add_factor(edit page: Page, label: Label, exponent: Int) {
-  page.add_label(label)
-  page.remove(Int(exponent >= 0))
-  page.add_number(u64(exponent.abs()))
-  page.remove(Int(exponent == 1) * "^1".size + Int(exponent == 0) * label.size)
+// What comes before an exponent, such as " 5^-".
+const label_room = 24
+type Label { bytes: [u8; label_room], size: Int where 4 <= it <= label_room }
+
+fn Label.new(prime: Int) -> Label {
+  text = " {prime}^-"
+  var bytes = [u8(0); label_room]
+  bytes[..text.size].copy_from(text.bytes)
+  Label { bytes, size: text.size }
+}
+
+// With this much more, there's room for any exponent.
+const factor_room = label_room + 24
+
+// Exponents are too varied to branch on. So all of each factor is written, and what isn't wanted is
+// written over.
+fn add_factors(edit page: Page, labels: [Label], exponents: [Int]) {
+  require labels.size == exponents.size
+
+  page.add_with(factor_room * labels.size, (edit line) => {
+    var end: Size = 0
+    for k, exponent in exponents {
+      edit room = line[end..end + factor_room]
+      label = labels[k]
+      room[..label_room].copy_from(label.bytes)
+      start = label.size - Int(exponent >= 0)
+      size = start + write_number(edit room[start..], u64(exponent.abs()))
+      end += (size - Int(exponent == 1) * "^1".size) * Int(exponent != 0)
+    }
+
+    end
+  })
 }

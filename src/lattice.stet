@@ -6,7 +6,7 @@
 import ./logarithm { Digit, digit_bits, first_digit_fraction_bits }
 import ./matrix { Matrix }
 import ./primes { Primes }
-import ./wide { Wide }
+import ./wide { Wide, halves }
 
 // At weighting k, a ratio's size counts 2^k times as much as its complexity. By 1000, the exponents
 // of a dozen primes have long outgrown 64 bits.
@@ -152,8 +152,4 @@ pub fn Lattice.dot<room>(self, a: Point, b: Point) -> Wide<room> {
   }
 
   Wide<room>.of_columns(low, middle, i128(a_high) * b_high)
-}
-
-inline fn halves(n: i128) -> (Digit, Int) {
-  (Int.wrap(n) & ((1 << digit_bits) - 1), Int(n >> digit_bits))
 }

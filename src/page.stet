@@ -1,4 +1,4 @@
-// Collects ASCII output, with room to spare so that a number or a label is copied in one piece.
+// Collects ASCII output, with room to spare so that a number is copied in one piece.
 import hint
 
 const spare = 32
@@ -43,47 +43,55 @@ pub inline fn Page.add_spaces(edit self, count: Int) {
   }
 }
 
-// Takes back the last bytes.
-pub inline fn Page.remove(edit self, count: Size) { @size -= count }
-
-// A short text that's added many times.
-pub type Label { bytes: [u8; spare], pub readonly size: Size } where size <= spare
-
-pub fn Label.new(text: Str) -> Label {
-  var bytes = [u8(0); spare]
-  bytes[..text.size].copy_from(text.bytes)
-  Label { bytes, size: text.size }
-}
-
-pub inline fn Page.add_label(edit self, label: Label) {
-  @room().copy_from(label.bytes)
-  @size += label.size
+// Lets `write` fill up to `most` bytes after the end, and keeps as many as it returns.
+pub inline fn Page.add_with(edit self, most: Size, write: fn(edit [u8]) -> Size) {
+  if @size + most > @buffer.size { @grow(@size + most) }
+  @size += write(edit @buffer[@size..@size + most])
 }
 
 pub inline fn digit_count(n: u64) -> Size { (n | 1).ilog10() + 1 }
 
-pub inline fn Page.add_number(edit self, n: u64) {
-  if n < 10_000 { @add_digits(n, 1) } else { @add_large_number(n) }
+pub inline fn Page.add_number(edit self, n: u64) { @size += write_number(edit @room(), n) }
+
+// Writes the number at the start of the room, and returns its size. It may change the next few
+// bytes.
+pub inline fn write_number(edit room: [u8], n: u64) -> Int {
+  require room.size >= 24
+
+  if n >= 10_000 { return write_large_number(edit room, n) }
+  (text, size) = short_decimal(n, 1)
+  room.store_le32(0, text)
+  size
 }
 
-fn Page.add_large_number(edit self, n: u64) {
-  @add_number(n / 10_000)
-  @add_digits(n % 10_000, 4)
+type DigitCount = Int where 1 <= it <= 20
+
+fn write_large_number(edit room: [u8], n: u64) -> DigitCount {
+  size = write_number(edit room, n / 10_000)
+  room.store_le32(size, short_decimal(n % 10_000, 4).0)
+  size + 4
 }
 
 // Adds a number of up to four digits, with leading zeros if it has fewer than `fewest`.
 pub inline fn Page.add_digits(edit self, n: u64, fewest: Int) {
   require n < 10_000, 1 <= fewest <= 4
 
-  // Both pairs of digits are split at once, each in its own half of the word. 103/1024 is near
-  // enough to a tenth for numbers under 100.
-  pairs = (n / 100) | ((n % 100) << 16)
-  tens = ((pairs * 103) >> 10) & 0x000f_000f
-  digits = tens | ((pairs - tens * 10) << 8)
-  zeros = (digits | (u64(1) << (8 * (4 - fewest)))).trailing_zeros() / 8
-  @room().store_le64(0, (digits | 0x3030_3030) >> (8 * zeros))
-  @size += 4 - zeros
+  (text, size) = short_decimal(n, fewest)
+  @room().store_le32(0, text)
+  @size += size
 }
+
+// Returns the same digits as a word, with the first in its lowest byte, and how many there are.
+inline fn short_decimal(n: u64, fewest: Int) -> (u32, Int) {
+  require n < 10_000, 1 <= fewest <= 4
+
+  digits = u32(digit_pairs[Int(n / 100)]) | (u32(digit_pairs[Int(n % 100)]) << 16)
+  zeros = (digits | (u32(1) << (8 * (4 - fewest)))).trailing_zeros() / 8
+  ((digits | 0x3030_3030) >> (8 * zeros), 4 - zeros)
+}
+
+// The tens in the low byte, and the ones above them.
+const digit_pairs: List<u16> = List.filled_by(100, n => u16(n / 10 + n % 10 * 256))
 
 pub type Align = left | right
 

@@ -22,7 +22,11 @@ test "so is any other" (bits: u64, shift: Shift) {
 test "a page grows as it's filled" {
   var page = Page(), expected = ""
   for i in 0..300 {
-    page.add_label(Label("label"))
+    page.add_with(i + 5, (edit room) => {
+      room[..5].copy_from("label".bytes)
+      5
+    })
+
     page.add_spaces(i)
     page.add("x".repeat(i))
     page.add_digits(u64(i), 3)

@@ -7,7 +7,7 @@
 // times dot products of shadows of rows, and no shadow is longer than its row.
 import ./lattice { Exponents, Lattice, Point, ShortPoint, most_primes }
 import ./logarithm { digit_bits }
-import ./wide { Divisor, Factor, Wide, Window, short_room }
+import ./wide { Divisor, Factor, Wide, Window, halves, short_room }
 
 type Row = Int where 0 <= it < most_primes
 type RowCount = Int where 0 <= it <= most_primes
@@ -86,23 +86,44 @@ inline fn check_room<room>(bits: Size) {
 // Works out row i's minors from its dot products, as `lll.Reducer.new` does.
 fn Reducer.reach<room>(edit self, lattice: Lattice, i: Row) {
   if room == short_room { @start_short_row(lattice, i) } else { @start_long_row(lattice, i) }
-  for k in Int(room == short_room)..i { @take_out_shadow(i, k) }
+  for k in (if room == short_room { 2 } else { 0 })..i { @take_out_shadow(i, k) }
   @estimate_volume(i)
   @steps[i].has_divisor = false
   @steps[i].pivot_digits = 0
   @reached = i + 1
 }
 
-// Where the dot products fit in a word, row 0's shadow can be taken out at once.
+// Where the dot products fit in a word, the shadows of rows 0 and 1 can be taken out at once.
+// What's left is a 3 by 3 determinant of dot products, which needs no division.
 inline fn Reducer.start_short_row<room>(edit self, lattice: Lattice, i: Row) {
   @measure_short_row(lattice, i)
-  point = @short_points[i]
+  (point, second) = (@short_points[i], @short_points[1])
   with_first = point.dot(@short_points[0])
   @minors[i][0] = Wide<room>.of(with_first)
-  pivot = @minors[0][0].to_int()
-  for j in 1..=i {
-    dot = point.dot(@short_points[j])
-    @minors[i][j] = Wide<room>.of(i128(pivot) * dot - i128(with_first) * @minors[j][0].to_int())
+  if i == 0 { return }
+
+  with_second = point.dot(second)
+  (first_length, between) = (@minors[0][0].to_int(), @minors[1][0].to_int())
+  second_length = second.dot(second)
+  numerator = i128(first_length) * with_second - i128(between) * with_first
+  @minors[i][1] = Wide<room>.of(numerator)
+
+  cofactors = [
+    halves(i128(first_length) * second_length - i128(between) * between),
+    halves(-numerator),
+    halves(i128(between) * with_second - i128(second_length) * with_first),
+  ]
+
+  for j in 2..=i {
+    other = @short_points[j]
+    dots = [point.dot(other), second.dot(other), @minors[j][0].to_int()]
+    var low = i128(0), high = i128(0)
+    for k in 0..3 {
+      low += i128(cofactors[k].0) * dots[k]
+      high += i128(cofactors[k].1) * dots[k]
+    }
+
+    @minors[i][j] = Wide<room>.of_columns(low, high, 0)
   }
 }
 

@@ -36,6 +36,9 @@ pub inline fn Wide.of_columns<room>(low: i128, middle: i128, high: i128) -> Wide
   Wide { digits }
 }
 
+// Returns the lowest digit, and all that's above it.
+pub inline fn halves(n: i128) -> (Digit, Int) { (low_digit(n), Int(n >> digit_bits)) }
+
 inline fn low_digit(n: i128) -> Digit { Int.wrap(n) & digit_mask }
 
 // Reads the low 60 bits as a number with a sign.
