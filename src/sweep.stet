@@ -22,6 +22,7 @@ pub type Sweep {
   lattice: Lattice?,  // It's none if there are too many primes for the quick reducers.
   short: Reducer<short_room> = Reducer<short_room>.new(),
   long: Box<Reducer<long_room>>? = none,
+  needs_long: Bool = false,
 }
 
 // The primes need as many more bits as the heaviest weighting.
@@ -45,13 +46,18 @@ fn Sweep.reduce_quickly(edit self, primes: Primes, weighting: Weighting) -> Bool
   var transform = [[0; most_primes]; most_primes]
   for i, ratio in @basis { transform[i][..small.rank].copy_from(ratio.exponents) }
 
-  // The numbers grow with the weighting, so the short reducer is dropped once it has given up.
-  if @long is none {
-    @short.reduce(small, edit transform) catch _ { @long = Box.of(Reducer<long_room>.new()) }
+  // The numbers grow with the weighting, so once they've needed the long reducer, it goes first.
+  if not @needs_long {
+    @short.reduce(small, edit transform) catch _ { @needs_long = true }
   }
 
-  if edit @long is some(long) {
-    long.reduce(small, edit transform) catch _ { return false }
+  if @needs_long {
+    if @long is none { @long = Box.of(Reducer<long_room>.new()) }
+    edit long = @long else panic("it was just made")
+    long.reduce(small, edit transform) catch _ {
+      @needs_long = false
+      return false
+    }
   }
 
   if transform.any(row => row.has(Int.min_value())) { return false }
