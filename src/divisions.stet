@@ -5,7 +5,7 @@ import ./commas { Comma }
 import ./primes { Primes }
 import ./ranking { Grade, Grader }
 import ./ratio { Ratio }
-import ./tuning { Division, fewest_steps, most_steps, nearest_step }
+import ./tuning { Division, Tuning, fewest_steps, most_steps, nearest_step }
 import ./walk { Walk }
 
 pub type Divisions {
@@ -62,6 +62,11 @@ fn repeats(primes: Primes, division: Division, factor: Int) -> Bool {
   }
 }
 
+// Returns true if the comma comes to no steps, in exact arithmetic.
+spec fn vanishes(primes: Primes, division: Division, comma: Ratio) -> Bool {
+  tuning.tempered(Tuning(primes, division).prime_steps, comma.exponents) == 0
+}
+
 inline fn erases(primes: Primes, division: Division, comma: Ratio) -> Bool {
   var total = i128(0)
   for i, exponent in comma.exponents {
@@ -73,6 +78,15 @@ inline fn erases(primes: Primes, division: Division, comma: Ratio) -> Bool {
 
 // Returns all that erase the comma, best first.
 pub fn Divisions.erasing(self, primes: Primes, comma: Ratio) -> List<Division> {
+  require comma.exponents.size == primes.values.size
+  tested claim every division in result {
+    @tried.has(division) and vanishes(primes, division, comma)
+  }
+
+  tested claim every division in @tried.list() {
+    if vanishes(primes, division, comma) { result.has(division) }
+  }
+
   var found = List<Division>()
   @tried.each_in(0, finest_that_may_erase(primes, comma) + 1, division => {
     if erases(primes, division, comma) { found.push(division) }
