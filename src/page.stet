@@ -1,5 +1,4 @@
 // Collects ASCII output, with room to spare so that a number is copied in one piece.
-import hint
 
 const spare = 32
 
@@ -19,10 +18,7 @@ inline fn Page.room(edit self) -> edit [u8] {
   @buffer[@size..@size + spare]
 }
 
-fn Page.grow(edit self, size: Size) {
-  hint.no_inline()
-  @reserve(max(size + size / 2, 2000))
-}
+fn Page.grow(edit self, size: Size) { @reserve(max(size + size / 2, 2000)) }
 
 pub fn Page.add(edit self, text: Str) {
   if @size + text.size > @buffer.size { @grow(@size + text.size) }

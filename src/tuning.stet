@@ -1,5 +1,4 @@
 // An equal division of the octave, and what it does to pure intervals.
-import hint
 import ./measure
 import ./primes { Primes, short_log_bits }
 import ./ratio { Ratio }
@@ -44,7 +43,6 @@ pub inline fn nearest_step(primes: Primes, position: Size, division: Division) -
 }
 
 fn nearest_step_by_all_digits(primes: Primes, position: Size, division: Division) -> Int {
-  hint.no_inline()
   var half_steps = List.filled(primes.values.size, 0)
   half_steps[position] = 2 * division
   (measure.whole_octaves(half_steps, primes) + 1) / 2

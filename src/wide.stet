@@ -3,7 +3,6 @@
 // Those steps divide exactly, and their results have a known bound. So they can be worked out
 // modulo a power of two that's past the bound, where a division is just a multiplication and the
 // top half of each product is never needed. It's the caller's job to ask for enough digits.
-import hint
 import ./logarithm { Digit, digit_bits }
 
 const digit_mask = (1 << digit_bits) - 1
@@ -90,7 +89,6 @@ pub inline fn Wide.subtract_multiple<room>(edit self, times: i32, other: Wide<ro
 }
 
 fn Wide.subtract_large_multiple<room>(edit self, times: i32, other: Wide<room>) {
-  hint.no_inline()
   var carry = i128(0)
   for place in 0..room {
     sum = carry + @digits[place] - i128(times) * other.digits[place]
@@ -131,7 +129,6 @@ pub fn Divisor.set<room>(edit self, n: Wide<room>) {
 
 // Divides by as many whole digits as these bits make.
 fn drop_lowest<room>(edit digits: [Digit; room], bits: Size) {
-  hint.no_inline()
   count = bits / digit_bits
   sign = (signed(digits[room - 1]) >> 63) & digit_mask
   for place in 0..room {
@@ -159,7 +156,6 @@ pub fn Factor.set<room>(
 ) {
   require count <= room
 
-  hint.no_inline()
   if room > short_room { return @divide_long(is_negated, n, divisor, count) }
   match count {
     0..=2 => divide<room, 2>(edit self, is_negated, n, divisor)
@@ -226,7 +222,6 @@ pub simd fn Wide.combine<room>(
 ) {
   require 1 <= count <= room
 
-  hint.no_inline()
   offset = divisor.offset
   if room > short_room {
     @add_long_products(p, q, other, offset, count)
