@@ -4,6 +4,7 @@
 - **Is 2 always one of the primes?** The spec divides the octave and sets octaves aside, so 2 is added if it's left out.
 - **How small is a comma?** The spec says "tiny". The search lists gaps under 100 cents.
 - **When does a comma vanish?** Here, when it comes to no steps with each prime tuned to its nearest step. Tunings that use a prime's second-nearest step aren't tried.
+- **May leading bits settle an exact check?** Here they may, if the conditions hold for every value within their error. LLL itself keeps exact integers, and compares them the same way. Whatever is left open is redone in integers of any size.
 
 ## Rules that must always hold
 1. The reduced basis spans the same lattice as the original.

@@ -68,17 +68,35 @@ from C.
 - In pure intervals, a loop's roots go from 1/1 to exactly the comma. Octaves aside, each move is by
   one prime over another, and the moves add up to the comma.
 - In its own tuning, a loop's last root is on the very step of its first.
-- Of the divisions tried, the ones offered for a comma are exactly those where it comes to no steps.
-  Finding each prime's nearest step is only tested.
 
 **Checked as it runs:**
-- Every reduced basis is checked, exactly, to span the original lattice and to meet the LLL
-  conditions for delta = 99/100. The check is itself tested against textbook fractions. LLL may
-  still miss the very best comma.
-- Nothing overflows silently. The logarithms and the lattice use integers of any size, and all other
-  integer arithmetic is guarded. If an exponent outgrows 64 bits, the sweep stops and says where.
+- Every reduced basis is checked to span the original lattice and to meet the exact LLL conditions
+  for delta = 99/100. For up to eight primes, the leading bits of its dot products usually settle
+  that, with a bound on every error and no tolerance. If they don't, the check is done in integers
+  of any size. That check is tested against textbook fractions, and the quick one against it. LLL
+  may still miss the very best comma.
+- A loop is only built in a tuning that erases its comma.
+- Ordinary integer arithmetic is guarded, so it doesn't overflow silently. If an exponent outgrows
+  64 bits, the sweep stops and says where.
 
-**Only tested:** the logarithms and cents, which commas are listed, the ranking of divisions, that a
-loop can always be built, its chords and their shared notes, the scales, and all printing.
-test/output.py rechecks the printed tables and loops in Python's arithmetic. Over eight primes, 61
-weightings took 0.01 s and 451 took 0.1 s.
+**Only tested:**
+- That the divisions offered for a comma are exactly the tried ones where it comes to no steps, and
+  which of them are best.
+- That the quick reducer's fixed-width integers always have enough digits. It works modulo a power
+  of two that's past a bound on each result, and hands over to integers of any size if there's no
+  room. A slip there couldn't get a wrong basis past the check.
+- The logarithms and cents, each prime's nearest step, which commas are listed, that a loop can
+  always be built, its chords and their shared notes, the scales, and all printing.
+
+The tests compare each fast part with a plain version. test/output.py rechecks the printed tables
+and loops in Python's arithmetic.
+
+## Speed
+test/survey.py runs 330 sets of eight primes, each with 61 weightings and 1,200 divisions, and then
+one set with 451 weightings and 100,000 divisions. A run of the first kind took about 1 ms and
+0.7 MB, and the last about 20 ms and 1.2 MB. With more than eight primes, LLL runs in integers of
+any size, and 13 primes with 57 weightings took 40 ms.
+
+src/main.counts has the branch counts that guide the build. After a large change, take them again:
+
+    stet build --profile -- env PROGRAM=tmp/main test/survey.py
