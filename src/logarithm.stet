@@ -1,5 +1,15 @@
 // Base-2 logarithms in fixed point, to any number of bits, with integer arithmetic alone.
-import big { Integer, Nat }
+part proofs/logarithm
+
+import big { Integer, Nat, power }
+import ./powers { is_at_most_log }
+
+// Returns true if `log` is log2(n) times 2^fraction_bits, or is less than 2 below that.
+pub spec fn is_log(log: Int, n: Int, fraction_bits: Int) -> Bool {
+  log >= 0
+    and is_at_most_log(log, power(2, fraction_bits), n)
+    and not is_at_most_log(log + 2, power(2, fraction_bits), n)
+}
 
 // Each squaring below is cut to this many bits more than the result has. A cut moves the logarithm
 // by under 2^(1 - width), and each counts half as much as the last, so they come to under 1/64 of
@@ -9,6 +19,7 @@ const guard_bits = 8
 // Returns log2(n) times 2^fraction_bits. It's never too high, and is less than 2 too low.
 pub fn log2(n: Int, fraction_bits: Size) -> Integer {
   require n >= 1
+  claim is_log(result.value(), n, fraction_bits)
 
   whole_part = u64(n).bit_width() - 1
   width = fraction_bits + guard_bits
@@ -17,13 +28,18 @@ pub fn log2(n: Int, fraction_bits: Size) -> Integer {
   // logarithm, which brings the next bit in front of the point.
   var mantissa = Nat.from_u64(u64(n)).shl(width).shr(whole_part)
   var log = Integer.from_int(whole_part)
-  for _ in 0..fraction_bits {
+  proof first_mantissa(n, width, whole_part)
+  for done in 0..fraction_bits {
+    invariant is_mantissa(mantissa.value(), width, log.value(), n, done)
+
     square = mantissa.mul(mantissa)
     bit = Int(square.has_bit(2 * width + 1))
+    proof next_mantissa(mantissa.value(), width, log.value(), n, done, bit)
     mantissa = square.shr(width + bit)
     log = log.shl(1).add_int(bit)
   }
 
+  proof last_mantissa(mantissa.value(), width, log.value(), n, fraction_bits)
   log
 }
 
