@@ -2,7 +2,7 @@
 part proofs/logarithm
 
 import big { Integer, Nat, power }
-import ./powers { is_at_most_log }
+import ./powers { is_at_most_log, shift_is_quotient }
 
 // Returns true if `log` is log2(n) times 2^fraction_bits, or is less than 2 below that.
 pub spec fn is_log(log: Int, n: Int, fraction_bits: Int) -> Bool {
@@ -43,6 +43,43 @@ pub fn log2(n: Int, fraction_bits: Size) -> Integer {
   log
 }
 
+// A logarithm that's short enough to multiply by any division in one word.
+pub const short_log_bits = 40
+pub type ShortLog = Int where 0 <= it < 64 << short_log_bits
+
+// Takes the steps of `log2` in machine words.
+pub fn short_log(n: Int) -> ShortLog {
+  require n >= 1
+  claim is_log(result, n, short_log_bits)
+
+  whole_part = u64(n).bit_width() - 1
+  proof first_mantissa(n, short_width, whole_part)
+  proof shift_is_quotient(n << short_width, whole_part)
+  proof big.power_of_two_is_shift(short_width)
+  finish_short_log(n, Int((i128(n) << short_width) >> whole_part), whole_part, 0)
+}
+
+const short_width = short_log_bits + guard_bits
+
+// This isn't a loop, since the prover would unroll all 40 squarings in every caller.
+fn finish_short_log(n: Int, mantissa: Int, log: Int, done: Size) -> ShortLog {
+  proved require n >= 1 and done <= short_log_bits
+  proved require is_mantissa(mantissa, short_width, log, n, done)
+  claim is_log(result, n, short_log_bits)
+
+  if done == short_log_bits {
+    proof last_mantissa(mantissa, short_width, log, n, done)
+    return log
+  }
+
+  square = i128(mantissa) * mantissa
+  bit = Int(square >> (2 * short_width + 1)) % 2
+  proof shift_is_quotient(square, 2 * short_width + 1)
+  proof shift_is_quotient(square, short_width + bit)
+  proof next_mantissa(mantissa, short_width, log, n, done, bit)
+  finish_short_log(n, Int(square >> (short_width + bit)), 2 * log + bit, done + 1)
+}
+
 // A logarithm can also be written as digits, the highest first. The first has the whole part in its
 // top 6 bits.
 pub const digit_bits = 60
@@ -53,8 +90,29 @@ pub fn fraction_bits_in(digit_count: Int) -> Size {
   first_digit_fraction_bits + digit_bits * (digit_count - 1)
 }
 
-// Returns the first digits of log2(prime), with the same error as `log2` has.
+// The number that the first `count` digits make.
+pub spec fn leading_value(digits: [Digit], count: Int) -> Int {
+  claim result >= 0
+
+  if count <= 0 { return 0 }
+  leading_value(digits, count - 1) * (1 << digit_bits) + (digits.get(count - 1) else 0)
+}
+
+// Returns true if these are the first digits of log2(n), with the same error as `log2` has.
+pub spec fn are_log_digits(digits: [Digit], n: Int) -> Bool {
+  digits.size >= 1
+    and is_log(
+      leading_value(digits, digits.size),
+      n,
+      first_digit_fraction_bits + digit_bits * (digits.size - 1),
+    )
+}
+
 pub fn digits(prime: Int, count: Size) -> List<Digit> {
+  require count >= 1
+  claim result.size == count
+  claim is_stored(prime) or are_log_digits(result, prime)
+
   if count <= stored_digits and stored_primes.find(prime) is some(position) {
     return copy stored_logs[position * stored_digits..][..count]
   }
@@ -63,11 +121,24 @@ pub fn digits(prime: Int, count: Size) -> List<Digit> {
 }
 
 fn computed_digits(prime: Int, count: Size) -> List<Digit> {
+  require prime >= 1, count >= 1
+  claim result.size == count and are_log_digits(result, prime)
+
   log = log2(prime, fraction_bits_in(count)).magnitude
-  List.filled_by(count, place => {
+  proof log_is_short(log.value(), prime, fraction_bits_in(count))
+  var found = List<Digit>()
+  for place in 0..count {
+    invariant found.size == place
+    invariant leading_value(found, place) == log.value() / power(2, digit_bits * (count - place))
+
     digit = log.shr(digit_bits * (count - 1 - place)).low_bits(digit_bits)
-    Digit(digit.to_u64() else panic("it has 60 bits"))
-  })
+    spec before = found
+    found.push(Digit(digit.to_u64() else panic("it has 60 bits")))
+    proof same_leading_digits(before, found, place)
+    proof next_digit(log.value(), digit_bits * (count - 1 - place))
+  }
+
+  found
 }
 
 // Nearly all music keeps to these primes, so their logarithms are computed as the program is built,
@@ -77,3 +148,6 @@ const stored_digits = 21
 
 const stored_logs: List<Digit> =
   stored_primes.flat_map(prime => computed_digits(prime, stored_digits))
+
+// A proof sees a constant's value and not how it was made, so it can't vouch for stored digits.
+pub fn is_stored(prime: Int) -> Bool { stored_primes.has(prime) }

@@ -31,6 +31,11 @@ test "a stored logarithm has the digits that a fresh one would, but for the last
   expect 0 <= stored[count - 1] - fresh[count - 1] <= 1
 }
 
+test "a short logarithm is the long one's first bits, or 1 less" (n: Positive) {
+  long = log2(n, 2 * short_log_bits).shr(short_log_bits).to_int() else panic("it has 46 bits")
+  expect 0 <= long - short_log(n) <= 1
+}
+
 test "digits begin with the whole part" {
   expect digits(2, 2) == [1 << 54, 0]
   expect digits(3, 2) == [0x65_7006_8e7e_f5a1, 0xe7e_802c_4828_1a2e]

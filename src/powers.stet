@@ -59,3 +59,11 @@ pub proof fn smaller_fraction(c: Int, d: Int, a: Int, b: Int, n: Int) {
   unfold is_at_most_log(c * b, d * b, n)
   big.power_of_two_is_monotonic(c * b, a * d)
 }
+
+pub proof fn shift_is_quotient(n: Int, count: Int) {
+  require n >= 0, count >= 0
+  claim 1 << count == power(2, count) and n >> count == n / power(2, count)
+
+  powers_agree(2, count)
+  shift_is_power(count)
+}

@@ -1,12 +1,10 @@
 // The primes that a composer's intervals are made from.
 import big { Integer }
-import ./logarithm { Digit, digit_bits, first_digit_fraction_bits }
+import ./logarithm {
+  Digit, ShortLog, are_log_digits, digit_bits, is_log, leading_value, short_log_bits,
+}
 
 const usual_log_digits = 4
-
-// A logarithm that's short enough to multiply by any division in one word. It's under 2 too low.
-pub const short_log_bits = 40
-pub type ShortLog = Int where 0 <= it < 64 << short_log_bits
 
 // Distinct primes in rising order. The first is always 2, the octave, and there's at least one
 // more.
@@ -18,6 +16,19 @@ pub type Primes {
   // log_digits[place][i] is a digit of the logarithm of prime i, and place 0 is the highest.
   pub readonly log_digits: List<List<Digit>>,
 } where values.size >= 2, float_logs.size == values.size, short_logs.size == values.size
+  claim every prime in @values { prime >= 2 }
+  claim @log_digits.size >= 1 and every row in @log_digits { row.size == @values.size }
+
+  // Each logarithm is never too high, and is under 2 too low in its last place.
+  claim every i, prime in @values { is_log(@short_logs[i], prime, short_log_bits) }
+  claim every i, prime in @values {
+    logarithm.is_stored(prime) or are_log_digits(digits_at(@log_digits, i), prime)
+  }
+
+// The digits of one prime's logarithm.
+pub spec fn digits_at(log_digits: [List<Digit>], position: Int) -> [Digit] {
+  log_digits.map(row => row.get(position) else 0)
+}
 
 pub type PrimesError = not_prime(Int) | only_the_octave
 
@@ -36,16 +47,23 @@ pub fn Primes.new(numbers: [Int]) -> Primes {
 
 // Returns the same primes, with at least this many more bits in each logarithm.
 pub fn Primes.widened(self, more_bits: Size) -> Primes {
+  claim result.values == @values
+
   with_logs(@values, @log_digits.size + more_bits.ceil_div(digit_bits))
 }
 
 fn with_logs(values: [Int], digit_count: Size) -> Primes {
+  proved require digit_count >= 1 and every prime in values { prime >= 2 }
+  claim result.values == values
+
   logs = values.map(prime => logarithm.digits(prime, digit_count))
+  log_digits = List.filled_by(digit_count, place => logs.map(log => log[place]))
+  prove every i, log in logs { digits_at(log_digits, i) == log }
   Primes {
     values,
     float_logs: values.map(prime => F64(prime).log2()),
-    short_logs: logs.map(log => log[0] >> (first_digit_fraction_bits - short_log_bits)),
-    log_digits: List.filled_by(digit_count, place => logs.map(log => log[place])),
+    short_logs: values.map(prime => logarithm.short_log(prime)),
+    log_digits,
   }
 }
 
@@ -53,8 +71,16 @@ pub fn Primes.log_bits(self) -> Size { logarithm.fraction_bits_in(@log_digits.si
 
 // The logarithm of the prime at this position, with `log_bits` bits after the point.
 pub fn Primes.log(self, position: Size) -> Integer {
+  claim result.value() == leading_value(digits_at(@log_digits, position), @log_digits.size)
+
   var log = Integer.from_int(0)
-  for digits in @log_digits { log = log.shl(digit_bits).add_int(digits[position]) }
+  proof big.power_of_two_is_shift(digit_bits)
+  for place, digits in @log_digits {
+    invariant log.value() == leading_value(digits_at(@log_digits, position), place)
+
+    log = log.shl(digit_bits).add_int(digits[position])
+  }
+
   log
 }
 

@@ -1,6 +1,7 @@
 // An equal division of the octave, and what it does to pure intervals.
+import ./logarithm { short_log_bits }
 import ./measure
-import ./primes { Primes, short_log_bits }
+import ./primes { Primes }
 import ./ratio { Ratio }
 
 // Fewer steps than this hardly make a scale.

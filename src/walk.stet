@@ -4,7 +4,8 @@
 // one more. So a comma's steps grow by one of a few amounts, which a table can hold, and each
 // division costs an addition where a dot product would take a multiplication for each prime.
 import masks
-import ./primes { Primes, short_log_bits }
+import ./logarithm { short_log_bits }
+import ./primes { Primes }
 import ./tuning { Division, fewest_steps, nearest_step }
 
 // One for the octave, and one for each bit of a byte.

@@ -110,3 +110,50 @@ proof fn last_mantissa(mantissa: Int, width: Int, log: Int, n: Int, done: Int) {
   unfold is_at_most_log(log, power(2, done), n)
   unfold is_at_most_log(log + 2, power(2, done), n)
 }
+
+// The logarithm of an Int is under 64.
+proof fn log_is_short(log: Int, n: Int, fraction_bits: Int) {
+  require 1 <= n < 1 << 63, fraction_bits >= 0, is_log(log, n, fraction_bits)
+  claim log / power(2, fraction_bits + 6) == 0
+
+  big.exponents_add(2, fraction_bits, 6)
+  big.power_of_two_is_shift(6)
+  big.power_of_two_is_shift(64)
+  unfold is_at_most_log(64, 1, n)
+  prove not is_at_most_log(64, 1, n)
+  if log >= 64 * power(2, fraction_bits) {
+    powers.smaller_fraction(64, 1, log, power(2, fraction_bits), n)
+  }
+}
+
+proof fn next_digit(log: Int, below: Int) {
+  require log >= 0, below >= 0
+  claim log / power(2, below)
+    == log / power(2, below + digit_bits) * (1 << digit_bits)
+      + log / power(2, below) % power(2, digit_bits)
+
+  big.exponents_add(2, below, digit_bits)
+  big.power_of_two_is_shift(digit_bits)
+  big.division_by_product(log, power(2, below), power(2, digit_bits))
+}
+
+pub proof fn same_leading_digits(a: [Digit], b: [Digit], count: Int) {
+  require count <= a.size, count <= b.size, every place in 0..count { a[place] == b[place] }
+  claim leading_value(a, count) == leading_value(b, count)
+}
+
+// The first digits of a number are its quotient by the place value of the last of them.
+pub proof fn leading_is_quotient(digits: [Digit], count: Int, total: Int) {
+  require 0 <= count <= total
+  decreases total - count
+  claim leading_value(digits, count)
+    == leading_value(digits, total) / power(2, digit_bits * (total - count))
+
+  if count < total {
+    leading_is_quotient(digits, count + 1, total)
+    below = digit_bits * (total - count - 1)
+    big.exponents_add(2, below, digit_bits)
+    big.power_of_two_is_shift(digit_bits)
+    big.division_by_product(leading_value(digits, total), power(2, below), power(2, digit_bits))
+  }
+}
