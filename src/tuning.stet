@@ -1,5 +1,9 @@
 // An equal division of the octave, and what it does to pure intervals.
-import ./logarithm { short_log_bits }
+part proofs/tuning
+
+import big { Integer, power }
+import ./logarithm { is_log, log2, short_log_bits }
+import ./powers { is_at_most_log, smaller_fraction }
 import ./measure
 import ./primes { Primes }
 import ./ratio { Ratio }
@@ -21,6 +25,8 @@ pub type Tuning {
 }
 
 pub fn Tuning.new(primes: Primes, division: Division) -> Tuning {
+  claim result.division == division and result.prime_steps == nearest_steps(primes.values, division)
+
   prime_steps = List.filled_by(primes.values.size, i => nearest_step(primes, i, division))
 
   // An error in steps is the gap in octaves between that many octaves and `division` of the prime.
@@ -34,19 +40,55 @@ pub fn Tuning.new(primes: Primes, division: Division) -> Tuning {
   Tuning { division, prime_steps, prime_errors }
 }
 
+// The whole number that's nearest to division * log2(prime). A number's bit size is its logarithm
+// rounded down, plus 1, so halving the size of prime^(2 * division) rounds to the nearest.
+pub spec fn nearest(prime: Int, division: Int) -> Int {
+  opaque
+  big.bit_size(power(prime, 2 * division)) / 2
+}
+
+pub spec fn nearest_steps(primes: [Int], division: Int) -> [Int] {
+  primes.map(prime => nearest(prime, division))
+}
+
 // The step that's nearest to the prime at this position.
 pub inline fn nearest_step(primes: Primes, position: Size, division: Division) -> Int {
+  claim result == nearest(primes.values[position], division)
+
   // The short logarithm decides, unless its error could carry into the step.
   unit = 1 << short_log_bits
   steps = primes.short_logs[position] * division + unit / 2
-  if (steps & (unit - 1)) < unit - 2 * most_steps { return steps >> short_log_bits }
+  if (steps & (unit - 1)) < unit - 2 * most_steps {
+    proof short_log_settles(primes.short_logs[position], primes.values[position], division)
+    return steps >> short_log_bits
+  }
+
   nearest_step_by_all_digits(primes, position, division)
 }
 
 fn nearest_step_by_all_digits(primes: Primes, position: Size, division: Division) -> Int {
-  var half_steps = List.filled(primes.values.size, 0)
-  half_steps[position] = 2 * division
-  (measure.whole_octaves(half_steps, primes) + 1) / 2
+  claim result == nearest(primes.values[position], division)
+
+  // Stored digits aren't proved, and the primes that have them almost never get here.
+  (prime, bits) = (primes.values[position], primes.log_bits())
+  log = if logarithm.is_stored(prime) { log2(prime, bits) } else { primes.log(position) }
+  nearest_step_by_log(prime, division, log, bits)
+}
+
+// Takes more bits until both ends of the logarithm's error fall in the same half step. No prime is
+// exactly halfway between two steps, so they always do.
+fn nearest_step_by_log(prime: Int, division: Division, log: Integer, bits: Size) -> Int {
+  proved require prime >= 2 and is_log(log.value(), prime, bits)
+  claim result == nearest(prime, division)
+
+  least = log.mul_int(2 * division).shr(bits).to_int() else panic("a prime is under 64 octaves")
+  most = log.add_int(2).mul_int(2 * division).shr(bits)
+  if most.to_int() != least {
+    return nearest_step_by_log(prime, division, log2(prime, 2 * bits), 2 * bits)
+  }
+
+  proof half_step_settles(log.value(), bits, prime, division, least)
+  (least + 1) / 2
 }
 
 // How many steps a pure interval becomes, in exact arithmetic.

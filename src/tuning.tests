@@ -27,3 +27,9 @@ test "steps that would wrap to zero in 64 bits don't count as vanishing" {
   expect tuning.steps(Ratio { exponents: [1 << 60, 0] }) == i128(1) << 64
   expect not tuning.erases(Ratio { exponents: [1 << 60, 0] })
 }
+
+test "a logarithm that's too short to settle a step is made longer" (division: Division) {
+  prime = each(plain_tunings.awkward_primes)
+  expect nearest_step_by_log(prime, division, log2(prime, 8), 8)
+    == plain_tunings.tune(Primes([prime]), division).steps[1]
+}
