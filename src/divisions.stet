@@ -5,7 +5,10 @@ import ./commas { Comma }
 import ./primes { Primes }
 import ./ranking { Grade, Grader }
 import ./ratio { Ratio }
-import ./tuning { Division, Tuning, fewest_steps, most_steps, nearest_step }
+import ./step_bounds
+import ./tuning {
+  Division, fewest_steps, most_steps, nearest_step, nearest_steps, tempered_by_first, vanishes,
+}
 import ./walk { Walk }
 
 pub type Divisions {
@@ -62,14 +65,14 @@ fn repeats(primes: Primes, division: Division, factor: Int) -> Bool {
   }
 }
 
-// Returns true if the comma comes to no steps, in exact arithmetic.
-spec fn vanishes(primes: Primes, division: Division, comma: Ratio) -> Bool {
-  tuning.tempered(Tuning(primes, division).prime_steps, comma.exponents) == 0
-}
-
 inline fn erases(primes: Primes, division: Division, comma: Ratio) -> Bool {
+  require comma.exponents.size == primes.values.size
+  claim result == vanishes(primes.values, division, comma.exponents)
+
   var total = i128(0)
   for i, exponent in comma.exponents {
+    invariant total == tempered_by_first(nearest_steps(primes.values, division), comma.exponents, i)
+
     if exponent != 0 { total += i128(exponent) * nearest_step(primes, i, division) }
   }
 
@@ -79,28 +82,31 @@ inline fn erases(primes: Primes, division: Division, comma: Ratio) -> Bool {
 // Returns all that erase the comma, best first.
 pub fn Divisions.erasing(self, primes: Primes, comma: Ratio) -> List<Division> {
   require comma.exponents.size == primes.values.size
-  tested claim every division in result {
-    @tried.has(division) and vanishes(primes, division, comma)
+  claim every division in result {
+    @tried.has(division) and vanishes(primes.values, division, comma.exponents)
   }
 
-  tested claim every division in @tried.list() {
-    if vanishes(primes, division, comma) { result.has(division) }
+  claim every division in fewest_steps..=most_steps {
+    if @tried.has(division) and vanishes(primes.values, division, comma.exponents) {
+      result.has(division)
+    }
   }
 
-  var found = List<Division>()
-  @tried.each_in(0, finest_that_may_erase(primes, comma) + 1, division => {
+  finest = step_bounds.finest_that_may_erase(primes, comma)
+  var found = List<Division>(), next = fewest_steps
+  while @tried.first_from(next) is some(division) and division <= finest {
+    invariant fewest_steps <= next <= most_steps + 1
+    invariant every earlier in fewest_steps..next {
+      if @tried.has(earlier) and vanishes(primes.values, earlier, comma.exponents) {
+        found.has(earlier)
+      }
+    }
+
     if erases(primes, division, comma) { found.push(division) }
-  })
+    next = division + 1
+  }
 
   ranking.best_first(found, primes)
-}
-
-// Each odd prime is off by at most half a step, so a comma can't vanish once it's more steps than
-// all of those together. The extra step is far more than the floats are off by.
-fn finest_that_may_erase(primes: Primes, comma: Ratio) -> Size {
-  most_off = comma.exponents[1..].sum(exponent => F64(exponent).abs()) / 2.0
-  finest = most_off * 1200.0 / comma.cents(primes).abs() + 1.0
-  if finest < F64(most_steps) { finest.to_int_clamped(0, most_steps) } else { most_steps }
 }
 
 const best_count = 3
@@ -130,7 +136,7 @@ pub fn Divisions.best_erasing(self, primes: Primes, found: [Comma]) -> List<Best
   var best = List.filled(found.size, Best {})
   var waiting = List.filled_by(found.size, i => Size(i))
   var low_steps = List.filled(primes.values.size, [u16(0); batch_size])
-  is_short = found.map(comma => has_few_steps(comma))
+  is_short = found.map(comma => step_bounds.has_few_steps(primes, comma.ratio))
   for batch in @shortlist.chunks(batch_size) {
     if waiting.is_empty() { break }
     for i, edit row in low_steps { fill_low_steps(edit row, primes, i, batch) }
@@ -172,12 +178,6 @@ fn Divisions.search_all(self, primes: Primes, found: [Comma], waiting: [Size], e
       }
     }
   }
-}
-
-// Returns true if the comma is under 2^16 steps in every division, so that the low bits are all.
-// Its size then comes to under a twelfth of the division, and its primes' errors to under 50,000.
-fn has_few_steps(comma: Comma) -> Bool {
-  comma.cents < 100.0 and comma.ratio.exponents.sum(exponent => F64(exponent).abs()) < 100_000.0
 }
 
 const batch_size = 64

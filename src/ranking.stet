@@ -28,6 +28,8 @@ pub fn Grader.new(primes: Primes) -> Grader {
 }
 
 pub inline fn Grader.grade(self, primes: Primes, division: Division) -> Grade {
+  claim graded(result) == division
+
   // Whole steps wrap away, which leaves each prime's distance from its nearest step.
   var worst = 0
   for fraction in @fractions {
@@ -49,7 +51,14 @@ fn is_too_far(error: Int, primes: Primes, division: Division) -> Bool {
   }
 }
 
-pub fn division_of(grade: Grade) -> Division { Division(grade & ((1 << division_bits) - 1)) }
+pub fn division_of(grade: Grade) -> Division {
+  claim result == graded(grade)
+
+  Division(grade & ((1 << division_bits) - 1))
+}
+
+// The same, for any bits at all.
+pub spec fn graded(grade: Grade) -> Int { Int(grade) % (1 << division_bits) }
 
 // Returns false if some prime is off by over a quarter of a step.
 pub fn may_be_within_a_quarter_step(grade: Grade) -> Bool {
@@ -62,6 +71,10 @@ pub fn is_clearly_worse(grade: Grade, other: Grade) -> Bool {
 }
 
 pub fn best_first(divisions: [Division], primes: Primes) -> List<Division> {
+  claim result.size == divisions.size
+  claim every division in result { divisions.has(division) }
+  claim every division in divisions { result.has(division) }
+
   grader = Grader(primes)
   var grades = divisions.map(division => grader.grade(primes, division))
   sort(edit grades, primes)
@@ -70,6 +83,8 @@ pub fn best_first(divisions: [Division], primes: Primes) -> List<Division> {
 
 // Puts the best first.
 pub fn sort(edit grades: [Grade], primes: Primes) {
+  claim is_permutation(grades, old grades)
+
   numbers.sort_u64s(edit grades)
   var start = 0
   for end in 1..=grades.size {
@@ -80,7 +95,12 @@ pub fn sort(edit grades: [Grade], primes: Primes) {
 }
 
 fn sort_exactly(edit grades: [Grade], primes: Primes) {
+  claim is_permutation(grades, old grades)
+
   var ranked = grades.map(grade => (Tuning(primes, division_of(grade)).rank(), grade))
+  spec unsorted = ranked
+  prove unsorted.map(pair => pair.1) == grades
   ranked.sort()
-  for i, (_, grade) in ranked { grades[i] = grade }
+  proof permutation_map(ranked, unsorted, pair => pair.1)
+  grades.copy_from(ranked.map(pair => pair.1))
 }

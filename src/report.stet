@@ -6,10 +6,12 @@ import ./page { Page }
 import ./primes { Primes }
 import ./pump { Pump }
 import ./ratio { Ratio }
-import ./tuning { Division, Tuning }
+import ./tuning { Division, Tuning, nearest_steps, vanishes }
 
 // Introduces a comma, with the divisions that erase it.
 pub fn add_heading(edit page: Page, primes: Primes, comma: Ratio, erasing: [Division]) {
+  proved require every division in erasing { vanishes(primes.values, division, comma.exponents) }
+
   powers = if comma.terms(primes) is none { "" } else { " = {comma.factors(primes)}" }
   page.add("The comma {comma.name(primes)}{powers} is ")
   Gap(comma.cents(primes).abs()).add_to(edit page)
@@ -26,6 +28,10 @@ pub fn add_heading(edit page: Page, primes: Primes, comma: Ratio, erasing: [Divi
 
 // One tuning: its primes, the scale that the loop needs, and the loop.
 pub fn add_scale_and_loop(edit page: Page, primes: Primes, pump: Pump, equal: Tuning) {
+  // No scale is printed for a comma that it doesn't erase.
+  proved require equal.prime_steps == nearest_steps(primes.values, equal.division)
+  proved require vanishes(primes.values, equal.division, pump.comma().exponents)
+
   chords = harmony.arrange(pump, primes, equal)
   page.add("\n== {equal.division} equal steps of {equal.cents(1.0).to_fixed(3)} cents ==\n\n")
   add_primes(edit page, primes, equal)

@@ -51,6 +51,10 @@ pub spec fn nearest_steps(primes: [Int], division: Int) -> [Int] {
   primes.map(prime => nearest(prime, division))
 }
 
+// How far a prime's nearest step can be from its short logarithm: half a step, and that logarithm's
+// own error. A step is 2^short_log_bits here.
+pub const prime_slack = (1 << short_log_bits) / 2 + 2 * most_steps
+
 // The step that's nearest to the prime at this position.
 pub inline fn nearest_step(primes: Primes, position: Size, division: Division) -> Int {
   claim result == nearest(primes.values[position], division)
@@ -93,7 +97,19 @@ fn nearest_step_by_log(prime: Int, division: Division, log: Integer, bits: Size)
 
 // How many steps a pure interval becomes, in exact arithmetic.
 pub spec fn tempered(prime_steps: [Int], exponents: [Int]) -> Int {
-  range_list(0, min(prime_steps.size, exponents.size)).sum(i => prime_steps[i] * exponents[i])
+  tempered_by_first(prime_steps, exponents, min(prime_steps.size, exponents.size))
+}
+
+// The part of that which comes from the first `count` primes.
+pub spec fn tempered_by_first(prime_steps: [Int], exponents: [Int], count: Int) -> Int {
+  require 0 <= count <= min(prime_steps.size, exponents.size)
+
+  range_list(0, count).sum(i => prime_steps[i] * exponents[i])
+}
+
+// Returns true if the interval comes to no steps, with each prime at its nearest.
+pub spec fn vanishes(primes: [Int], division: Int, exponents: [Int]) -> Bool {
+  tempered(nearest_steps(primes, division), exponents) == 0
 }
 
 pub fn Tuning.steps(self, ratio: Ratio) -> i128 {

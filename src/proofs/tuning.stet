@@ -69,3 +69,21 @@ proof fn short_log_settles(log: Int, prime: Int, division: Division) {
   mul_nonnegative(log, division)
   log_settles(log, short_log_bits, prime, division, (log * division + unit / 2) / unit)
 }
+
+pub proof fn nearest_is_near_short_log(log: Int, prime: Int, division: Division) {
+  require prime >= 1, is_log(log, prime, short_log_bits)
+  claim (nearest(prime, division) * (1 << short_log_bits) - division * log).abs() <= prime_slack
+
+  (steps, unit) = (nearest(prime, division), 1 << short_log_bits)
+  unfold nearest(prime, division)
+  big.power_of_two_is_shift(short_log_bits)
+  nearest_is_within_half(prime, division, steps)
+  if (2 * steps + 1) * unit <= log * (2 * division) {
+    smaller_fraction(2 * steps + 1, 2 * division, log, unit, prime)
+  }
+
+  mul_nonnegative(log, division)
+  if (log + 2) * (2 * division) <= (2 * steps - 1) * unit {
+    smaller_fraction(log + 2, unit, 2 * steps - 1, 2 * division, prime)
+  }
+}
