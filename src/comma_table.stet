@@ -4,9 +4,17 @@ import ./divisions { Best }
 import ./gap { Gap }
 import ./page { Page, digit_count, piece_size, write_number }
 import ./primes { Primes }
+import ./tuning { vanishes }
 
 // Adds the table to the page. It calls `print` along the way, which has to empty the page.
 pub fn write(edit page: Page, primes: Primes, commas: [Comma], best: [Best], print: fn(edit Page)) {
+  proved require best.size == commas.size
+  proved require every i, comma in commas {
+    every division in best[i].divisions() {
+      vanishes(primes.values, division, comma.ratio.exponents)
+    }
+  }
+
   gaps = commas.map(comma => Gap(comma.cents))
   var fractions = List<(i128, i128)>()  // The commas are simplest first, so these lead.
   for comma in commas { fractions.push(comma.ratio.terms(primes) else break) }

@@ -1,9 +1,11 @@
 // The equal divisions that are tried, and which of them erase a comma.
+part proofs/divisions
+
 import bitset { BitSet }
 import masks
 import ./commas { Comma }
 import ./primes { Primes }
-import ./ranking { Grade, Grader }
+import ./ranking { Grade, Grader, graded }
 import ./ratio { Ratio }
 import ./step_bounds
 import ./tuning {
@@ -15,6 +17,7 @@ pub type Divisions {
   tried: BitSet,
   shortlist: List<Division>,  // The best of them, with the best first.
 }
+  claim every division in @shortlist { @tried.has(division) }
 
 // Most commas vanish three times among this many, and a walk finds the rest.
 const usual_shortlist = 2048
@@ -36,6 +39,8 @@ fn Divisions.with_shortlist(primes: Primes, most: Division, length: Size) -> Div
   _ = tried.add_range(fewest_steps, most + 1)
   grades.reserve_exact(min(most, 2 * length))
   for division in fewest_steps..=most {
+    invariant every grade in grades { graded(grade) < division and tried.has(graded(grade)) }
+
     if not tried.has(division) { continue }
     grade = grader.grade(primes, division)
     if not ranking.is_clearly_worse(grade, last_kept) { grades.push(grade) }
@@ -48,6 +53,8 @@ fn Divisions.with_shortlist(primes: Primes, most: Division, length: Size) -> Div
     // A multiple of a division has that multiple of its errors, until one passes half a step.
     if not ranking.may_be_within_a_quarter_step(grade) { continue }
     for factor in 2..=most / division {
+      invariant every kept in grades { tried.has(graded(kept)) }
+
       if not repeats(primes, division, factor) { break }
       tried.remove(factor * division)
     }
@@ -114,11 +121,15 @@ const best_count = 3
 // The best few divisions that erase a comma, best first.
 pub type Best { found: [Division; best_count] = [most_steps; best_count], size: Size = 0 }
   where size <= best_count
+  claim every place in @size..best_count { @found[place] == most_steps }
 
 pub fn Best.divisions(self) -> [Division] { @found[..@size] }
 
 // Its first places have the same divisions.
 pub fn Best.smallest_first(self) -> [Division; best_count] {
+  claim every division in result[..@size] { @divisions().has(division) }
+  claim every division in @divisions() { result[..@size].has(division) }
+
   [a, b, c] = @found
   [min(min(a, b), c), max(min(a, b), min(max(a, b), c)), max(max(a, b), c)]
 }
@@ -127,30 +138,45 @@ pub fn Best.is_empty(self) -> Bool { @size == 0 }
 fn Best.is_full(self) -> Bool { @size == best_count }
 
 fn Best.add(edit self, division: Division) {
+  claim @divisions() == (old self).divisions() + [division]
+
   @found[@size] = division
   @size += 1
 }
 
+fn Best.of(divisions: [Division], primes: Primes) -> Best {
+  claim every division in result.divisions() { divisions.has(division) }
+
+  var best = Best {}
+  for division in ranking.best_first(divisions, primes).first_items(best_count) {
+    best.add(division)
+  }
+
+  best
+}
+
 // Returns one for each comma.
 pub fn Divisions.best_erasing(self, primes: Primes, found: [Comma]) -> List<Best> {
+  claim result.size == found.size
+  claim every i, comma in found { @all_erase(result[i], primes, comma.ratio) }
+
   var best = List.filled(found.size, Best {})
   var waiting = List.filled_by(found.size, i => Size(i))
   var low_steps = List.filled(primes.values.size, [u16(0); batch_size])
   is_short = found.map(comma => step_bounds.has_few_steps(primes, comma.ratio))
-  for batch in @shortlist.chunks(batch_size) {
-    if waiting.is_empty() { break }
-    for i, edit row in low_steps { fill_low_steps(edit row, primes, i, batch) }
-    waiting.retain(i => {
-      comma = found[i].ratio
-      edit its_best = best[i]
-      var lanes = may_erase(low_steps, comma.exponents)
-      while lanes != 0 and not its_best.is_full() {
-        division = batch.get(masks.first_set_bit(lanes)) else break
-        if is_short[i] or erases(primes, division, comma) { its_best.add(division) }
-        lanes = masks.clear_first_set_bit(lanes)
-      }
+  for start in 0..@shortlist.size by batch_size {
+    invariant best.size == found.size and low_steps.size == primes.values.size
+    invariant every i, comma in found { @all_erase(best[i], primes, comma.ratio) }
 
-      not its_best.is_full()
+    batch = @shortlist[start..].first_items(batch_size)
+    if waiting.is_empty() { break }
+    fill_low_steps(edit low_steps, primes, batch)
+    waiting.retain(i => {
+      invariant best.size == found.size
+      invariant every k, comma in found { @all_erase(best[k], primes, comma.ratio) }
+
+      @add_from_batch(edit best[i], primes, found[i].ratio, is_short[i], batch, low_steps)
+      not best[i].is_full()
     })
   }
 
@@ -158,44 +184,106 @@ pub fn Divisions.best_erasing(self, primes: Primes, found: [Comma]) -> List<Best
   best
 }
 
+// Returns true if each of these was tried, and erases the comma.
+pub spec fn Divisions.all_erase(self, best: Best, primes: Primes, comma: Ratio) -> Bool {
+  every division in best.divisions() {
+    @tried.has(division) and vanishes(primes.values, division, comma.exponents)
+  }
+}
+
+inline fn Divisions.add_from_batch(
+  self,
+  edit best: Best,
+  primes: Primes,
+  comma: Ratio,
+  is_short: Bool,
+  batch: [Division],
+  low_steps: [LowSteps],
+) {
+  proved require every division in batch { @tried.has(division) }
+  proved require are_low_steps(low_steps, primes.values, batch)
+  proved require if is_short { step_bounds.is_under_16_bits(primes.values, comma.exponents) }
+  proved require @all_erase(best, primes, comma)
+  claim @all_erase(best, primes, comma)
+
+  var lanes = may_erase(low_steps, comma.exponents)
+  while lanes != 0 and not best.is_full() {
+    invariant @all_erase(best, primes, comma)
+    invariant every lane in 0..batch_size {
+      if has_bit(lanes, lane) {
+        low_total(low_steps, comma.exponents, lane, low_steps.size) == 0
+      }
+    }
+
+    lane = masks.first_set_bit(lanes)
+    division = batch.get(lane) else break
+    proof low_total_is_steps(low_steps, primes.values, batch, comma.exponents, lane, low_steps.size)
+    if is_short or erases(primes, division, comma) { best.add(division) }
+    lanes = masks.clear_first_set_bit(lanes)
+  }
+}
+
 // Finds the best for the commas that the shortlist doesn't have enough for.
 fn Divisions.search_all(self, primes: Primes, found: [Comma], waiting: [Size], edit best: [Best]) {
+  proved require best.size == found.size
+  proved require every i, comma in found { @all_erase(best[i], primes, comma.ratio) }
+  claim every i, comma in found { @all_erase(best[i], primes, comma.ratio) }
+
   if waiting.is_empty() { return }
 
   path = Walk(primes, @tried.last() else panic("some were left off the shortlist"))
   for group in waiting.chunks(walk.group_size) {
+    invariant every i, comma in found { @all_erase(best[i], primes, comma.ratio) }
+
     var erasing = List.filled(group.size, List<Division>())
     path.each_candidate(primes, group.map(i => found[i].ratio.exponents[..]), (lane, division) => {
+      invariant erasing.size == group.size
+      invariant every k, divisions in erasing {
+        every each in divisions {
+          @tried.has(each) and vanishes(primes.values, each, found[group[k]].ratio.exponents)
+        }
+      }
+
       if @tried.has(division) and erases(primes, division, found[group[lane]].ratio) {
         erasing[lane].push(division)
       }
     })
 
     for lane, i in group {
-      best[i] = Best {}
-      for division in ranking.best_first(erasing[lane], primes).first_items(best_count) {
-        best[i].add(division)
-      }
+      invariant every k, comma in found { @all_erase(best[k], primes, comma.ratio) }
+
+      best[i] = Best.of(erasing[lane], primes)
     }
   }
 }
 
 const batch_size = 64
 
-fn fill_low_steps(edit row: [u16; batch_size], primes: Primes, position: Size, batch: [Division]) {
-  require position < primes.short_logs.size, batch.size <= batch_size
+// The low 16 bits of one prime's steps, in each division of a batch.
+type LowSteps = [u16; batch_size]
 
-  for lane, division in batch {
-    row[lane] = u16.wrap(nearest_step(primes, position, division))
+fn fill_low_steps(edit low_steps: [LowSteps], primes: Primes, batch: [Division]) {
+  require low_steps.size == primes.values.size, batch.size <= batch_size
+  claim are_low_steps(low_steps, primes.values, batch)
+
+  for i, edit row in low_steps {
+    for lane, division in batch { row[lane] = u16.wrap(nearest_step(primes, i, division)) }
   }
 }
 
 // Has a bit for each division of a batch in which the low 16 bits of the comma's steps are zero.
-simd fn may_erase(low_steps: [[u16; batch_size]], exponents: [Int]) -> u64 {
+simd fn may_erase(low_steps: [LowSteps], exponents: [Int]) -> u64 {
   require low_steps.size == exponents.size
+  claim every lane in 0..batch_size {
+    has_bit(result, lane) == (low_total(low_steps, exponents, lane, exponents.size) == 0)
+  }
 
   var totals = [u16(0); batch_size]
   for i, row in low_steps {
+    invariant every lane in 0..batch_size {
+      totals[lane] == low_total(low_steps, exponents, lane, i)
+    }
+
     exponent = u16.wrap(exponents[i])
     for lane in 0..batch_size { totals[lane] = totals[lane] +% row[lane] *% exponent }
   }
