@@ -11,6 +11,12 @@ pub data Move { up: Size, down: Size }
 pub type Pump { pub readonly moves: List<Move>, pub readonly roots: List<Ratio> }
   claim @roots.size == @moves.size + 1
   claim every exponent in @roots[0].exponents { exponent == 0 }
+  claim @moves.size >= 1
+    and every root in @roots { root.exponents.size == @roots[0].exponents.size }
+  claim every k, move in @moves {
+    max(move.up, move.down) < @roots[0].exponents.size
+      and leads(move, @roots[k].exponents, @roots[k + 1].exponents)
+  }
 
 pub fn Pump.comma(self) -> read Ratio { @roots[@moves.size] }
 
@@ -37,11 +43,8 @@ pub fn Pump.new(comma: Ratio, primes: Primes) -> Pump {
   require comma.exponents.size == primes.values.size
   require any prime in 1..comma.exponents.size { comma.exponents[prime] != 0 }
 
-  // In pure intervals, it goes from its start to exactly the comma, by its moves and by octaves.
+  // In pure intervals, it goes from its start to exactly the comma.
   claim result.roots[result.moves.size] == comma
-  claim every k, move in result.moves {
-    leads(move, result.roots[k].exponents, result.roots[k + 1].exponents)
-  }
 
   // The moves add up to the comma, octaves aside.
   claim every prime in 1..comma.exponents.size {

@@ -57,6 +57,9 @@ pub fn Ratio.of_prime(primes: Primes, position: Size) -> Ratio {
 }
 
 pub fn Ratio.times(self, other: Ratio) -> Ratio {
+  claim result.exponents.size == @exponents.size <= other.exponents.size
+  claim every i, exponent in result.exponents { exponent == @exponents[i] + other.exponents[i] }
+
   Ratio { exponents: List.filled_by(@exponents.size, i => @exponents[i] + other.exponents[i]) }
 }
 
