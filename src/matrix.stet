@@ -1,10 +1,14 @@
 // Vectors and matrices of integers of any size, which can't overflow.
 import big { Integer }
+import ./basis
 
 pub type Vector = List<Integer>
 
 // A list of rows. As a lattice's basis, each row is one vector.
 pub type Matrix = List<Vector>
+
+pub spec fn values(vector: [Integer]) -> [Int] { vector.map(entry => entry.value()) }
+pub spec fn row_values(rows: [Vector]) -> [List<Int>] { rows.map(row => values(row)) }
 
 pub fn zero() -> Integer { Integer.from_int(0) }
 pub fn one() -> Integer { Integer.from_int(1) }
@@ -17,9 +21,15 @@ pub fn identity(size: Size) -> Matrix {
 
 pub fn dot(a: [Integer], b: [Integer]) -> Integer {
   require a.size == b.size
+  claim result.value() == basis.dot(values(a), values(b))
 
   var sum = zero()
-  for i, entry in a { sum = sum.add(entry.mul(b[i])) }
+  for i, entry in a {
+    invariant sum.value() == basis.dot_of_first(values(a), values(b), i)
+
+    sum = sum.add(entry.mul(b[i]))
+  }
+
   sum
 }
 
@@ -43,6 +53,8 @@ pub fn product(left: [Vector], right: [Vector]) -> Matrix {
 
 // Divides where the algebra says that nothing is left over, and panics if that's wrong.
 pub fn exact_quotient(dividend: Integer, divisor: Integer) -> Integer {
+  claim result.value() * divisor.value() == dividend.value()
+
   division = dividend.div_rem_truncated(divisor) else panic("the divisor is a nonzero determinant")
   if not division.remainder.is_zero() { panic("the quotient is a determinant, so it's whole") }
   take division.quotient
