@@ -1,5 +1,6 @@
 // What the rules on a basis mean. It's all for claims, and none of it is built.
 part proofs/basis
+part proofs/spans
 
 pub spec fn dot(a: [Int], b: [Int]) -> Int { dot_of_first(a, b, a.size) }
 
@@ -11,8 +12,51 @@ pub spec fn dot_of_first(a: [Int], b: [Int], count: Int) -> Int {
 // A vector's entries go on as zeros.
 pub spec fn at(vector: [Int], position: Int) -> Int { vector.get(position) else 0 }
 
+pub spec fn width_of(rows: [List<Int>]) -> Int {
+  if rows.size == 0 { 0 } else { rows[0].size }
+}
+
 pub spec fn has_width(rows: [List<Int>], width: Int) -> Bool {
   every row in rows { row.size == width }
+}
+
+// The sum of the rows, each multiplied by its coefficient.
+pub spec fn combination(times: [Int], rows: [List<Int>], width: Int) -> [Int] {
+  range_list(0, width).map(column => combined(times, rows, column, rows.size))
+}
+
+// One entry of that, from the first `count` rows.
+pub spec fn combined(times: [Int], rows: [List<Int>], column: Int, count: Int) -> Int {
+  if not 0 < count <= rows.size { return 0 }
+  combined(times, rows, column, count - 1) + at(times, count - 1) * at(rows[count - 1], column)
+}
+
+pub spec fn product(left: [List<Int>], right: [List<Int>], width: Int) -> [List<Int>] {
+  left.map(times => combination(times, right, width))
+}
+
+spec data Mix { times: List<Int> }
+
+// Returns true if the point is a whole-number combination of the rows.
+spec fn is_in_lattice(point: [Int], rows: [List<Int>]) -> Bool {
+  opaque
+  any mix: Mix { point == combination(mix.times, rows, point.size) }
+}
+
+pub spec fn is_same_lattice(a: [List<Int>], b: [List<Int>]) -> Bool {
+  a.all(row => is_in_lattice(row, b)) and b.all(row => is_in_lattice(row, a))
+}
+
+// Returns true if a square transform can be undone in whole numbers. Taken as exponents, its rows
+// can then make each prime.
+pub spec fn is_invertible(transform: [List<Int>]) -> Bool {
+  opaque
+  has_width(transform, transform.size)
+    and every i in 0..transform.size { is_in_lattice(unit(i, transform.size), transform) }
+}
+
+pub spec fn unit(position: Int, size: Int) -> [Int] {
+  range_list(0, size).map(i => Int(i == position))
 }
 
 // Gram-Schmidt without fractions. This is the part of row i that's at right angles to the first k

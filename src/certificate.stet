@@ -3,7 +3,7 @@
 part proofs/certificate
 
 import big { Integer }
-import ./basis { gram }
+import ./basis { gram, width_of }
 import ./matrix { Matrix, Vector, row_values }
 
 // A reduced basis, and the whole-number combinations of the original rows that make its rows.

@@ -34,6 +34,13 @@ pub type Rank = Int where 2 <= it <= most_primes
 // Any past the last prime are zero.
 pub type Exponents = [Int; most_primes]
 
+// The part of a transform that's in use.
+pub spec fn square(transform: [Exponents], rank: Int) -> [List<Int>] {
+  require 0 <= rank <= min(transform.size, most_primes)
+
+  transform[..rank].map(row => row[..rank])
+}
+
 // A logarithm is under 64.
 type OwnEntry = i32 where 0 <= it < 1 << (6 + fraction_bits)
 type CutBits = Int where 1 <= it <= digit_bits
@@ -53,6 +60,8 @@ pub type Lattice {
 
 // Returns none if there are too many primes.
 pub fn Lattice.of(primes: Primes) -> Lattice? {
+  claim if result is some(lattice) { lattice.rank == primes.values.size }
+
   rank = try Rank.of(primes.values.size)
   var log_digits = List.filled(primes.log_digits.size, [Digit(0); most_primes])
   for place, digits in primes.log_digits { log_digits[place][..rank].copy_from(digits) }
@@ -87,6 +96,8 @@ pub fn Point.origin() -> Point { Point {} }
 
 // Returns none if the point is too far out.
 pub inline fn Lattice.point(self, exponents: Exponents) -> Point? {
+  claim if result is some(point) { point.exponents == exponents }
+
   // The terms of a short vector cancel, so the sum stays small as its places are added.
   var size = i128(0)
   for digits in @log_digits[..@whole_digits] {
@@ -107,6 +118,10 @@ inline fn digit_sum(exponents: Exponents, digits: [Digit; most_primes]) -> i128 
 
 // Returns false, and leaves the point of no use, if the difference is too far out.
 pub inline fn Point.subtract_multiple(edit self, times: i32, other: Point) -> Bool {
+  claim if result {
+    every i, exponent in @exponents { exponent == (old @exponents)[i] - times * other.exponents[i] }
+  }
+
   for i in 0..most_primes {
     multiple = other.exponents[i].checked_mul(times) else return false
     @exponents[i] = @exponents[i].checked_sub(multiple) else return false

@@ -1,6 +1,6 @@
 // Vectors and matrices of integers of any size, which can't overflow.
 import big { Integer }
-import ./basis
+import ./basis { combined, width_of }
 
 pub type Vector = List<Integer>
 
@@ -13,7 +13,11 @@ pub spec fn row_values(rows: [Vector]) -> [List<Int>] { rows.map(row => values(r
 pub fn zero() -> Integer { Integer.from_int(0) }
 pub fn one() -> Integer { Integer.from_int(1) }
 
-pub fn of_ints(rows: [List<Int>]) -> Matrix { rows.map(row => row.map(n => Integer.from_int(n))) }
+pub fn of_ints(rows: [List<Int>]) -> Matrix {
+  claim row_values(result) == rows
+
+  rows.map(row => row.map(n => Integer.from_int(n)))
+}
 
 pub fn identity(size: Size) -> Matrix {
   List.filled_by(size, i => List.filled_by(size, j => Integer.from_int(Int(i == j))))
@@ -36,10 +40,22 @@ pub fn dot(a: [Integer], b: [Integer]) -> Integer {
 // Returns the sum of the rows, each multiplied by its coefficient.
 fn combination(coefficients: [Integer], rows: [Vector]) -> Vector {
   require coefficients.size == rows.size, rows.size > 0
+  require every row in rows { row.size == rows[0].size }
+  spec times = values(coefficients)
+  spec entries = row_values(rows)
+  claim values(result) == basis.combination(times, entries, rows[0].size)
 
   var sum = List.filled(rows[0].size, zero())
   for i, row in rows {
+    invariant sum.size == rows[0].size
+    invariant every column, total in sum { total.value() == combined(times, entries, column, i) }
+
     for j, entry in row {
+      invariant sum.size == rows[0].size
+      invariant every column, total in sum {
+        total.value() == combined(times, entries, column, i + Int(column < j))
+      }
+
       if not entry.is_zero() { sum[j] = sum[j].add(entry.mul(coefficients[i])) }
     }
   }
@@ -48,6 +64,9 @@ fn combination(coefficients: [Integer], rows: [Vector]) -> Vector {
 }
 
 pub fn product(left: [Vector], right: [Vector]) -> Matrix {
+  claim row_values(result)
+    == basis.product(row_values(left), row_values(right), width_of(row_values(right)))
+
   left.map(row => combination(row, right))
 }
 

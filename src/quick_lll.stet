@@ -5,7 +5,8 @@
 //
 // One bound keeps every number in range. Column j holds the squared volume of the first j rows
 // times dot products of shadows of rows, and no shadow is longer than its row.
-import ./lattice { Exponents, Lattice, Point, ShortPoint, most_primes }
+import ./basis { is_invertible }
+import ./lattice { Exponents, Lattice, Point, ShortPoint, most_primes, square }
 import ./logarithm { digit_bits }
 import ./wide { Divisor, Factor, Wide, Window, halves, short_room }
 
@@ -54,17 +55,25 @@ pub fn Reducer.new<room>() -> Reducer<room> { Reducer { windows: [Window<room>(0
 
 // Reduces the lattice, beginning from `transform`. If it gives up, that's left as it was.
 pub fn Reducer.reduce<room>(edit self, lattice: Lattice, edit transform: [Exponents; most_primes]) {
+  proved require is_invertible(square(transform, lattice.rank))
+  claim is_invertible(square(transform, lattice.rank))
+
   @reached = 0
   @length_bits = 0
   for i in 0..lattice.rank { @points[i] = lattice.point(transform[i]) else fail GaveUp {} }
 
+  prove exponents_of(@points, lattice) == square(transform, lattice.rank)
   @reach(lattice, 0)
   var k = 1  // The rows before k are reduced.
   while k < lattice.rank {
+    invariant k >= 1 and is_invertible(exponents_of(@points, lattice))
+
     if k == @reached { @reach(lattice, k) }
     @shorten(lattice, k, k - 1)
     if @needs_swap(k) {
+      spec before = exponents_of(@points, lattice)
       @swap_with_previous(k)
+      proof basis.swap_stays_invertible(before, exponents_of(@points, lattice), k, k - 1)
       k = max(k - 1, 1)
     } else {
       for j in reverse 0..k - 1 { @shorten(lattice, k, j) }
@@ -73,6 +82,11 @@ pub fn Reducer.reduce<room>(edit self, lattice: Lattice, edit transform: [Expone
   }
 
   for i in 0..lattice.rank { transform[i] = @points[i].exponents }
+  prove square(transform, lattice.rank) == exponents_of(@points, lattice)
+}
+
+spec fn exponents_of(points: [Point; most_primes], lattice: Lattice) -> [List<Int>] {
+  points[..lattice.rank].map(point => point.exponents[..lattice.rank])
 }
 
 // The entries of column j are under 2^this in size.
@@ -197,6 +211,9 @@ inline fn Reducer.numerator<room>(self, i: Row, j: Row) -> Int {
 
 // Subtracts the multiple of row j from row k that brings mu(k, j) within a half of zero.
 inline fn Reducer.shorten<room>(edit self, lattice: Lattice, k: Row, j: Row) {
+  proved require j < k < lattice.rank and is_invertible(exponents_of(@points, lattice))
+  claim if succeeds { is_invertible(exponents_of(@points, lattice)) }
+
   numerator = @numerator(k, j)
   volume = @volumes[j + 1].leading
   if 2 * (numerator.abs() + 1) < volume { return }
@@ -209,8 +226,13 @@ inline fn Reducer.shorten<room>(edit self, lattice: Lattice, k: Row, j: Row) {
 }
 
 fn Reducer.subtract_row<room>(edit self, lattice: Lattice, k: Row, j: Row, times: i32) {
+  proved require j < k < lattice.rank and is_invertible(exponents_of(@points, lattice))
+  claim if succeeds { is_invertible(exponents_of(@points, lattice)) }
+
+  spec before = exponents_of(@points, lattice)
   fits = @points.edit_two(k, j, (point, other) => point.subtract_multiple(times, other))
   if not fits { fail GaveUp {} }
+  proof basis.subtraction_stays_invertible(before, exponents_of(@points, lattice), k, j, times)
 
   if room == short_room {
     @measure_short_row(lattice, k)
@@ -245,6 +267,13 @@ inline fn Reducer.needs_swap<room>(self, k: Row) -> Bool {
 
 // Swaps rows k - 1 and k. That changes only one volume, the one before row k.
 inline fn Reducer.swap_with_previous<room>(edit self, k: Row) {
+  claim if succeeds {
+    k >= 1 and every i, point in @points {
+      point.exponents
+        == (old @points)[if i == k { k - 1 } else if i == k - 1 { k } else { i }].exponents
+    }
+  }
+
   has_later_rows = k + 1 < @reached
   count = @prepare_division(k, if has_later_rows { @column_bits(k) } else { @volumes[k].bits() })
   divisor = @steps[k].divisor

@@ -35,6 +35,8 @@ fn factorize(digits: Str, primes: Primes) -> List<Int> {
 
 // Returns none if an exponent, or its negative, doesn't fit in 64 bits.
 pub fn Ratio.of_big(wide_exponents: [Integer]) -> Ratio? {
+  claim if result is some(ratio) { ratio.exponents == wide_exponents.map(wide => wide.value()) }
+
   var exponents = List<Int>()
   for wide in wide_exponents {
     exponent = try wide.to_int()

@@ -2,8 +2,9 @@
 //
 // Each weighting starts from the last one's answer, which is nearly reduced already. So it takes
 // only a few swaps, and the basis never holds the long entries that the original has.
+import ./basis as bases { is_invertible }
 import ./certificate { Reduction }
-import ./lattice { Exponents, Lattice, Weighting, most_primes }
+import ./lattice { Exponents, Lattice, Weighting, most_primes, square }
 import ./lll
 import ./matrix { Matrix }
 import ./primes { Primes }
@@ -24,10 +25,16 @@ pub type Sweep {
   long: Box<Reducer<long_room>>? = none,
   needs_long: Bool = false,
 }
+  // No comma is ever out of reach: the basis can make each prime, and so any ratio of them.
+  claim is_invertible(exponents_of(@basis))
+  claim if @lattice is some(small) { small.rank == @basis.size }
+
+pub spec fn exponents_of(ratios: [Ratio]) -> [List<Int>] { ratios.map(ratio => ratio.exponents) }
 
 // The primes need as many more bits as the heaviest weighting.
 pub fn Sweep.new(primes: Primes) -> Sweep {
   basis = List.filled_by(primes.values.size, i => Ratio.of_prime(primes, i))
+  proof bases.identity_is_invertible(exponents_of(basis))
   Sweep { basis, lattice: Lattice.of(primes) }
 }
 
@@ -35,8 +42,9 @@ pub fn Sweep.reduce(edit self, primes: Primes, weighting: Weighting) {
   if @reduce_quickly(primes, weighting) { return }
 
   start = matrix.of_ints(@basis.map(ratio => ratio.exponents))
-  @basis = lll.reduce(lattice.rows(primes, weighting), start).transform
-    .map(row => { Ratio.of_big(row) else fail ExponentOverflow { weighting } })
+  transform = lll.reduce(lattice.rows(primes, weighting), start).transform
+  @basis = transform.map(row => { Ratio.of_big(row) else fail ExponentOverflow { weighting } })
+  prove exponents_of(@basis) == matrix.row_values(transform)
 }
 
 // Returns false, and leaves the basis alone, if the general reducer is needed.
@@ -45,6 +53,7 @@ fn Sweep.reduce_quickly(edit self, primes: Primes, weighting: Weighting) -> Bool
   small.weight(weighting)
   var transform = [[0; most_primes]; most_primes]
   for i, ratio in @basis { transform[i][..small.rank].copy_from(ratio.exponents) }
+  prove square(transform, small.rank) == exponents_of(@basis)
 
   // The numbers grow with the weighting, so once they've needed the long reducer, it goes first.
   if not @needs_long {
@@ -63,6 +72,7 @@ fn Sweep.reduce_quickly(edit self, primes: Primes, weighting: Weighting) -> Bool
   if transform.any(row => row.has(Int.min_value())) { return false }
   if not quick_check.confirms(small, transform) { certify(primes, weighting, transform) }
   for i, edit ratio in @basis { ratio.exponents.copy_from(transform[i][..small.rank]) }
+  prove exponents_of(@basis) == square(transform, small.rank)
   true
 }
 

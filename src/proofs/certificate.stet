@@ -3,10 +3,6 @@ part of certificate
 // The rows that some minors came from, and what the minors have to be multiplied by to give `gram`.
 spec data Known { rows: List<List<Int>>, scale: Int }
 
-spec fn width_of(rows: [List<Int>]) -> Int {
-  if rows.size == 0 { 0 } else { rows[0].size }
-}
-
 spec fn is_triangle(entries: [Vector], size: Int) -> Bool {
   entries.size == size and every i, row in entries { row.size == i + 1 }
 }
