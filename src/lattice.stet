@@ -3,9 +3,14 @@
 // Row i stands for prime i. It has the prime's logarithm in column i, and 2^weighting times that in
 // a last column. So in a combination of rows, the first columns measure a ratio's complexity and
 // the last one its size, and a short vector is both simple and small.
-import ./logarithm { Digit, digit_bits, first_digit_fraction_bits }
+part proofs/lattice
+
+import big { power }
+import ./basis { dot_of_first, less }
+import ./logarithm { Digit, digit_bits, first_digit_fraction_bits, leading_value }
 import ./matrix { Matrix }
-import ./primes { Primes }
+import ./powers
+import ./primes { Primes, digits_at }
 import ./wide { Wide, halves }
 
 // At weighting k, a ratio's size counts 2^k times as much as its complexity. By 1000, the exponents
@@ -15,8 +20,32 @@ pub type Weighting = Int where 0 <= it <= 1000
 // The lattice's entries have this many bits after the point.
 const fraction_bits = 16
 
+pub spec fn exact_rows(primes: Primes, weighting: Int) -> [List<Int>] {
+  bordered(cut_logs(primes, fraction_bits), cut_logs(primes, fraction_bits + weighting))
+}
+
+// Row i has own[i] in column i, and last[i] in one more column.
+spec fn bordered(own: [Int], last: [Int]) -> [List<Int>] {
+  range_list(0, own.size).map(i => {
+    range_list(0, own.size + 1).map(column => {
+      if column == own.size { basis.at(last, i) } else if column == i { own[i] } else { 0 }
+    })
+  })
+}
+
+// The logarithms, with this many bits after the point.
+spec fn cut_logs(primes: Primes, bits: Int) -> [Int] {
+  count = primes.log_digits.size
+  range_list(0, primes.values.size).map(i => {
+    leading_value(digits_at(primes.log_digits, i), count)
+      / power(2, first_digit_fraction_bits + digit_bits * (count - 1) - bits)
+  })
+}
+
 // The rows, for any number of primes. Their logarithms need `weighting` more bits than usual.
 pub fn rows(primes: Primes, weighting: Weighting) -> Matrix {
+  claim matrix.row_values(result) == exact_rows(primes, weighting)
+
   spare_bits = primes.log_bits() - fraction_bits
   List.filled_by(primes.values.size, i => {
     log = primes.log(i)
@@ -57,10 +86,13 @@ pub type Lattice {
   cut_digits: [Digit; most_primes] = [0; most_primes],
   cut_bits: CutBits = 1,
 }
+  claim every i in @rank..most_primes {
+    @own_entries[i] == 0 and @cut_digits[i] == 0 and every digits in @log_digits { digits[i] == 0 }
+  }
 
 // Returns none if there are too many primes.
 pub fn Lattice.of(primes: Primes) -> Lattice? {
-  claim if result is some(lattice) { lattice.rank == primes.values.size }
+  claim if result is some(lattice) { lattice.is_of(primes) }
 
   rank = try Rank.of(primes.values.size)
   var log_digits = List.filled(primes.log_digits.size, [Digit(0); most_primes])
@@ -77,6 +109,8 @@ pub fn Lattice.of(primes: Primes) -> Lattice? {
 }
 
 pub fn Lattice.weight(edit self, weighting: Weighting) {
+  claim @weighting == weighting and @is_weighted()
+
   bits = digit_bits - first_digit_fraction_bits + fraction_bits + weighting
   @weighting = weighting
   @whole_digits = (bits - 1) / digit_bits
@@ -96,14 +130,26 @@ pub fn Point.origin() -> Point { Point {} }
 
 // Returns none if the point is too far out.
 pub inline fn Lattice.point(self, exponents: Exponents) -> Point? {
-  claim if result is some(point) { point.exponents == exponents }
+  claim if result is some(point) { point.exponents == exponents and @has(point) }
 
   // The terms of a short vector cancel, so the sum stays small as its places are added.
   var size = i128(0)
-  for digits in @log_digits[..@whole_digits] {
+  proof basis.same_dot([], [], 0, exponents, @leading_digits(0), most_primes)
+  for place, digits in @log_digits[..@whole_digits] {
+    invariant size == basis.dot(exponents, @leading_digits(place))
+
+    proof one_more_digit(self, exponents, place)
     size = (try Partial.of(size)) * (1 << digit_bits) + digit_sum(exponents, digits)
   }
 
+  proof basis.dot_is_linear(
+    exponents,
+    1 << @cut_bits,
+    @leading_digits(@whole_digits),
+    -1,
+    @cut_digits,
+    most_primes,
+  )
   size = (try Partial.of(size)) * (1 << @cut_bits) + digit_sum(exponents, @cut_digits)
   Point { exponents, size: try LastEntry.of(size) }
 }
@@ -111,8 +157,15 @@ pub inline fn Lattice.point(self, exponents: Exponents) -> Point? {
 type Partial = i128 where -(1 << 66) < it < 1 << 66
 
 inline fn digit_sum(exponents: Exponents, digits: [Digit; most_primes]) -> i128 {
+  claim result == basis.dot(exponents, digits)
+
   var sum = i128(0)
-  for i in 0..most_primes { sum += i128(exponents[i]) * digits[i] }
+  for i in 0..most_primes {
+    invariant sum == dot_of_first(exponents, digits, i)
+
+    sum += i128(exponents[i]) * digits[i]
+  }
+
   sum
 }
 
@@ -139,6 +192,8 @@ pub fn ShortPoint.origin() -> ShortPoint { ShortPoint {} }
 
 // Returns false, and leaves this point of no use, if the other is too far out.
 pub inline fn ShortPoint.set(edit self, lattice: Lattice, point: Point) -> Bool {
+  claim if result { @is_copy_of(lattice, point) }
+
   for i in 0..most_primes {
     exponent = i32.of(point.exponents[i]) else return false
     @entries[i] = Short.of(Int(exponent) * lattice.own_entries[i]) else return false
@@ -149,22 +204,59 @@ pub inline fn ShortPoint.set(edit self, lattice: Lattice, point: Point) -> Bool 
 }
 
 pub inline fn ShortPoint.dot(self, other: ShortPoint) -> Int {
+  claim result == @exact_dot(other)
+
   var sum = 0
-  for i in 0..most_primes { sum += Int(@entries[i]) * other.entries[i] }
+  for i in 0..most_primes {
+    invariant sum == dot_of_first(@values(), other.values(), i)
+
+    sum += Int(@entries[i]) * other.entries[i]
+  }
+
   sum + Int(@last) * other.last
 }
 
 // The dot product of any two points.
 pub fn Lattice.dot<room>(self, a: Point, b: Point) -> Wide<room> {
+  (low, middle, high) = @dot_columns(a, b)
+  Wide<room>.of_columns(low, middle, high)
+}
+
+// The dot product over 2^shift, rounded down. That has to fit in a word.
+pub fn Lattice.leading_dot(self, a: Point, b: Point, shift: Size) -> Int {
+  claim result * (1 << shift) <= @exact_dot(a, b) < (result + 1) * (1 << shift)
+
+  (low, middle, high) = @dot_columns(a, b)
+  unit = i128(1) << digit_bits
+  dropped = min(shift / digit_bits, 2)
+  rest = match dropped {
+    0 => low + (middle + high * unit) * unit
+    1 => (low >> digit_bits) + middle + high * unit
+    else => (((low >> digit_bits) + middle) >> digit_bits) + high
+  }
+
+  proof shifts_in_two(@exact_dot(a, b), rest, dropped * digit_bits, shift - dropped * digit_bits)
+  Int(rest >> (shift - dropped * digit_bits))
+}
+
+// The dot product as three columns, each worth 2^60 of the last.
+inline fn Lattice.dot_columns(self, a: Point, b: Point) -> (i128, i128, i128) {
+  claim result.0 + result.1 * (1 << digit_bits) + result.2 * (1 << (2 * digit_bits))
+    == @exact_dot(a, b)
+
   (a_low, a_high) = halves(a.size)
   (b_low, b_high) = halves(b.size)
   var low = i128(a_low) * b_low, middle = i128(a_low) * b_high + i128(a_high) * b_low
+  spec from_sizes = low + middle * (1 << digit_bits)
   for i in 0..most_primes {
+    invariant low + middle * (1 << digit_bits)
+      == from_sizes + dot_of_first(@own_part(a), @own_part(b), i)
+
     (scaled_low, scaled_high) =
       halves(i128(a.exponents[i]) * (Int(@own_entries[i]) * @own_entries[i]))
     low += i128(scaled_low) * b.exponents[i]
     middle += i128(scaled_high) * b.exponents[i]
   }
 
-  Wide<room>.of_columns(low, middle, i128(a_high) * b_high)
+  (low, middle, i128(a_high) * b_high)
 }

@@ -27,7 +27,7 @@ fn short_dot(lattice: Lattice, a: Point, b: Point) -> Int? {
 test "nine primes don't fit" { expect Lattice.of(Primes(eight[..] + [19])) is none }
 
 test "the points of a reduced basis have the dot products of its rows" {
-  (rank, weighting) = each((2, 0), (3, 38), (3, 39), (5, 98), (5, 99), (8, 60), (8, 300))
+  (rank, weighting) = each((2, 0), (3, 38), (3, 39), (5, 98), (5, 99), (8, 60), (8, 300), (8, 480))
   primes = Primes(eight[..rank]).widened(weighting)
   reduction = lll.reduce(rows(primes, weighting), matrix.identity(rank))
   var lattice = Lattice.of(primes) else panic("there are at most eight")
@@ -38,6 +38,8 @@ test "the points of a reduced basis have the dot products of its rows" {
     for j, other in points {
       expected = matrix.dot(reduction.basis[i], reduction.basis[j])
       expect integer(lattice.dot<8>(point, other)) == expected
+      shift = max(expected.magnitude.bit_length() - 31, 0)
+      expect lattice.leading_dot(point, other, shift) == expected.shr(shift).to_int()
       if short_dot(lattice, point, other) is some(short) { expect short == expected.to_int() }
     }
   }

@@ -67,3 +67,8 @@ pub proof fn shift_is_quotient(n: Int, count: Int) {
   powers_agree(2, count)
   shift_is_power(count)
 }
+
+pub proof fn shift_rounds_down(n: Int, count: Int) {
+  require count >= 0
+  claim (n >> count) * (1 << count) <= n < ((n >> count) + 1) * (1 << count)
+}

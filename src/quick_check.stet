@@ -4,7 +4,6 @@
 // it holds for all values within the bounds. So a yes is as sure as the certificate's, and a no
 // only means that the certificate has to be asked. It shares none of the reducer's steps.
 import ./lattice { Exponents, Lattice, Point, Rank, ShortPoint, most_primes }
-import ./wide { Window }
 
 // The dot products are all scaled alike, so that the largest has this many bits.
 const kept_bits = 31
@@ -49,10 +48,9 @@ fn Gram.set_long(edit self, lattice: Lattice, points: [Point; most_primes]) {
     @shift = max(@shift, lattice.dot<8>(point, point).bit_width() - kept_bits)
   }
 
-  window = Window<8>(@shift)
   for i in 0..lattice.rank {
     for j in 0..=i {
-      @entries[i][j] = lattice.dot<8>(points[i], points[j]).leading(window)
+      @entries[i][j] = lattice.leading_dot(points[i], points[j], @shift)
     }
   }
 }

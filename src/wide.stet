@@ -36,7 +36,11 @@ pub inline fn Wide.of_columns<room>(low: i128, middle: i128, high: i128) -> Wide
 }
 
 // Returns the lowest digit, and all that's above it.
-pub inline fn halves(n: i128) -> (Digit, Int) { (low_digit(n), Int(n >> digit_bits)) }
+pub inline fn halves(n: i128) -> (Digit, Int) {
+  claim result.0 + result.1 * (1 << digit_bits) == n
+
+  (low_digit(n), Int(n >> digit_bits))
+}
 
 inline fn low_digit(n: i128) -> Digit { Int.wrap(n) & digit_mask }
 

@@ -49,3 +49,22 @@ proof fn dot_of_less(p: Int, a: [Int], q: Int, b: [Int], r: Int, pivot: [Int], c
 
   if count > 0 { dot_of_less(p, a, q, b, r, pivot, count - 1) }
 }
+
+pub proof fn dot_is_linear(times: [Int], p: Int, a: [Int], q: Int, b: [Int], count: Int) {
+  require count <= a.size
+  claim dot_of_first(times, less(p, a, q, b), count)
+    == p * dot_of_first(times, a, count) - q * dot_of_first(times, b, count)
+
+  if count > 0 { dot_is_linear(times, p, a, q, b, count - 1) }
+}
+
+// Only the entries before `count` matter, and zeros add nothing.
+pub proof fn same_dot(a: [Int], b: [Int], count: Int, c: [Int], d: [Int], longer: Int) {
+  require 0 <= count <= longer
+  require every i in 0..count { at(a, i) == at(c, i) and at(b, i) == at(d, i) }
+  require every i in count..longer { at(d, i) == 0 }
+  decreases longer
+  claim dot_of_first(a, b, count) == dot_of_first(c, d, longer)
+
+  if longer > 0 { same_dot(a, b, min(count, longer - 1), c, d, longer - 1) }
+}
