@@ -1,6 +1,6 @@
 import sim
 import ./certificate { Reduction }
-import ./lattice as lattices { Rank, Weighting }
+import ./lattice { Weighting }
 import ./lll
 import ./matrix { Matrix }
 import ./primes { Primes }
@@ -74,11 +74,11 @@ test "it never confirms a basis that the certificate refuses" (rank: Rank, weigh
 }
 
 fn passes(first: Int, between: Int, second: Int) -> Bool {
-  var gram = Gram { entries: [[0; most_primes]; most_primes], shift: 0 }
-  gram.entries[0][0] = first
-  gram.entries[1][0] = between
-  gram.entries[1][1] = second
-  gram.eliminate(2) is not none
+  var dots = Gram { entries: [[0; most_primes]; most_primes], shift: 0 }
+  dots.entries[0][0] = first
+  dots.entries[1][0] = between
+  dots.entries[1][1] = second
+  dots.eliminate(2, proof_only(Source { rows: [] })) is not none
 }
 
 test "a condition that's within the error of failing isn't confirmed" {
