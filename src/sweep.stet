@@ -2,9 +2,9 @@
 //
 // Each weighting starts from the last one's answer, which is nearly reduced already. So it takes
 // only a few swaps, and the basis never holds the long entries that the original has.
-import ./basis as bases { is_invertible }
+import ./basis as bases { is_invertible, is_reduced }
 import ./certificate { Reduction }
-import ./lattice { Exponents, Lattice, Weighting, most_primes, square }
+import ./lattice { Exponents, Lattice, Weighting, exact_rows, most_primes, square }
 import ./lll
 import ./matrix { Matrix }
 import ./primes { Primes }
@@ -33,12 +33,41 @@ pub spec fn exponents_of(ratios: [Ratio]) -> [List<Int>] { ratios.map(ratio => r
 
 // The primes need as many more bits as the heaviest weighting.
 pub fn Sweep.new(primes: Primes) -> Sweep {
+  claim result.is_of(primes)
+
   basis = List.filled_by(primes.values.size, i => Ratio.of_prime(primes, i))
   proof bases.identity_is_invertible(exponents_of(basis))
   Sweep { basis, lattice: Lattice.of(primes) }
 }
 
+pub spec fn Sweep.is_of(self, primes: Primes) -> Bool {
+  @basis.size == primes.values.size
+    and if @lattice is some(small) { small.is_of(primes) } else { true }
+}
+
+// The lattice's vectors that these exponents stand for.
+pub spec fn vectors(exponents: [List<Int>], primes: Primes, weighting: Weighting) -> [List<Int>] {
+  bases.product(exponents, exact_rows(primes, weighting), primes.values.size + 1)
+}
+
 pub fn Sweep.reduce(edit self, primes: Primes, weighting: Weighting) {
+  proved require @is_of(primes)
+  claim @is_of(primes)
+
+  // Rules 1 and 2, whichever reducer and whichever check it took.
+  claim bases.is_same_lattice(
+    vectors(exponents_of(@basis), primes, weighting),
+    exact_rows(primes, weighting),
+  ) by {
+    bases.keeps_the_lattice(
+      exponents_of(@basis),
+      exact_rows(primes, weighting),
+      primes.values.size + 1,
+    )
+  }
+
+  claim if succeeds { is_reduced(vectors(exponents_of(@basis), primes, weighting)) }
+
   if @reduce_quickly(primes, weighting) { return }
 
   start = matrix.of_ints(@basis.map(ratio => ratio.exponents))
@@ -49,8 +78,13 @@ pub fn Sweep.reduce(edit self, primes: Primes, weighting: Weighting) {
 
 // Returns false, and leaves the basis alone, if the general reducer is needed.
 fn Sweep.reduce_quickly(edit self, primes: Primes, weighting: Weighting) -> Bool {
+  proved require @is_of(primes)
+  claim @is_of(primes)
+  claim if result { is_reduced(vectors(exponents_of(@basis), primes, weighting)) }
+
   edit small = @lattice else return false
   small.weight(weighting)
+  proof lattice.words_are_exact(small, primes)
   var transform = [[0; most_primes]; most_primes]
   for i, ratio in @basis { transform[i][..small.rank].copy_from(ratio.exponents) }
   prove square(transform, small.rank) == exponents_of(@basis)
@@ -77,6 +111,9 @@ fn Sweep.reduce_quickly(edit self, primes: Primes, weighting: Weighting) -> Bool
 }
 
 fn certify(primes: Primes, weighting: Weighting, exponents: [Exponents]) {
+  require primes.values.size <= min(exponents.size, most_primes)
+  claim is_reduced(vectors(square(exponents, primes.values.size), primes, weighting))
+
   rank = primes.values.size
   original = lattice.rows(primes, weighting)
   transform = matrix.of_ints(exponents[..rank].map(row => copy row[..rank]))
