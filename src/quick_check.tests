@@ -1,9 +1,12 @@
+import big { Integer }
 import sim
 import ./certificate { Reduction }
 import ./lattice { Weighting }
 import ./lll
 import ./matrix { Matrix }
+import ./plain_tunings { awkward_primes }
 import ./primes { Primes }
+import ./sweep { Sweep }
 
 fn is_confirmed(primes: Primes, weighting: Weighting, transform: Matrix) -> Bool {
   var small = Lattice.of(primes) else panic("there are at most eight")
@@ -54,10 +57,14 @@ test "it refuses dependent rows" {
 
 type Light = Int where 0 <= it <= 70
 
-// Each way of spoiling a basis is slight, so that it sometimes stays reduced.
 test "it never confirms a basis that the certificate refuses" (rank: Rank, weighting: Light) {
   primes = Primes(eight[..rank]).widened(weighting + 1)
-  transform = reduced(primes, weighting)
+  expect_no_false_yes(primes, weighting, reduced(primes, weighting))
+}
+
+// Each way of spoiling a basis is slight, so that it sometimes stays reduced.
+fn expect_no_false_yes(primes: Primes, weighting: Weighting, transform: Matrix) {
+  rank = transform.size
   for _ in 0..6 {
     var spoiled = copy transform, checked_at = weighting
     (i, j) = (Sim.below(rank), Sim.below(rank))
@@ -71,6 +78,64 @@ test "it never confirms a basis that the certificate refuses" (rank: Rank, weigh
       expect is_certified(primes, checked_at, spoiled)
     }
   }
+}
+
+const some_primes: List<Int> = [3, 5, 7, 11, 13, 17, 19, 23, 29, 31, 257, 65537] + awkward_primes
+
+// Returns two to eight primes, and a weighting up to where their exponents have about 55 bits.
+fn any_lattice() -> (Primes, Weighting) {
+  primes = Primes(List.filled_by(1 + Sim.below(7), _ => sim.one_of(some_primes)))
+  weighting = Sim.below(55 * primes.values.size - 50)
+  (primes.widened(weighting + 1), weighting)
+}
+
+// Returns none if the exponents are too large to spoil. A sweep gets there sooner than `reduced`.
+fn swept(primes: Primes, weighting: Weighting) -> Matrix? {
+  var reductions = Sweep(primes)
+  for lighter in weighting % 8..=weighting by 8 {
+    reductions.reduce(primes, lighter) catch _ { return none }
+  }
+
+  rows = reductions.basis.map(ratio => ratio.exponents)
+  if rows.any(row => row.any(exponent => exponent.abs() > 1 << 58)) { return none }
+  matrix.of_ints(rows)
+}
+
+test "it never does so for other primes, or at heavy weightings" (_: u64) {
+  set_time_limit(120s)
+  (primes, weighting) = any_lattice()
+  expect_no_false_yes(primes, weighting, swept(primes, weighting) else return)
+}
+
+test "it refuses a reduced basis of any half or third of a lattice" (_: u64) {
+  set_time_limit(120s)
+  (primes, weighting) = any_lattice()
+  whole = swept(primes, weighting) else return
+  var thinning = matrix.identity(whole.size)
+  column = Sim.below(whole.size)
+  for edit row in thinning { row[column] = Integer.from_int(Sim.below(3)) }
+  thinning[column][column] = Integer.from_int(sim.one_of([2, 3]))
+
+  part = matrix.product(thinning, whole)
+  rows = matrix.product(part, lattices.rows(primes, weighting))
+  transform = matrix.product(lll.reduce(rows, matrix.identity(whole.size)).transform, part)
+  expect not is_confirmed(primes, weighting, transform)
+}
+
+test "a lattice's squared volume is from 1 to 4 times its least" (_: u64) {
+  (primes, weighting) = any_lattice()
+  var small = Lattice.of(primes) else panic("there are at most eight")
+  small.weight(weighting)
+
+  // By the Cauchy-Binet formula, it's the sum of the squares of the determinants that are left by
+  // dropping one column.
+  var own = matrix.one(), with_last = matrix.zero()
+  for i, row in lattices.rows(primes, weighting) {
+    with_last = with_last.mul(row[i].pow(2)).add(own.mul(row[row.size - 1].pow(2)))
+    own = own.mul(row[i].pow(2))
+  }
+
+  expect 1 <= own.add(with_last).magnitude.bit_length() - least_volume_bits(small) <= 2
 }
 
 fn passes(first: Int, between: Int, second: Int) -> Bool {
