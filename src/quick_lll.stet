@@ -251,6 +251,7 @@ fn Reducer.subtract_row<room>(edit self, lattice: Lattice, k: Row, j: Row, times
 
 // The Lovász condition fails exactly when a swap would take more than 1% off the volume before row
 // k. With its neighbors as a and c, that volume b would become (a * c + minors[k][k - 1]^2) / b.
+// Row k has to have been shortened by the one before it.
 inline fn Reducer.needs_swap<room>(self, k: Row) -> Bool {
   (a, b, c) = (@volumes[k - 1], @volumes[k], @volumes[k + 1])
   scale = a.shift + c.shift - 2 * b.shift
