@@ -31,6 +31,20 @@ test "a stored logarithm has the digits that a fresh one would, but for the last
   expect 0 <= stored[count - 1] - fresh[count - 1] <= 1
 }
 
+// No proof reaches the stored digits, so this tries every way of reading them.
+test "a stored logarithm of any length is never too high, and is under 2 too low" {
+  for prime in stored_primes {
+    longer = log2(prime, fraction_bits_in(stored_digits + 1))
+    for count in 1..=stored_digits {
+      var stored = Integer.from_int(0)
+      for digit in digits(prime, count) { stored = stored.shl(digit_bits).add_int(digit) }
+      extra_bits = digit_bits * (stored_digits + 1 - count)
+      expect stored.shl(extra_bits).compare(longer) <= 0
+      expect longer.add_int(2).compare(stored.add_int(2).shl(extra_bits)) <= 0
+    }
+  }
+}
+
 test "a short logarithm is the long one's first bits, or 1 less" (n: Positive) {
   long = log2(n, 2 * short_log_bits).shr(short_log_bits).to_int() else panic("it has 46 bits")
   expect 0 <= long - short_log(n) <= 1
