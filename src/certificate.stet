@@ -35,7 +35,6 @@ fn is_reduced(rows: [Vector]) -> Bool {
   var minors = Minors(rows)
   for k in 0..rows.size {
     invariant minors.done == k and minors.known.rows == row_values(rows)
-    invariant every earlier in 0..k { basis.is_reduced_at(row_values(rows), earlier) }
 
     if not minors.is_next_reduced() { return false }
     minors.eliminate()
@@ -68,7 +67,6 @@ fn Minors.new(rows: [Vector]) -> Minors {
   claim result.done == 0 and result.known.rows == row_values(rows)
 
   entries = List.filled_by(rows.size, i => List.filled_by(i + 1, j => matrix.dot(rows[i], rows[j])))
-  proof start_is_scaled(entries, row_values(rows))
   Minors {
     entries,
     done: 0,
@@ -105,7 +103,6 @@ fn Minors.eliminate(edit self) {
   pivot = copy @entries[k][k]
   spec before = @entries
   for i in k + 1..@entries.size {
-    invariant is_triangle(@entries, before.size)
     invariant every row in 0..before.size {
       every column in 0..=row {
         if k < column and row < i {

@@ -102,7 +102,6 @@ pub fn Divisions.erasing(self, primes: Primes, comma: Ratio) -> List<Division> {
   finest = step_bounds.finest_that_may_erase(primes, comma)
   var found = List<Division>(), next = fewest_steps
   while @tried.first_from(next) is some(division) and division <= finest {
-    invariant fewest_steps <= next <= most_steps + 1
     invariant every earlier in fewest_steps..next {
       if @tried.has(earlier) and vanishes(primes.values, earlier, comma.exponents) {
         found.has(earlier)
@@ -165,16 +164,12 @@ pub fn Divisions.best_erasing(self, primes: Primes, found: [Comma]) -> List<Best
   var low_steps = List.filled(primes.values.size, [u16(0); batch_size])
   is_short = found.map(comma => step_bounds.has_few_steps(primes, comma.ratio))
   for start in 0..@shortlist.size by batch_size {
-    invariant best.size == found.size and low_steps.size == primes.values.size
     invariant every i, comma in found { @all_erase(best[i], primes, comma.ratio) }
 
     batch = @shortlist[start..].first_items(batch_size)
     if waiting.is_empty() { break }
     fill_low_steps(edit low_steps, primes, batch)
     waiting.retain(i => {
-      invariant best.size == found.size
-      invariant every k, comma in found { @all_erase(best[k], primes, comma.ratio) }
-
       @add_from_batch(edit best[i], primes, found[i].ratio, is_short[i], batch, low_steps)
       not best[i].is_full()
     })

@@ -118,8 +118,6 @@ fn shrink_scale(edit triads: [Triad], pump: Pump, tuning: Tuning) -> List<Size> 
   }
 
   for k in 0..triads.size {
-    invariant every j in 0..triads.size { holds_a_note(triads, pump, j) }
-
     major = copy triads[k]
     triads[k] = minor_of(major)
     major_note = notes(pump.roots[k], major, tuning)[2]

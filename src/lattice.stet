@@ -134,7 +134,6 @@ pub inline fn Lattice.point(self, exponents: Exponents) -> Point? {
 
   // The terms of a short vector cancel, so the sum stays small as its places are added.
   var size = i128(0)
-  proof basis.same_dot([], [], 0, exponents, @leading_digits(0), most_primes)
   for place, digits in @log_digits[..@whole_digits] {
     invariant size == basis.dot(exponents, @leading_digits(place))
 
@@ -160,11 +159,7 @@ inline fn digit_sum(exponents: Exponents, digits: [Digit; most_primes]) -> i128 
   claim result == basis.dot(exponents, digits)
 
   var sum = i128(0)
-  for i in 0..most_primes {
-    invariant sum == dot_of_first(exponents, digits, i)
-
-    sum += i128(exponents[i]) * digits[i]
-  }
+  for i in 0..most_primes { sum += i128(exponents[i]) * digits[i] }
 
   sum
 }
@@ -207,11 +202,7 @@ pub inline fn ShortPoint.dot(self, other: ShortPoint) -> Int {
   claim result == @exact_dot(other)
 
   var sum = 0
-  for i in 0..most_primes {
-    invariant sum == dot_of_first(@values(), other.values(), i)
-
-    sum += Int(@entries[i]) * other.entries[i]
-  }
+  for i in 0..most_primes { sum += Int(@entries[i]) * other.entries[i] }
 
   sum + Int(@last) * other.last
 }

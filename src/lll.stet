@@ -91,7 +91,6 @@ fn Reducer.shorten(edit self, k: Int, j: Int) {
   if times.is_zero() { return }
 
   spec before = row_values(@transform)
-  proof basis.invertible_is_square(before)
   @transform.edit_two(k, j, (row, other) => subtract_multiple(edit row, times, other))
   proof basis.subtraction_stays_invertible(before, row_values(@transform), k, j, times.value())
   @lambda.edit_two(k, j, (row, other) => subtract_multiple(edit row, times, other))

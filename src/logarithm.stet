@@ -30,6 +30,7 @@ pub fn log2(n: Int, fraction_bits: Size) -> Integer {
   var log = Integer.from_int(whole_part)
   proof first_mantissa(n, width, whole_part)
   for done in 0..fraction_bits {
+    // The mantissa is never too high, and its error only about doubles each time.
     invariant is_mantissa(mantissa.value(), width, log.value(), n, done)
 
     square = mantissa.mul(mantissa)
@@ -55,7 +56,6 @@ pub fn short_log(n: Int) -> ShortLog {
   whole_part = u64(n).bit_width() - 1
   proof first_mantissa(n, short_width, whole_part)
   proof shift_is_quotient(n << short_width, whole_part)
-  proof big.power_of_two_is_shift(short_width)
   finish_short_log(n, Int((i128(n) << short_width) >> whole_part), whole_part, 0)
 }
 
@@ -74,8 +74,6 @@ fn finish_short_log(n: Int, mantissa: Int, log: Int, done: Size) -> ShortLog {
 
   square = i128(mantissa) * mantissa
   bit = Int(square >> (2 * short_width + 1)) % 2
-  proof shift_is_quotient(square, 2 * short_width + 1)
-  proof shift_is_quotient(square, short_width + bit)
   proof next_mantissa(mantissa, short_width, log, n, done, bit)
   finish_short_log(n, Int(square >> (short_width + bit)), 2 * log + bit, done + 1)
 }
@@ -132,9 +130,7 @@ fn computed_digits(prime: Int, count: Size) -> List<Digit> {
     invariant leading_value(found, place) == log.value() / power(2, digit_bits * (count - place))
 
     digit = log.shr(digit_bits * (count - 1 - place)).low_bits(digit_bits)
-    spec before = found
     found.push(Digit(digit.to_u64() else panic("it has 60 bits")))
-    proof same_leading_digits(before, found, place)
     proof next_digit(log.value(), digit_bits * (count - 1 - place))
   }
 

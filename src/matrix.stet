@@ -28,11 +28,7 @@ pub fn dot(a: [Integer], b: [Integer]) -> Integer {
   claim result.value() == basis.dot(values(a), values(b))
 
   var sum = zero()
-  for i, entry in a {
-    invariant sum.value() == basis.dot_of_first(values(a), values(b), i)
-
-    sum = sum.add(entry.mul(b[i]))
-  }
+  for i, entry in a { sum = sum.add(entry.mul(b[i])) }
 
   sum
 }

@@ -15,8 +15,6 @@ proof fn powers_multiply(base: Int, m: Int, n: Int) {
   claim power(power(base, m), n) == power(base, m * n)
 
   powers_agree(base, m)
-  powers_agree(power(base, m), n)
-  powers_agree(base, m * n)
   power_of_power(base, m, n)
 }
 
@@ -25,11 +23,7 @@ proof fn powers_keep_order(low: Int, high: Int, n: Int) {
   claim power(low, n) <= power(high, n)
   claim if low < high { power(low, n) < power(high, n) }
 
-  if n > 1 {
-    powers_keep_order(low, high, n - 1)
-    product_grows(low, power(low, n - 1), low, power(high, n - 1))
-    scaling_keeps_order(low, high, power(high, n - 1))
-  }
+  if n > 1 { powers_keep_order(low, high, n - 1) }
 }
 
 // Writing a fraction in higher terms doesn't change it.
@@ -37,10 +31,7 @@ proof fn higher_terms(top: Int, bottom: Int, n: Int, factor: Int) {
   require top >= 0, bottom >= 0, n >= 1, factor >= 1
   claim is_at_most_log(top * factor, bottom * factor, n) == is_at_most_log(top, bottom, n)
 
-  unfold is_at_most_log(top * factor, bottom * factor, n)
-  unfold is_at_most_log(top, bottom, n)
   powers_multiply(2, top, factor)
-  powers_multiply(n, bottom, factor)
   if power(2, top) <= power(n, bottom) {
     powers_keep_order(power(2, top), power(n, bottom), factor)
   } else {
@@ -55,20 +46,10 @@ pub proof fn smaller_fraction(c: Int, d: Int, a: Int, b: Int, n: Int) {
 
   higher_terms(a, b, n, d)
   higher_terms(c, d, n, b)
-  unfold is_at_most_log(a * d, b * d, n)
-  unfold is_at_most_log(c * b, d * b, n)
   big.power_of_two_is_monotonic(c * b, a * d)
 }
 
 pub proof fn shift_is_quotient(n: Int, count: Int) {
   require n >= 0, count >= 0
   claim 1 << count == power(2, count) and n >> count == n / power(2, count)
-
-  powers_agree(2, count)
-  shift_is_power(count)
-}
-
-pub proof fn shift_rounds_down(n: Int, count: Int) {
-  require count >= 0
-  claim (n >> count) * (1 << count) <= n < ((n >> count) + 1) * (1 << count)
 }

@@ -74,12 +74,7 @@ pub fn Primes.log(self, position: Size) -> Integer {
   claim result.value() == leading_value(digits_at(@log_digits, position), @log_digits.size)
 
   var log = Integer.from_int(0)
-  proof big.power_of_two_is_shift(digit_bits)
-  for place, digits in @log_digits {
-    invariant log.value() == leading_value(digits_at(@log_digits, position), place)
-
-    log = log.shl(digit_bits).add_int(digits[position])
-  }
+  for digits in @log_digits { log = log.shl(digit_bits).add_int(digits[position]) }
 
   log
 }

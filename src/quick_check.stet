@@ -7,7 +7,6 @@ part proofs/quick_check
 
 import ./basis { gram, is_reduced_at }
 import ./lattice as lattices { Exponents, Lattice, Point, Rank, ShortPoint, most_primes, square }
-import ./powers
 
 // The dot products are all scaled alike, so that the largest has this many bits.
 const kept_bits = 31
@@ -22,13 +21,7 @@ pub fn confirms(lattice: Lattice, transform: [Exponents; most_primes]) -> Bool {
   claim if result { basis.is_reduced(rows) }
 
   var points = [Point.origin(); most_primes]
-  for i in 0..lattice.rank {
-    invariant every done in 0..i {
-      points[done].exponents == transform[done] and lattice.has(points[done])
-    }
-
-    points[i] = lattice.point(transform[i]) else return false
-  }
+  for i in 0..lattice.rank { points[i] = lattice.point(transform[i]) else return false }
 
   var dots = Gram { entries: [[0; most_primes]; most_primes], shift: 0 }
   if not dots.set_short(lattice, points) { dots.set_long(lattice, points) }
@@ -63,7 +56,6 @@ inline fn Gram.set_short(edit self, lattice: Lattice, points: [Point; most_prime
       invariant row_leads(row, shift, lattice, points, i, j)
 
       row[j] = short[i].dot(short[j]) >> shift
-      proof powers.shift_rounds_down(lattice.exact_dot(points[i], points[j]), shift)
     }
   }
 
@@ -81,10 +73,6 @@ fn Gram.set_long(edit self, lattice: Lattice, points: [Point; most_primes]) {
 
   shift = @shift
   for i in 0..lattice.rank {
-    invariant every row in 0..i {
-      row_leads(@entries[row], shift, lattice, points, row, row + 1)
-    }
-
     edit row = @entries[i]
     for j in 0..i + 1 {
       invariant row_leads(row, shift, lattice, points, i, j)
@@ -141,7 +129,6 @@ inline fn Gram.take_out(edit self, k: Size, rank: Rank, error: Int) -> Bool {
 
   pivot = @entries[k][k]
   for i in k + 1..rank {
-    invariant is_taken_out(old @entries, @entries, k, i, error)
     invariant every row in 0..most_primes {
       every column in 0..most_primes {
         if row >= i or column <= k { @entries[row][column] == (old @entries)[row][column] }

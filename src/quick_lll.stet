@@ -66,7 +66,8 @@ pub fn Reducer.reduce<room>(edit self, lattice: Lattice, edit transform: [Expone
   @reach(lattice, 0)
   var k = 1  // The rows before k are reduced.
   while k < lattice.rank {
-    invariant k >= 1 and is_invertible(exponents_of(@points, lattice))
+    // This holds whatever the minors say, so it doesn't rest on their having enough digits.
+    invariant is_invertible(exponents_of(@points, lattice))
 
     if k == @reached { @reach(lattice, k) }
     @shorten(lattice, k, k - 1)

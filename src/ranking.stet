@@ -101,6 +101,5 @@ fn sort_exactly(edit grades: [Grade], primes: Primes) {
   spec unsorted = ranked
   prove unsorted.map(pair => pair.1) == grades
   ranked.sort()
-  proof permutation_map(ranked, unsorted, pair => pair.1)
   grades.copy_from(ranked.map(pair => pair.1))
 }

@@ -16,9 +16,6 @@ fn size_and_factors(primes: Primes, ratio: Ratio) -> (i128, i128) {
 
   var size = i128(0), factors = i128(0)
   for i, exponent in ratio.exponents {
-    invariant size == short_size(primes, ratio.exponents, i)
-    invariant factors == factor_count(ratio.exponents, i)
-
     size += i128(exponent) * primes.short_logs[i]
     factors += i128(exponent).abs()
   }

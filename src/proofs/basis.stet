@@ -1,14 +1,5 @@
 part of basis
 
-pub proof fn first_gram(rows: [List<Int>], i: Int, j: Int) {
-  require 0 <= i < rows.size, 0 <= j < rows.size
-  claim gram(rows, i, j, 0) == dot(rows[i], rows[j])
-
-  unfold gram(rows, i, j, 0)
-  unfold shadow(rows, i, 0)
-  unfold shadow(rows, j, 0)
-}
-
 // Taking out one more row can be done on the dot products alone, which is what both checks do.
 pub proof fn next_gram(rows: [List<Int>], width: Int, i: Int, j: Int, k: Int) {
   require has_width(rows, width), 0 <= i < rows.size, 0 <= j < rows.size, 0 <= k < rows.size
@@ -18,16 +9,9 @@ pub proof fn next_gram(rows: [List<Int>], width: Int, i: Int, j: Int, k: Int) {
     == length * (length * gram(rows, i, j, k) - gram(rows, i, k, k) * gram(rows, j, k, k))
 
   (a, b, pivot) = (shadow(rows, i, k), shadow(rows, j, k), shadow(rows, k, k))
-  shadow_size(rows, width, i, k)
-  shadow_size(rows, width, j, k)
   shadow_size(rows, width, k, k)
-  unfold gram(rows, i, j, k + 1)
   unfold gram(rows, i, j, k)
-  unfold gram(rows, i, k, k)
-  unfold gram(rows, j, k, k)
   unfold gram(rows, k, k, k)
-  unfold shadow(rows, i, k + 1)
-  unfold shadow(rows, j, k + 1)
   dot_of_less(length, a, dot(a, pivot), b, dot(b, pivot), pivot, width)
 }
 
@@ -35,7 +19,6 @@ proof fn shadow_size(rows: [List<Int>], width: Int, i: Int, k: Int) {
   require has_width(rows, width), 0 <= i < rows.size, 0 <= k
   claim shadow(rows, i, k).size == width
 
-  unfold shadow(rows, i, k)
   if k > 0 { shadow_size(rows, width, i, k - 1) }
 }
 

@@ -17,20 +17,6 @@ spec fn are_scaled(entries: [Vector], rows: [List<Int>], k: Int, scale: Int) -> 
   }
 }
 
-proof fn start_is_scaled(entries: [Vector], rows: [List<Int>]) {
-  require every i in 0..rows.size {
-    every j in 0..=i { entry(entries, i, j) == basis.dot(rows[i], rows[j]) }
-  }
-
-  claim are_scaled(entries, rows, 0, 1)
-
-  prove every i in 0..rows.size {
-    every j in 0..=i { gram(rows, i, j, 0) == entry(entries, i, j) }
-  } by {
-    basis.first_gram(rows, i, j)
-  }
-}
-
 proof fn conditions_ignore_scale(entries: [Vector], rows: [List<Int>], k: Int, scale: Int) {
   require 0 <= k < rows.size, are_scaled(entries, rows, k, scale)
 
@@ -39,18 +25,12 @@ proof fn conditions_ignore_scale(entries: [Vector], rows: [List<Int>], k: Int, s
   claim (length > 0) == (pivot > 0)
   claim every i in k + 1..rows.size {
     (2 * gram(rows, i, k, k).abs() <= length) == (2 * entry(entries, i, k).abs() <= pivot)
-  } by {
-    scaling_keeps_order(2 * entry(entries, i, k), pivot, scale)
-    scaling_keeps_order(-2 * entry(entries, i, k), pivot, scale)
   }
 
   claim if k + 1 < rows.size {
     (100 * gram(rows, k + 1, k + 1, k) >= 99 * length)
       == (100 * entry(entries, k + 1, k + 1) >= 99 * pivot)
   }
-
-  scaling_keeps_order(0, pivot, scale)
-  scaling_keeps_order(99 * pivot, 100 * entry(entries, k + 1, k + 1), scale)
 }
 
 spec fn is_eliminated(

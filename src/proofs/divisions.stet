@@ -38,8 +38,4 @@ proof fn low_total_is_steps(
 
 proof fn low_product(a: Int, b: Int) {
   claim (a.floor_mod(1 << 16) * b.floor_mod(1 << 16)) % (1 << 16) == (a * b).floor_mod(1 << 16)
-
-  (a_high, a_low) = (a.floor_div(1 << 16), a.floor_mod(1 << 16))
-  (b_high, b_low) = (b.floor_div(1 << 16), b.floor_mod(1 << 16))
-  prove a * b == a_low * b_low + (a_high * b + a_low * b_high) * (1 << 16)
 }

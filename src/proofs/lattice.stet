@@ -76,11 +76,6 @@ proof fn shifts_in_two(n: Int, rest: Int, first: Int, second: Int) {
   claim (rest >> second) * (1 << (first + second))
     <= n
     < ((rest >> second) + 1) * (1 << (first + second))
-
-  powers.shift_rounds_down(rest, second)
-  shift_of_sum(first, second)
-  mul_monotonic((rest >> second) * (1 << second), rest, 1 << first)
-  mul_monotonic(rest + 1, ((rest >> second) + 1) * (1 << second), 1 << first)
 }
 
 // The lattice in words is the one in integers of any size.
@@ -110,7 +105,6 @@ proof fn cut_inside_a_digit(digits: [Digit], whole: Int, cut: Int) {
   big.exponents_add(2, below, spare)
   big.division_by_product(leading_value(digits, digits.size), power(2, below), power(2, spare))
   powers.shift_is_quotient(digits[whole], spare)
-  shift_of_sum(cut, spare)
   division_is_unique(
     leading_value(digits, whole + 1),
     power(2, spare),
@@ -128,6 +122,7 @@ pub proof fn dot_is_of_vectors(lattice: Lattice, a: Point, b: Point) {
   require lattice.has(a), lattice.has(b)
   claim lattice.exact_dot(a, b) == basis.dot(lattice.vector(a), lattice.vector(b))
 
+  // Each vector is its point's entries, without the zeros past the last prime.
   vector_entries(lattice, a)
   vector_entries(lattice, b)
   basis.same_dot(

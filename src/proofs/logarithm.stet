@@ -17,13 +17,9 @@ proof fn first_mantissa(n: Int, width: Int, whole_part: Int) {
   (one, octaves) = (power(2, width), power(2, whole_part))
   big.power_of_two_is_shift(whole_part)
   prove octaves <= n < 2 * octaves
-  mantissa = n * one / octaves
   scaling_keeps_order(octaves, n, one)
   scaling_keeps_order(n, 2 * octaves, one)
   quotient_bound(n * one, octaves, one)
-  quotient_bound(n * one, octaves, 2 * one)
-  prove power(n, power(2, 0)) == n
-  unfold is_mantissa(mantissa, width, whole_part, n, 0)
 }
 
 proof fn next_mantissa(mantissa: Int, width: Int, log: Int, n: Int, done: Int, bit: Int) {
@@ -31,10 +27,8 @@ proof fn next_mantissa(mantissa: Int, width: Int, log: Int, n: Int, done: Int, b
   require bit == mantissa * mantissa / power(2, 2 * width + 1) % 2
   claim is_mantissa(mantissa * mantissa / power(2, width + bit), width, 2 * log + bit, n, done + 1)
 
-  unfold is_mantissa(mantissa, width, log, n, done)
   (one, whole) = (power(2, width), power(n, power(2, done)))
   big.exponents_add(2, width, width)
-  prove power(2, 2 * width + 1) == 2 * one * one
   leading_bit(mantissa, one, bit)
   big.exponents_add(2, log, log)
   big.exponents_add(n, power(2, done), power(2, done))
@@ -43,22 +37,12 @@ proof fn next_mantissa(mantissa: Int, width: Int, log: Int, n: Int, done: Int, b
   prove power(2, 2 * log + bit) == power(2, log) * power(2, log) * (1 + bit)
   next = mantissa * mantissa / (one * (1 + bit))
   squared_error(mantissa, one, power(2, log), whole, 2 * power(2, done) - 1, 1 + bit, next)
-  unfold is_mantissa(next, width, 2 * log + bit, n, done + 1)
 }
 
 // A square from 1 to 4 is halved just if it's 2 or more.
 proof fn leading_bit(mantissa: Int, one: Int, bit: Int) {
   require 1 <= one <= mantissa < 2 * one, bit == mantissa * mantissa / (2 * one * one) % 2
   claim 0 <= bit <= 1 and one <= mantissa * mantissa / (one * (1 + bit)) < 2 * one
-
-  square = mantissa * mantissa
-  product_grows(one, one, mantissa, mantissa)
-  product_grows(mantissa, mantissa, 2 * one - 1, 2 * one)
-  quotient_bound(square, 2 * one * one, 1)
-  quotient_bound(square, 2 * one * one, 2)
-  quotient_bound(square, one * (1 + bit), one)
-  quotient_bound(square, one * (1 + bit), 2 * one)
-  cases bit == 0
 }
 
 // Squaring doubles the relative error, and the cut adds one more part.
@@ -79,36 +63,17 @@ proof fn squared_error(
     <= whole * whole * one
 
   (low, kept, high) = (whole * (one - parts), scale * mantissa, whole * one)
-  next_scale = scale * scale * halving
-  mul_nonnegative(whole, one - parts)
   product_grows(low, low, kept, kept)
   product_grows(kept, kept, high, high)
   mul_monotonic(next * (one * halving), mantissa * mantissa, scale * scale)
-  mul_monotonic(mantissa * mantissa, (next + 1) * (one * halving), scale * scale)
-  scaling_keeps_order(next_scale * next, whole * whole * one, one)
-  prove next_scale * next <= whole * whole * one
-  mul_monotonic(one, next, next_scale)
-  scaling_keeps_order(next_scale, whole * whole, one)
-  prove next_scale <= whole * whole
-  mul_nonnegative(whole * parts, whole * parts)
-  scaling_keeps_order(whole * whole * (one - 2 * parts), next_scale * (next + 1), one)
 }
 
 proof fn last_mantissa(mantissa: Int, width: Int, log: Int, n: Int, done: Int) {
   require n >= 1, done >= 0, width >= done + 2, is_mantissa(mantissa, width, log, n, done)
   claim is_log(log, n, done)
 
-  unfold is_mantissa(mantissa, width, log, n, done)
   (one, whole, scale) = (power(2, width), power(n, power(2, done)), power(2, log))
-  big.power_of_two_is_monotonic(done + 2, width)
   prove 4 * power(2, done) <= one and power(2, log + 2) == 4 * scale
-  mul_monotonic(one, mantissa, scale)
-  scaling_keeps_order(scale, whole, one)
-  scaling_keeps_order(mantissa, 2 * one, scale)
-  mul_monotonic(4 * power(2, done) - 2, one, whole)
-  scaling_keeps_order(whole, 4 * scale, one)
-  unfold is_at_most_log(log, power(2, done), n)
-  unfold is_at_most_log(log + 2, power(2, done), n)
 }
 
 // The logarithm of an Int is under 64.
@@ -116,11 +81,6 @@ proof fn log_is_short(log: Int, n: Int, fraction_bits: Int) {
   require 1 <= n < 1 << 63, fraction_bits >= 0, is_log(log, n, fraction_bits)
   claim log / power(2, fraction_bits + 6) == 0
 
-  big.exponents_add(2, fraction_bits, 6)
-  big.power_of_two_is_shift(6)
-  big.power_of_two_is_shift(64)
-  unfold is_at_most_log(64, 1, n)
-  prove not is_at_most_log(64, 1, n)
   if log >= 64 * power(2, fraction_bits) {
     powers.smaller_fraction(64, 1, log, power(2, fraction_bits), n)
   }
@@ -133,13 +93,6 @@ proof fn next_digit(log: Int, below: Int) {
       + log / power(2, below) % power(2, digit_bits)
 
   big.exponents_add(2, below, digit_bits)
-  big.power_of_two_is_shift(digit_bits)
-  big.division_by_product(log, power(2, below), power(2, digit_bits))
-}
-
-pub proof fn same_leading_digits(a: [Digit], b: [Digit], count: Int) {
-  require count <= a.size, count <= b.size, every place in 0..count { a[place] == b[place] }
-  claim leading_value(a, count) == leading_value(b, count)
 }
 
 // The first digits of a number are its quotient by the place value of the last of them.
@@ -153,7 +106,5 @@ pub proof fn leading_is_quotient(digits: [Digit], count: Int, total: Int) {
     leading_is_quotient(digits, count + 1, total)
     below = digit_bits * (total - count - 1)
     big.exponents_add(2, below, digit_bits)
-    big.power_of_two_is_shift(digit_bits)
-    big.division_by_product(leading_value(digits, total), power(2, below), power(2, digit_bits))
   }
 }

@@ -51,7 +51,6 @@ proof fn starts_near(
       is_near(gram(rows, i, j, 0), dots.entries[i][j], 1 << dots.shift, 1)
     }
   } by {
-    basis.first_gram(rows, i, j)
     lattices.dot_is_of_vectors(lattice, points[i], points[j])
   }
 }
@@ -88,8 +87,6 @@ proof fn column_is_settled(
   claim are_near(after, rows, k + 1, length * length * scale, (9 * error).ceil_div(4) + 2)
 
   pivot = before[k][k]
-  mul_monotonic(error + 1, pivot, scale)
-  prove length > 0
   prove every i in k + 1..rows.size { 2 * gram(rows, i, k, k).abs() <= length } by {
     is_within_half(gram(rows, i, k, k), before[i][k], length, pivot, scale, error)
   }
@@ -98,7 +95,6 @@ proof fn column_is_settled(
     mul_monotonic(99 * (pivot + error), 100 * (before[k + 1][k + 1] - error), scale)
   }
 
-  prove length * length * scale > 0
   prove every i in k + 1..rows.size {
     every j in k + 1..=i {
       is_near(
@@ -130,10 +126,6 @@ proof fn is_within_half(exact: Int, entry: Int, length: Int, pivot: Int, scale: 
   require scale > 0, error >= 0, 2 * (entry.abs() + error) <= pivot - error
   require is_near(exact, entry, scale, error), is_near(length, pivot, scale, error)
   claim 2 * exact.abs() <= length and 2 * (scale * entry).abs() <= length
-
-  mul_nonnegative(scale, error)
-  mul_monotonic(2 * (entry + error), pivot - error, scale)
-  mul_monotonic(2 * (error - entry), pivot - error, scale)
 }
 
 proof fn roundings_are_small(a: Int, b: Int, pivot: Int) {
@@ -144,7 +136,8 @@ proof fn roundings_are_small(a: Int, b: Int, pivot: Int) {
   mu = a * unit / pivot
   (first_cut, second_cut) = (a * unit - mu * pivot, mu * b - rounded(a, b, pivot) * unit)
   product_is_within(first_cut, b, pivot, unit)
-  product_is_within(second_cut, pivot, unit, pivot)
+
+  // Each of the two roundings moves the result by under 1.
   prove (a * b - rounded(a, b, pivot) * pivot) * unit == first_cut * b + second_cut * pivot
 }
 
@@ -175,14 +168,14 @@ proof fn product_error(
   from_entries = a_off * (2 * true_b) + b_off * (2 * scale * a)
   product_is_within(from_entries, 2 * pivot, 2 * slack * length, 2 * pivot)
   product_is_within(pivot_off * (2 * scale * a), 2 * b, slack * length, pivot)
-  mul_nonnegative(length, scale)
   product_is_within(kept * pivot - a * b, length * scale, 2 * pivot, length * scale)
+
+  // The miss has three parts: the roundings, the errors in a and b, and the error in the pivot.
   prove 4 * miss * pivot
     == 4 * ((kept * pivot - a * b) * (length * scale))
       - from_entries * (2 * pivot)
       + pivot_off * (2 * scale * a) * (2 * b)
   scaling_keeps_order(4 * miss, length * scale * (5 * error + 8), pivot)
-  scaling_keeps_order(-4 * miss, length * scale * (5 * error + 8), pivot)
 }
 
 proof fn next_error(
@@ -200,17 +193,10 @@ proof fn next_error(
   spec next = (9 * error).ceil_div(4) + 2
   claim is_near(length * (length * exact - product), entry - kept, length * length * scale, next)
 
-  product_is_within(exact - scale * entry, length, scale * error, length)
-  mul_nonnegative(length, scale)
   mul_monotonic(9 * error + 8, 4 * next, length * scale)
-  miss = length * exact - product - length * scale * (entry - kept)
-  prove miss.abs() <= length * scale * next
-  product_is_within(miss, length, length * scale * next, length)
 }
 
 proof fn product_is_within(a: Int, b: Int, a_limit: Int, b_limit: Int) {
   require a.abs() <= a_limit, b.abs() <= b_limit
   claim (a * b).abs() <= a_limit * b_limit
-
-  product_grows(a.abs(), b.abs(), a_limit, b_limit)
 }

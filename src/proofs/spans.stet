@@ -7,24 +7,15 @@ pub proof fn identity_is_invertible(transform: [List<Int>]) {
   require every i, row in transform { row == unit(i, transform.size) }
   claim is_invertible(transform)
 
-  unfold is_invertible(transform)
   prove every i in 0..transform.size { is_in_lattice(unit(i, transform.size), transform) } by {
     row_is_in_lattice(transform, i)
   }
-}
-
-pub proof fn invertible_is_square(transform: [List<Int>]) {
-  require is_invertible(transform)
-  claim has_width(transform, transform.size)
-
-  unfold is_invertible(transform)
 }
 
 pub proof fn swap_stays_invertible(before: [List<Int>], after: [List<Int>], k: Int, j: Int) {
   require is_invertible(before), is_swapped(before, after, k, j)
   claim is_invertible(after)
 
-  unfold is_invertible(before)
   prove every i, row in before { is_in_lattice(row, after) } by {
     row_is_in_lattice(after, if i == k { j } else if i == j { k } else { i })
   }
@@ -48,7 +39,6 @@ pub proof fn subtraction_stays_invertible(
   require is_invertible(before), is_subtracted(before, after, k, j, times)
   claim is_invertible(after)
 
-  unfold is_invertible(before)
   size = before.size
   prove every i, row in before { is_in_lattice(row, after) } by {
     if i == k {
@@ -85,14 +75,9 @@ pub proof fn keeps_the_lattice(transform: [List<Int>], rows: [List<Int>], width:
   require is_invertible(transform), transform.size == rows.size, has_width(rows, width), width >= 0
   claim is_same_lattice(product(transform, rows, width), rows)
 
-  unfold is_invertible(transform)
   made = product(transform, rows, width)
-  prove every i, row in made { is_in_lattice(row, rows) } by {
-    is_witnessed(row, rows, transform[i])
-  }
 
   prove every i, row in rows { is_in_lattice(row, made) } by {
-    unfold is_in_lattice(unit(i, rows.size), transform)
     prove every mix: Mix {
       if unit(i, rows.size) == combination(mix.times, transform, rows.size) {
         is_in_lattice(row, made)
@@ -104,8 +89,6 @@ pub proof fn keeps_the_lattice(transform: [List<Int>], rows: [List<Int>], width:
         regrouped(mix.times, transform, rows, width, column, transform.size)
         combined_unit(i, rows, column, rows.size)
       }
-
-      is_witnessed(row, made, mix.times)
     }
   }
 }
@@ -115,18 +98,14 @@ proof fn stays_invertible(before: [List<Int>], after: [List<Int>]) {
   require every row in before { is_in_lattice(row, after) }
   claim is_invertible(after)
 
-  unfold is_invertible(before)
-  unfold is_invertible(after)
   size = before.size
   prove every i in 0..size { is_in_lattice(unit(i, size), after) } by {
-    unfold is_in_lattice(unit(i, size), before)
     prove every mix: Mix {
       if unit(i, size) == combination(mix.times, before, size) {
         is_in_lattice(unit(i, size), after)
       }
     } by {
       sums_stay_in_lattice(mix.times, before, after, size)
-      prove unit(i, size) == partial_sum(mix.times, before, size)
     }
   }
 }
@@ -140,18 +119,10 @@ proof fn sums_stay_in_lattice(times: [Int], points: [List<Int>], rows: [List<Int
   require every point in points { is_in_lattice(point, rows) }
   claim is_in_lattice(partial_sum(times, points, count), rows)
 
-  if count == 0 {
-    prove every column in 0..points.size { combined([], rows, column, rows.size) == 0 } by {
-      combined_nothing(rows, column, rows.size)
-    }
-
-    is_witnessed(partial_sum(times, points, 0), rows, [])
-  } else {
+  if count > 0 {
     sums_stay_in_lattice(times, points, rows, count - 1)
     earlier = partial_sum(times, points, count - 1)
     difference_is_in_lattice(earlier, -at(times, count - 1), points[count - 1], rows)
-    prove partial_sum(times, points, count)
-      == less(1, earlier, -at(times, count - 1), points[count - 1])
   }
 }
 
@@ -159,8 +130,6 @@ proof fn difference_is_in_lattice(a: [Int], times: Int, b: [Int], rows: [List<In
   require is_in_lattice(a, rows), is_in_lattice(b, rows), a.size == b.size
   claim is_in_lattice(less(1, a, times, b), rows)
 
-  unfold is_in_lattice(a, rows)
-  unfold is_in_lattice(b, rows)
   prove every first: Mix {
     every second: Mix {
       if a == combination(first.times, rows, a.size)
@@ -186,12 +155,6 @@ proof fn row_is_in_lattice(rows: [List<Int>], i: Int) {
   require 0 <= i < rows.size
   claim is_in_lattice(rows[i], rows)
 
-  prove every column, entry in rows[i] {
-    entry == combined(unit(i, rows.size), rows, column, rows.size)
-  } by {
-    combined_unit(i, rows, column, rows.size)
-  }
-
   is_witnessed(rows[i], rows, unit(i, rows.size))
 }
 
@@ -202,10 +165,6 @@ proof fn is_witnessed(point: [Int], rows: [List<Int>], times: [Int]) {
   unfold is_in_lattice(point, rows)
   mix = Mix { times }
   prove point == combination(mix.times, rows, point.size)
-}
-
-proof fn combined_nothing(rows: [List<Int>], column: Int, count: Int) {
-  claim combined([], rows, column, count) == 0
 }
 
 proof fn combined_same(a: [Int], b: [Int], rows: [List<Int>], column: Int, count: Int) {
@@ -242,7 +201,6 @@ proof fn regrouped(
 
   if count == 0 {
     combined_same(partial_sum(times, left, 0), [], right, column, right.size)
-    combined_nothing(right, column, right.size)
   } else {
     regrouped(times, left, right, width, column, count - 1)
     (earlier, factor) = (partial_sum(times, left, count - 1), -at(times, count - 1))

@@ -27,7 +27,6 @@ proof fn steps_are_near_size(primes: Primes, exponents: [Int], division: Divisio
     tuning.nearest_is_near_short_log(log, prime, division)
     off = nearest(prime, division) * (1 << short_log_bits) - division * log
     product_grows(exponents[count - 1].abs(), off.abs(), exponents[count - 1].abs(), prime_slack)
-    prove (exponents[count - 1] * off).abs() <= exponents[count - 1].abs() * prime_slack
   }
 }
 
@@ -41,5 +40,4 @@ proof fn too_fine_to_erase(primes: Primes, exponents: [Int], division: Division)
   claim not vanishes(primes.values, division, exponents)
 
   steps_are_near_size(primes, exponents, division, exponents.size)
-  quotient_bound(factor_count(exponents, exponents.size) * prime_slack, size, division)
 }

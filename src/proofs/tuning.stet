@@ -7,9 +7,6 @@ proof fn nearest_is_within_half(prime: Int, division: Int, steps: Int) {
     == ((steps == 0 or is_at_most_log(2 * steps - 1, 2 * division, prime))
       and not is_at_most_log(2 * steps + 1, 2 * division, prime))
 
-  unfold nearest(prime, division)
-  unfold is_at_most_log(2 * steps - 1, 2 * division, prime)
-  unfold is_at_most_log(2 * steps + 1, 2 * division, prime)
   whole = power(prime, 2 * division)
   if steps > 0 { has_more_bits(whole, 2 * steps - 1) }
   has_more_bits(whole, 2 * steps + 1)
@@ -18,14 +15,6 @@ proof fn nearest_is_within_half(prime: Int, division: Int, steps: Int) {
 proof fn has_more_bits(n: Int, bits: Int) {
   require n >= 1, bits >= 0
   claim (big.bit_size(n) > bits) == (power(2, bits) <= n)
-
-  big.bit_size_lower_bound(n)
-  big.bit_size_upper_bound(n)
-  if big.bit_size(n) > bits {
-    big.power_of_two_is_monotonic(bits, big.bit_size(n) - 1)
-  } else {
-    big.power_of_two_is_monotonic(big.bit_size(n), bits)
-  }
 }
 
 // A step is the nearest if both ends of a logarithm's error are within half a step of it.
@@ -36,6 +25,8 @@ proof fn log_settles(log: Int, bits: Int, prime: Int, division: Int, steps: Int)
   claim nearest(prime, division) == steps
 
   nearest_is_within_half(prime, division, steps)
+
+  // The half step below is under the logarithm, and the one above is over it.
   if steps > 0 {
     smaller_fraction(2 * steps - 1, 2 * division, log, power(2, bits), prime)
   }
@@ -49,11 +40,7 @@ proof fn half_step_settles(log: Int, bits: Int, prime: Int, division: Int, half_
   require (log + 2) * (2 * division) < (half_steps + 1) * power(2, bits)
   claim half_steps >= 0 and nearest(prime, division) == (half_steps + 1) / 2
 
-  mul_nonnegative(log + 2, 2 * division)
-  scaling_keeps_order(0, half_steps + 1, power(2, bits))
   steps = (half_steps + 1) / 2
-  mul_monotonic(2 * steps - 1, half_steps, power(2, bits))
-  mul_monotonic(half_steps + 1, 2 * steps + 1, power(2, bits))
   log_settles(log, bits, prime, division, steps)
 }
 
@@ -65,8 +52,6 @@ proof fn short_log_settles(log: Int, prime: Int, division: Division) {
 
   claim nearest(prime, division) == (log * division + unit / 2) / unit
 
-  big.power_of_two_is_shift(short_log_bits)
-  mul_nonnegative(log, division)
   log_settles(log, short_log_bits, prime, division, (log * division + unit / 2) / unit)
 }
 
@@ -75,14 +60,11 @@ pub proof fn nearest_is_near_short_log(log: Int, prime: Int, division: Division)
   claim (nearest(prime, division) * (1 << short_log_bits) - division * log).abs() <= prime_slack
 
   (steps, unit) = (nearest(prime, division), 1 << short_log_bits)
-  unfold nearest(prime, division)
-  big.power_of_two_is_shift(short_log_bits)
   nearest_is_within_half(prime, division, steps)
   if (2 * steps + 1) * unit <= log * (2 * division) {
     smaller_fraction(2 * steps + 1, 2 * division, log, unit, prime)
   }
 
-  mul_nonnegative(log, division)
   if (log + 2) * (2 * division) <= (2 * steps - 1) * unit {
     smaller_fraction(log + 2, unit, 2 * steps - 1, 2 * division, prime)
   }
