@@ -3,8 +3,6 @@
 =equal#6521ce01 3cb6f584 1024 10dd8000028010dd80000080000001000001
 =get_grouping_orders#00000000 00000000 65536 000080
 =routine_is_boundary_of_row#d3adf804 5eeb9c6b 4096 174f80b5b67dfcdf7f
-@./src/certificate
-=gram_minors#d4f6a98e bd6ab191 2 0001801b7486bb34861b748bfa2e8abb3486585b801b74869f8c86000001bb34861b748abb348acb108d3d9c8dbb348cbb348abb3486000080
 @./src/choice
 =suggest#240deefe c59dbf75 256 0001801b74909f8c90b61790000184000190bb3490000080
 @./src/comma_table
@@ -31,14 +29,14 @@
 =Best_divisions#025b1a96 00000000 131072 000080
 =Best_is_empty#db3c705e 8af4d7c1 131072 fcdf80
 =Best_is_full#8a133635 8af4d7c1 262144 fcdf80
+=Best_of#126f6c3e 745c6f96 1024 7478801b7481c6417e000080
 =Best_smallest_first#c90a2a67 9617fa52 65536 fbf380
-=Divisions_best_erasing#ff7304cd a9a2fb35 256 0001801b7490bb34900001801b7490c6419000018010dd8900018010308910dd8910dd890001891b748fc6418f0001891b7493674593a3b8953e8093a0e6931b74930002930001791b7480a3b87f7cb27ff5be7f585b01a4ac7fbb347f10dd79585b93440c93ee12931b7492000191bb3492bb3493000189121680585b6f000080
-=Divisions_erasing#66228a95 72e8a09f 256 7e34802cb2801b748478a583af128074798278a583b3c280000182b528831b748fd7ff8fcdcb8f1b7495a3b8957cb293f5be93585b01a4ac93bb349510dd8f00018b289f8f000001bb34832a3280000001
-=Divisions_search_all#6c5f515c fb06ffe6 1 10dd80000001abc380cb10802e208010dd8700018010308710dd87585b871b7495904195585b871b7495747f951b7496c64193bb3495000187000080000001000001
+=Divisions_add_from_batch#f53b391e b4555fdd 131072 674580a3b8823e8080a0e67f1b747f00027f253e661b746da3b86c7cb26cf5be6c585b01a4ac6cbb346c10dd66585b7f440c7f000080
+=Divisions_best_erasing#ff7304cd 9a60d0aa 256 0001801b7490bb34900001801b7490c641900001801b7489870589585b891b74932ae3931b7492000191bb3492bb349354c889bb3488121680585b6f000080
+=Divisions_erasing#66228a95 a801b3bd 256 585b80abc390cb1090cb1090cdcb901b7496a3b8967cb294f5be94585b01a4ac94bb349610dd9000018bbb34900000012a3280
+=Divisions_search_all#6c5f515c 0898e281 1 10dd80000001abc380cb10802e208010dd8700018010308710dd87585b871b7495904195585b871b749510df95000187000080000001000001
 =Divisions_with_shortlist#c203c2dc 916c9fe9 256 ab4580cb1095a526951b7495d4c5950001010002950001951b749bddd09b3dae95585b8969f195000195a42695d15a74000174585b0116ec743e80953a2f87cb10883e80868e8c851b74850cf9850001011b7485bb34840001871b7495bb34957478801b7494c64194000080
-=fill_low_steps#e419a59b b6247d0a 32768 0001801b748c7cb28cf5be8c585b0127898c000080
-=finest_that_may_erase#14353cda f639caac 256 f368801b74865e5086ac11808fb980000001
-=has_few_steps#e86cd594 a50f192c 65536 1b74800001801b74865e5086c7c680000001
+=fill_low_steps#e419a59b 994ac129 4096 0001801b74860001861b74927cb292f5be92585b01278992bb3486000080
 =may_erase#566b37ff 26a7f822 131072 0001801b7486c93b861b7492ed0292bb34860001801b748c10dd8c38b983e0408c000080
 =repeats#a0a28882 09ee289f 2048 0001801b74851e4d853d3885f5be85585b017cb285f5be85585b01425485bb3485000001000080
 @./src/finds
@@ -53,15 +51,17 @@
 =Gap_width#858504a0 46e888c5 131072 10dd80da257d909d7dc93b7d00010110dd7d00017d00010110dd7d585b7d25e70118867dda257f909d7fc93b7f00010110dd7f00017f00010110dd7f585b7f25e701a3ef7f909d7fc93b7f00010110dd7f00017f00010110dd7f585b7f25e70118867f
 @./src/harmony
 =arrange#3146031e d7fcab67 512 0001801b7483c64182abe4801b7484fa2e83000080
-=is_tied#0d985e15 baeabae3 256 9c71801b7484949f83988c801b7482a311821b7486e16d85000180bb3485000180000282000180bb3480000101000080
-=major_triad#ec10a64b 962cdbc3 1024 fc0d80cb1080d0297e8cd17e090301bb3401000101988c801b74851b74841b74841b74841b7482585b825c2501000282000182000182bb3484d9d180585b80585b012a3280
+=before#48b4d5c7 ee15b3ce 2048 10dd80e8457e42c97e
+=is_tied#0d985e15 56534cc2 256 abe4801b7484949f83988c801b7482a311821b7486e16d85000180bb3485000180000282000180bb3480000101000080
+=major_triad#ec10a64b 45974790 1024 5f2f801b74851b74841b74841b74841b7482585b825c2501000282000182000182bb3484d9d180585b80585b012a3280
 =minor_of#00079949 4f99c18e 1024 2a3280
 =notes#b96821d5 85a2b4a1 4096 0001801b748421e483000080
-=shrink_scale#901c0751 cb247482 512 0001801b7483a311821b7486c15e86bb34820001801b748315c48244797d4e747c54c882cb1082d029818cd180090301bb34010001010002823e807c3e807cc5c87c000182bb34820001801b748bbb348b0001801b748b1b748b000184bb348b000080
+=shrink_scale#901c0751 606bdcbf 512 0001801b7483a311821b7486c15e86bb34820001801b748315c48244797d4e747c3e80823e807c3e807cc5c87c000182bb34820001801b748bbb348b0001801b748b1b748b000184bb348b000080
 @./src/lattice
 =LastEntry_where#2bb283e9 277a817e 262144 1b74807d9780000080
 =Lattice_dot#0a8b27a2 838b6d44 8192 f926801b7486ce01861aa080
-=Lattice_dot#d3ad71a7 838b6d44 16384 f926801b7486ce01861aa080
+=Lattice_dot#d3ad71a7 838b6d44 4096 f926801b7486ce01861aa080
+=Lattice_leading_dot#93ce7cbe bbd5b5f2 8192 f926801b7486ce0186c5aa800001808cd68004be80d556013a9d803ac88079708003a101cb10800001800001802a720100010100010110dd01d8a301000101000101000101fd92800fe77d608a7f328801382d80
 =Lattice_of#3593d431 ac363566 256 3e808000018000010110dd800001801b748595d385988c801b74867708862a3280000001
 =Lattice_weight#3f78e0e7 d2e71332 16384 63e9801b748660fb86000080
 =Partial_where#95b7ff73 277a817e 262144 1b74807d9780000080
@@ -70,14 +70,16 @@
 =Short_where#f53fde67 1533d063 4194304 cb10807d9780000080
 =Weighting_unmet#eaa6d883 0764d60f 512 cb1080cb1080000080000001
 @./src/logarithm
-=digits#d1a4c8b7 83e47874 4096 cb10801b74800001801b748510dd85000180bb3485000101000180585b0110dd805c51802a3201
+=digits#d1a4c8b7 6b708e08 4096 cb10801b74800001801b748510dd85000180bb3485000101000180585b0110dd805c51800baa01
+=finish_short_log#bcef5122 8ee4f654 131072 10dd80cb1075c7c675000001b45d806f9480000001
 =fraction_bits_in#3fa2410d f1edf1b0 65536 ef1b80b78280000001
+=short_log#cc9ad0c8 acc33d42 4096 9f70800001808cd68004be80d556015449803ac88079708003a101cb1080cdcb800001802a720100010100010110dd01d8a301cdcb01000101000101979380
 @./src/main
-=choose_comma#c0a903cb 8c345718 256 10dd80abc301000001000001abc38010dd8070f6011b74010000012a3201fd0980597b802a3201000001
+=choose_comma#c0a903cb c56a96a1 256 10dd80abc301000001000001abc38010dd8070f6011b74010000012a3201fd0980a3e5802a3201000001
 =print_scales#1c5175f6 3acda868 256 94df8030fd0149ce802a3201c6d0801b74837c3282585b01bb3482000080
 =run#5db834ed 41c7c15d 256 abc38010dd80585b01585b80abc380abc380000080000001000001000001
 @./src/matrix
-=combination#76e51fd6 b46a67f5 16 43af801b74860001861b748d3e808c88f288bb348cbb3486000080
+=combination#76e51fd6 711745bd 16 43af801b74860001861b748d3e808c43af88bb348cbb3486000080
 =dot#163e3c12 5d6a56eb 128 585b801b748721e486000080
 =exact_quotient#ccde4f6c 1c555711 256 abc3803e8080000080000001000001
 @./src/measure
@@ -96,15 +98,15 @@
 =Primes_new#9cbff33a 9da6c58e 256 0001801b74863e80861b7486585b865c2501000286000186bb34860000011216800000012a3280
 =Primes_widened#3bb0c45d d583d04b 256 cb1080cb1080cb1080baff801b7401a0d001dbd301b68480
 =is_prime#15d8e99a 76edf4b5 2048 1b74800000011b7480585b805c2501000280000080e8fb012a3201000001
-=with_logs#f76a350b 55dfefc4 512 0001801b7486c641860001801b748625c1860001801b74860bbf860001801b74850001841b748b90418abb3484a2f980
+=with_logs#f76a350b 3ea2cc6b 512 0001801b74865e07860001801b74850001841b748b90418abb34840001801b748625c1860001801b74865e0786a2f980
 @./src/pump
-=Pump_comma#539b6b11 cbb3154d 1024 cacd80
+=Pump_comma#539b6b11 cbb3154d 2048 cacd80
 =Pump_length_for#1eb61d35 57b7ef92 256 f368801b74861b7486278982937085bb3486f2e780
 =Pump_new#1e1f5f61 aac881aa 256 0001801b7486eddc865fd480000283000080fec382000180585b81000182
 =most_overdue#c101ba66 9aa719d8 1024 dbd3801b74865aff869e6582682681000180000181bb348610dd80000080000001
 @./src/quick_check
-=Gram_set_long#c60a600f 1c3d1855 256 0001801b7486585b861b748b5cbb8bd25b860001012c93863a64801b7486cb108a7c9d8abb348abb3486000080
-=confirms#7b059c90 8b8433a4 16384 585b801b7486f368861b74873e808400018400010110dd8495b8841b748a583b8a3f7e840001013e808600018600010110dd86cb10860001868cd68604be86d556013a9d863ac88679708603a101cb10860001860001862a720100010100010110dd01d8a301000101000101000101c6dc861b748c583b8c57aa8600018600010110dd8600018600010100010110dd86bb3486000001585b801b74860001861b748ccb108ccb108c00018c00017310dd8cc93b8c00017310dd8c2bdd8ccb108c00018c00017110dd8cc93b8c00017110dd8c3e808c00018c00016d00018c00017110dd8cbb348c000172000173abc386cb1086cb108600018600010110dd86c93b8600010100018600010110dd863e808600018600016700018600010110dd860001860001670002860001861b748cfc128c360486000174ddb2801b7486cb108a00018a1b7491fc12907c708abb348abb3486000180000280585b740001801b7486cb108600010108e586c1a286000101bb34861b748a1b748a1b5f880001889c7e8a000101c4d88acb108defe68dbb348cbb348a1e4d86cb1086cb1086baff861b7401a0d001dbd3013f7e8659468010dd800001801b7486ad1a86c9bc80000001
+=Gram_set_long#c60a600f 1301b5ce 256 0001801b7486585b861b748b5cbb8bd25b860001012c93860001801b7486bb34861b748bc6418abb3486000080
+=confirms#7b059c90 59f5b9e0 16384 585b801b7486f368861b74873e808400018400010110dd8495b8841b748a583b8a3f7e840001013e808600018600010110dd86cb10860001868cd68604be86d556013a9d863ac88679708603a101cb10860001860001862a720100010100010110dd01d8a301000101000101000101c6dc861b748c583b8c57aa8600018600010110dd8600018600010100010110dd86bb3486000001585b801b74860001861b748ccb108ccb108c00018c00017310dd8cc93b8c00017310dd8c2bdd8ccb108c00018c00017110dd8cc93b8c00017110dd8c3e808c00018c00016d00018c00017110dd8cbb348c000172000173abc386cb1086cb108600018600010110dd86c93b8600010100018600010110dd863e808600018600016700018600010110dd860001860001670002860001861b748cfc128c360486000174ddb2801b7486bb34861b748b00018a1b7491fc12900f4d8abb3486000180000280585b74585b801b74861b7486cb1086b73886a6a586000101bb34861b748a1b748a1b5f880001889c7e8a00010166b08a1b748ee5448dbb348a000186000286d71086cb1086cb1086baff861b7401a0d001dbd3013f7e8600010100010159468010dd800001801b7486ad1a86c9bc80000001
 @./src/quick_lll
 =Reducer_reach#972ea276 c0dca423 2048 585b801b74842de88410dd80c1457a1b747e2c477d585b7a77b480000180214b8400010100018410dd841b7484585b8121e4841b74871b7486585b01585b86bb34861b7484585b01585b8400018400010110dd84bb3484000001444d8000010100018010dd80f9ce80000101201b8000c08000000100010110dd80f9e580000001
 =Reducer_reach#b204f63f 7f649fef 131072 0001801b7486cb1086cb108600018600015d10dd86c93b8600015d10dd862bdd86cb108600018600010110dd86c93b8600010110dd863e808600018600010100018600010110dd86bb348600010100015dabc380cb1080cb108000018000010110dd80c93b8000010100018000010110dd803e808000018000010100018000010110dd800001800001010002800001801b7486583b86001a8000010100018000015d10dd800001801b7486fc1286f1c1801b74842c478310dd8000017a0001801b7486583b86843a801b7486583b862a07801b74842c4783466480cb10830001831b7489583b89d556831b7489583b89d7d1831b748746cd86e4f583bb348200018000015d10dd800001801b74832de88210dd7fc145011b74012c4701585b0177b47f00017f214b8200010100018210dd821b7482585b8021e4821b74841b7483585b01585b83bb34831b7482585b01585b8200018200010110dd82bb3482000001444d8000015d00018010dd80f9ce80000101201b8000c08000000100015d10dd80f9e58000005d00005d
@@ -139,22 +141,25 @@
 =add_loop#1b45595b 04e50833 512 0001801b7484efc48300018083928210dd830001805e5c82585b831b7487c64187585b831b7487c64187585b831b7487c64187c6418304ab80
 =add_primes#c35f962b 97f37139 512 0001801b7486ccdb860001840001840a40862a3280
 =add_scale#d2dca033 c2a8e266 512 0001801b7485345084bb34840001802f3c8404ab80
-=add_scale_and_loop#c3712adb fe977b25 512 da33800001800001012a3280
+=add_scale_and_loop#c3712adb a4c0da7b 512 66a2800001800001012a3280
 =in_rising_order#8a6f0c05 2f6aee9c 2048 0001801b7484c641832a3280
 =note_name#6dfbfd53 97394126 8192 0c1c8000017c9e0e7f000080
 =signed#a17e9a19 5d287aba 8192 1b74802a327d2a327e
+@./src/step_bounds
+=has_few_steps#3316917f a32bb391 65536 dc7f80cb1080000074000080
+=size_and_factors#baadd3b2 f5e9c4fe 65536 0001801b7486989e86000080
 @./src/sweep
 =Sweep_new#e8fbd3ab b5dcd95b 256 0001801b7486c6418630fd80
-=Sweep_reduce#fe5a3cf9 1ae00dfb 16384 3e80800000800001631b746abb3469ba8a631b746aabc36900016900010110dd69bb346900010100016310dd63000063000001
-=Sweep_reduce_quickly#61197162 d3c93a23 16384 10dd80585b801b74863da486000280abc38000018000016500018000028010dd74585b6310dd74abc3740001740000630000010001801b74861b7486585b865c2501000286000101bb34860001800002800000013e8080585b010001801b748695d386000080000001
+=Sweep_reduce#fe5a3cf9 148865ff 16384 3e80800000800001631b746abb3469aafc631b746aabc36900016900010110dd69bb346900010100016310dd63000063000001
+=Sweep_reduce_quickly#61197162 fe83abe0 16384 10dd80585b801b74863da486000280abc38000018000016500018000028010dd74585b6310dd74abc3740001740000630000010001801b74861b7486585b865c2501000286000101bb34860001800002800000013e80808faa010001801b748695d386000080000001
 @./src/tuning
 =Tuning_cents#e96b41a3 e95b66e3 8192 473d80
-=Tuning_new#a57148c3 a7b8098b 512 0001801b74867cb286f5be86585b01bb34860001801b748636e386000080
+=Tuning_new#a57148c3 a075918a 512 0001801b74867cb286f5be86585b01bb34860001801b748678e886000080
 =Tuning_note#4532e35a 3b0a102f 16384 5bd580cb1080d029808cd179090301bb34010001013f5280
 =Tuning_steps#f394be8a 0d04a96e 16384 0001801b7486fc1286000080
 @./src/walk
-=Walk_each_candidate#d8de8f6c 8641ec1b 8 220b801b748e00018e1b7494242f94f5be94585b01189e94bb348e0001801b74860001861b7494572594e54d861b748e1b749cab1d9cbb348ebb3486642492bb34921b7495000194a3b896be9e93988a931b7493d4c5930001010002932b0b931b749aa3b8996cf699f5be99585b01a4ac99bb349910dd93988c93440c93000001bb3494000080
-=Walk_new#3c442d60 3f8886b4 1 3776801b74869b7486f5be86585b01f080861b74a70e3aa7f5bea7585b01f578a7e040a7bb3486000080
+=Walk_each_candidate#d8de8f6c 78ee1cb1 8 220b801b748e00018e1b7494242f94f5be94585b016b9f94bb348e0001801b74860001861b7494572594e54d861b748e1b749cab1d9cbb348ebb3486642492bb34921b7495000194a3b896be9e93988a931b7493d4c5930001010002933dae931b749aa3b8997cb299f5be99585b01a4ac99bb349910dd93988c93440c93000001bb3494000080
+=Walk_new#3c442d60 5bfc706e 1 3776801b74869b7486f5be86585b011b5f861b74a70e3aa7f5bea7585b01f391a7e040a7bb3486000080
 =advance_to_zero#d5d6a1f8 871a2b6a 4096 0001801b74861b748ee9618ebb34860001801b748f40398f1b74961b749d838d9d1b749d33f89dbb349500018f1b749710dd9738b981e040975f7b8f1b74861b748ee9618ebb34860001801b748c10dd8c38b980e0408cbb34801b748c46ba8c38b97fe0408c000080bb348f00006e
 =usual_gain#768c6b6d c87684a1 8192 1e4a80
 @./src/wide
@@ -181,14 +186,14 @@
 =Nat_checked_sub#b0911493 aa010325 1024 1b748012168000007c30fd7f
 =Nat_compare#74c1e591 932ed54d 1024 a3b8801b747d00000100007d00017f1b74805cbb801b747f00007b00007e000001
 =Nat_is_zero#397e1531 8af4d7c1 2048 fcdf80
-=Nat_mul#09c08922 8b2fe4e5 2048 10dd8010dd7c059e7a1b748000017900017f3450801b747a4e746d00017a000280585b7f585b7a2a3280
+=Nat_mul#09c08922 8b2fe4e5 2048 10dd8010dd7c059e7a1b748000017900017f3450801b747a4e746b00017a000280585b7f585b7a2a3280
 =add_magnitudes#93d085ba 9a9e24f4 1024 81638000016e000080
 =add_to#61d30b21 b5c7686f 1024 0001801b7484a6b8830001801b748010dd7d00007ca6b87600007f
 =divide#cb850561 532af894 256 54c8801b74730001731b7473a3b873000173bb340100010110dd730001731b748082188010dd012a32801b740193a201479201e05a010000018251018251010000010001010001012a3201000001
 =long_div#3fee2f43 c90fe853 128 6798801b7480000180b48e801b7480000180055c801b7480000180b48e801b7480000180e478801b748782dd8754c88000017c0cbb870001010001870001871b748d0b1d8d10dd8754c887000187585b7771fc87000080
 =long_divide#f72b4a5c 97407de5 256 10dd801b74801216802a3279f5788049350110dd8071e3016798011b7401000101b48e011b740100010188b4011b7401000101b48e011b7401000101bf9e011b74010b1d01abc3011216012a320100010182dd80fd297c1b7482e02a82ddb37cd15a7f00017f585b0130fd7f
-=multiply_by_best_method#db7a06ab 33d4f041 256 10dd802a327310dd8000017c93a280cb100193a201cdcb010001010001010002019137012a3280
-=multiply_recursively#dc81efb5 83658b94 256 1be88093a201cdcb010001010001800002802a32010002801b74805eb40110dd0100028010dd7c585b7c585b7f000080cb1001200d011b7401210c0100000153dc01585b010002010001010001010b0c01
+=multiply_by_best_method#db7a06ab 33d4f041 256 10dd802a327110dd8000017c93a280cb100193a201cdcb010001010001010002019137012a3280
+=multiply_recursively#dc81efb5 83658b94 256 1be88093a201cdcb010001010001800002802a32010002801b74805eb40110dd0100028010dd7b585b7b585b7f000080cb1001200d011b7401210c0100000153dc01585b010002010001010001010b0c01
 =shifted_left#3046b590 994af2af 64 4cfb801b7486e02a85000080
 =short_div#900a68eb edfc91c4 64 0001801b7486eae0861b7486000186999701000186000080
 =subtract_from#0ae06afc 9c5c03d6 512 0001801b74863fc5860001801b748010dd7c00007b3fc57600007f
@@ -200,6 +205,7 @@
 @bitset/bitset
 =BitSet_add_range#29278193 5d3a70f3 256 cb10800000014ca280493680f985801b748978a589af128074798978a589b3c28000018940a489000080
 =BitSet_count#607d84cd ad833b14 256 0001801b7489ce4b89000080
+=BitSet_first_from#16896f3a dc05e4e3 65536 64da80000101687c8000018010dd80cb1001000101bb3401cb1080000101162a80000080
 @floor/runtime/rules/build_facts/build_facts
 =cut_limits#a52a92c2 ccb5fd02 256 cb108070f68000018000010110dd80cb1080909d80c93b8000010110dd8000018000010110dd80cb1080cb1080cb108000018000010110dd80cb1080cb1080cb108000018000010110dd80cb1080cb1080cb108000018000010110dd80000080000001000001000001000001000001
 =parse_start#0d620e46 5ffe8b01 256 abc380abc38010dd80000180000101cb1080cb1080cb108000018000010110dd80000080000001000001000001
@@ -323,7 +329,7 @@
 =Str_with_commas#323e20a4 03ec5cc8 1024 0001801b7480cb1080cdcb80000101000280000180bb340100010110dd80000180000101cb1080f080010002800000011b7482cb1080cdcb80000101000280bb34808f698000018000010100018093a280e85b01abc380000180000101000080
 =Text_add_any_int#d4608b4b bc03e0ef 4096 49ce801375801b7480380e800b6f011b7401278901406101b39c011b7401bd3f0157bf0136e1011b7401278901e88f01c67301b39c01
 =Text_add_int#b94fedba f617a545 65536 cb10801b7480271f80585b79000080
-=Wide__abs#a4c08847 26b8583e 524288 1b748042c97d00007f
+=Wide__abs#a4c08847 26b8583e 1048576 1b748042c97d00007f
 =Wide__fit#50366f34 2fecc563 524288 2a728000017e00017e10dd807ffb80000001
 =Wide__text#11869b0a 4f99c18e 16384 2a3280
 =Wide__text#c350714e bd568d35 16384 abc3802a3280ea74010001017de401585b0143af01000001
@@ -333,6 +339,7 @@
 =count_first_bytes#ed483580 6053d2a7 1024 0001801b7485909d85bb3485bb3485000080
 =digits_to_ascii#dd655fda 268d4c75 8192 e8a1801b7486719c86000080
 =eight_digits#3a62d901 e686137c 8192 0e9c80
+=empty_proof_only#2f4240a0 00000000 16384 000080
 =four_digits_to_ascii#121f4ab4 35a24ced 65536 71f8801b7485719c84000080
 =u64_mul_high#98b4209f 942dc7f2 1048576 b97480
 =up_to_four_digits#4bbf96c5 61969e46 65536 aa5280
