@@ -64,32 +64,46 @@ the comma each time around. A note's name is the nearest piano key and the cents
 from C.
 
 ## What's sure
-**Proved,** for any loop or list that the program gets as far as building:
+**Proved,** for any basis, list or loop that the program gets as far as building. No proof says that
+a run finishes, or that it never stops with an error.
+- The basis that the sweep keeps at each weighting spans the original lattice, with either reducer.
+- Each prime is tuned to its truly nearest step.
+- The divisions offered for a comma are exactly the tried ones in which it comes to no steps, and no
+  scale is printed for a comma that its tuning doesn't erase.
+- Each division in the table's "vanishes in" column erases its comma, and the suggested comma has
+  one. That the column leaves out no better division, and that a "-" is right, are only tested.
 - In pure intervals, a loop's roots go from 1/1 to exactly the comma. Octaves aside, each move is by
   one prime over another, and the moves add up to the comma.
-- In its own tuning, a loop's last root is on the very step of its first.
+- In its own tuning, a loop's last root is on the very step of its first, and its last chord has the
+  first one's notes. Each chord shares a pure note with the next, octaves aside.
+- A logarithm that's worked out is never too high, and is under 2 too low in its last place. The
+  long logarithms of the primes up to 61 are read from a table that the proof doesn't reach, so a
+  test checks each at every length. The lattice and the cents use that table, but the steps don't.
 
 **Checked as it runs:**
-- Every reduced basis is checked to span the original lattice and to meet the exact LLL conditions
-  for delta = 99/100. For up to eight primes, the leading bits of its dot products usually settle
-  that, with a bound on every error and no tolerance. If they don't, the check is done in integers
-  of any size. That check is tested against textbook fractions, and the quick one against it. LLL
-  may still miss the very best comma.
-- A loop is only built in a tuning that erases its comma.
+- Every basis that the sweep keeps is checked to meet the exact LLL conditions for delta = 99/100,
+  and the program stops if it doesn't. For up to eight primes, the leading bits of its dot products
+  usually settle that. If they don't, the check is done in integers of any size. It's proved that no
+  basis is kept without a check, and that neither check can pass a basis that isn't reduced, as
+  src/basis.stet defines that. That the reducers always pass is only tested, and LLL may still miss
+  the very best comma.
+- Both checks also compare the basis's volume with the lattice's. That part of them is only tested,
+  and no proof rests on it.
 - Ordinary integer arithmetic is guarded, so it doesn't overflow silently. If an exponent outgrows
   64 bits, the sweep stops and says where.
 
 **Only tested:**
-- That the divisions offered for a comma are exactly the tried ones where it comes to no steps, and
-  which of them are best.
 - That the quick reducer's fixed-width integers always have enough digits. It works modulo a power
   of two that's past a bound on each result, and hands over to integers of any size if there's no
-  room. A slip there couldn't get a wrong basis past the check.
-- The logarithms and cents, each prime's nearest step, which commas are listed, that a loop can
-  always be built, its chords and their shared notes, the scales, and all printing.
+  room. Tests compare its numbers with exact ones after every step. The proofs above don't rest on
+  them, so a slip there could stop or hang a run, but couldn't get a wrong basis kept.
+- Which divisions are tried, and which of them are best.
+- The test for primes, reading a fraction, sizes in cents, and which commas are listed from the bases.
+- That a loop can always be built, which chords it has, the scales, and all printing.
 
-The tests compare each fast part with a plain version. test/output.py rechecks the printed tables
-and loops in Python's arithmetic.
+The tests compare each fast part with a plain version, and the LLL conditions with a textbook's
+fractions. test/output.py rechecks the printed tables and loops in Python's arithmetic. The claims
+stand beside the code, and their lemmas are in src/proofs/.
 
 ## Speed
 test/survey.py runs 330 sets of eight primes, each with 61 weightings and 1,200 divisions, and then
