@@ -78,7 +78,8 @@ a run finishes, or that it never stops with an error.
   first one's notes. Each chord shares a pure note with the next, octaves aside.
 - A logarithm that's worked out is never too high, and is under 2 too low in its last place. The
   long logarithms of the primes up to 61 are read from a table that the proof doesn't reach, so a
-  test checks each at every length. The lattice and the cents use that table, but the steps don't.
+  test checks each at every length. The lattice, the cents and the ranking use that table, but the
+  steps don't.
 
 **Checked as it runs:**
 - Every basis that the sweep keeps is checked to meet the exact LLL conditions for delta = 99/100,
@@ -98,7 +99,7 @@ a run finishes, or that it never stops with an error.
   room. Tests compare its numbers with exact ones after every step. The proofs above don't rest on
   them, so a slip there could stop or hang a run, but couldn't get a wrong basis kept.
 - Which divisions are tried, and which of them are best.
-- The test for primes, reading a fraction, sizes in cents, and which commas are listed from the bases.
+- Telling primes, reading a fraction, sizes in cents, and which commas are listed from the bases.
 - That a loop can always be built, which chords it has, the scales, and all printing.
 
 The tests compare each fast part with a plain version, and the LLL conditions with a textbook's
