@@ -17,9 +17,12 @@ test "a coarse division doesn't win by being close for its size" {
   expect ranked.has(9) and ranked[0] > 30
 }
 
-test "a repeat is left out, unless what it repeats is too small to be listed" {
-  expect erasing([3], "531441/524288", 1000) == [12]
-  expect erasing([5], "128/125", 12).sorted() == [6, 9]
+test "a repeat is left out" { expect erasing([3], "531441/524288", 1000) == [12] }
+
+test "the repeats of a division that's too small to be tried are offered once" {
+  expect erasing([5], "128/125", 200) == [6]
+  expect erasing([19], "131072/130321", 200) == [8]
+  expect erasing([31], "32/31", 200) == [5]
 }
 
 test "an octave never vanishes" { expect erasing([3], "2/1", 1000).is_empty() }
