@@ -47,6 +47,27 @@ test "the divisions for each comma are the plain ones" (choices: [Choice; 3], mo
   expect_plain_answers(primes, found, Divisions.up_to(primes, most), most)
 }
 
+// Near a power of two, or a half, third or quarter of an octave above one, so that they repeat.
+const repeating_primes: List<Int> = [3, 5, 11, 17, 19, 31, 181, 257, 647, 65537]
+
+test "each way to tune the primes is tried once, in its smallest division" (
+  choices: [Choice; 2],
+  most: Few,
+) {
+  primes = Primes(choices.map(choice => repeating_primes[choice]))
+  tried = Divisions.up_to(primes, most).tried
+  var heard = Set<List<(Int, Int)>>()
+  for division in fewest_steps..=most {
+    // Each prime's pitch, as a number of octaves in its lowest terms.
+    pitches = plain_tunings.tune(primes, division).steps.map(steps => {
+      (steps / steps.gcd(division), division / steps.gcd(division))
+    })
+
+    expect tried.has(division) != heard.has(pitches)
+    heard.add(pitches)
+  }
+}
+
 type Short = Int where 1 <= it <= 70
 
 test "they're the same with any shortlist" (choices: [Choice; 3], most: Few, length: Short) {

@@ -34,16 +34,14 @@ pub fn up_to(primes: Primes, most: Division) -> List<PlainTuning> {
   var tunings = List<PlainTuning>()
   for division in 5..=most {
     equal = tune(primes, division)
-    if not is_repeat(equal) { tunings.push(equal) }
+    if not tunings.any(smaller => sound_alike(smaller, equal)) { tunings.push(equal) }
   }
 
   tunings.sorted_by(equal => rank(equal))
 }
 
-fn is_repeat(equal: PlainTuning) -> Bool {
-  var common = 0
-  for steps in equal.steps { common = common.gcd(steps) }
-  any factor in 2..=common { common % factor == 0 and equal.division / factor >= 5 }
+fn sound_alike(a: PlainTuning, b: PlainTuning) -> Bool {
+  every i, steps in a.steps { steps * b.division == b.steps[i] * a.division }
 }
 
 fn rank(equal: PlainTuning) -> (Bool, F64) {
