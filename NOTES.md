@@ -21,7 +21,7 @@
 - Each weighting starts from the last one's basis, so `--from` can change the list a little. `--pick` counts rows of the list that the same primes, `--from` and `--to` give.
 - With no comma chosen, it tunes one that a division erases. It prefers one of at most 25 cents, then one that uses the largest prime, and then the simplest.
 - `--comma` takes any fraction of the primes but 1/1, however wide. One below 1/1 gives a loop that drifts flat.
-- A division that only repeats a smaller one, as 24 repeats 12 for 2, 3 and 5, isn't tried unless `--steps` names it. `--steps` overrides `--max-steps`.
+- A division that only repeats a smaller one, as 24 repeats 12 for 2, 3 and 5, isn't tried unless `--steps` names it. Divisions start at 5 steps, so one that's smaller is tried once, as its first multiple from there: 6 stands for 3. `--steps` overrides `--max-steps`.
 - Divisions with every prime within 20 cents rank first. After that, the best is the one whose worst prime is off by the least part of a step. The best few are printed from small to large.
 - A scale is the notes of the division that its loop plays.
 - A loop has as few moves as it can, so a comma such as 32/31 gets only one chord. In a coarse division, a chord's notes can fall on the same step.

@@ -37,6 +37,12 @@ fn Divisions.with_shortlist(primes: Primes, most: Division, length: Size) -> Div
   grader = Grader(primes)
   var tried = BitSet(), grades = List<Grade>(), last_kept = Grade.max_value()
   _ = tried.add_range(fewest_steps, most + 1)
+
+  // A division that's too small to be tried can have repeats too. The first of them stands for it.
+  for small in 1..fewest_steps {
+    remove_repeats(edit tried, primes, fewest_steps.round_up(small), small, most)
+  }
+
   grades.reserve_exact(min(most, 2 * length))
   for division in fewest_steps..=most {
     invariant every grade in grades { graded(grade) < division and tried.has(graded(grade)) }
@@ -51,12 +57,8 @@ fn Divisions.with_shortlist(primes: Primes, most: Division, length: Size) -> Div
     }
 
     // A multiple of a division has that multiple of its errors, until one passes half a step.
-    if not ranking.may_be_within_a_quarter_step(grade) { continue }
-    for factor in 2..=most / division {
-      invariant every kept in grades { tried.has(graded(kept)) }
-
-      if not repeats(primes, division, factor) { break }
-      tried.remove(factor * division)
+    if ranking.may_be_within_a_quarter_step(grade) {
+      remove_repeats(edit tried, primes, division, division, most)
     }
   }
 
@@ -65,10 +67,28 @@ fn Divisions.with_shortlist(primes: Primes, most: Division, length: Size) -> Div
   Divisions { tried, shortlist }
 }
 
-// Returns true if the division that's `factor` times as fine tunes every prime the same.
-fn repeats(primes: Primes, division: Division, factor: Int) -> Bool {
+// Removes the finer divisions, at this spacing, until one tunes a prime differently.
+fn remove_repeats(
+  edit tried: BitSet,
+  primes: Primes,
+  division: Division,
+  spacing: Int,
+  most: Division,
+) {
+  require spacing >= 1
+  claim every kept in 0..=division { tried.has(kept) == (old tried).has(kept) }
+
+  var finer = division + spacing
+  while finer <= most and tune_alike(primes, division, finer) {
+    tried.remove(finer)
+    finer += spacing
+  }
+}
+
+// Returns true if both divisions give every prime the same pitch.
+fn tune_alike(primes: Primes, a: Division, b: Division) -> Bool {
   every i in 1..primes.values.size {
-    nearest_step(primes, i, factor * division) == factor * nearest_step(primes, i, division)
+    nearest_step(primes, i, a) * b == nearest_step(primes, i, b) * a
   }
 }
 
