@@ -107,6 +107,7 @@ expect note_name(7, 12) == "G"
 expect note_name(10, 31) == "E-13"
 expect note_name(1, 31) == "C+39"
 expect note_name(30, 31) == "C-39"
+expect note_name(80, 113) == "Ab+50"  // 849.56 cents
 
 fn signed(n: i128) -> Text {
   if n > 0 { "+{n}" } else { "{n}" }
