@@ -96,11 +96,20 @@ fn in_rising_order(triad: Triad, primes: Primes) -> List<Ratio> {
 const piano_keys: List<Text> = ["C", "C#", "D", "Eb", "E", "F", "F#", "G", "Ab", "A", "Bb", "B"]
 
 // Names the nearest piano key when step 0 is C, and the whole cents from it, as in "E-14".
-fn note_name(step: Size, division: Int) -> Text {
+fn note_name(step: Size, division: Division) -> Text {
+  (key, offset) = nearest_key(step, division)
+  "{piano_keys[key % 12]}{if offset == 0 { "" } else { signed(offset) }}"
+}
+
+// Returns the semitones above step 0, and the cents from there.
+fn nearest_key(step: Size, division: Division) -> (Int, Int) {
+  // The key is within 50 cents of the note, and with the cents added it's within half a cent.
+  claim (1200 * step - 100 * result.0 * division).abs() <= 50 * division
+  claim 2 * (1200 * step - (100 * result.0 + result.1) * division).abs() <= division
+
   cents = (step * 2400 + division) / (2 * division)
   key = (cents + 50) / 100
-  offset = cents - key * 100
-  "{piano_keys[key % 12]}{if offset == 0 { "" } else { signed(offset) }}"
+  (key, cents - key * 100)
 }
 
 expect note_name(7, 12) == "G"
