@@ -108,7 +108,7 @@ fn nearest_key(step: Size, division: Division) -> (Int, Int) {
   claim 2 * (1200 * step - (100 * result.0 + result.1) * division).abs() <= division
 
   cents = (step * 2400 + division) / (2 * division)
-  key = (cents + 50) / 100
+  key = (step * 24 + division) / (2 * division)
   (key, cents - key * 100)
 }
 
