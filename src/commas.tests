@@ -29,6 +29,14 @@ test "a heavier weighting finds smaller and more complex commas" {
   }
 }
 
+// The expected answers come from Python's decimal module, at 520 digits.
+test "commas that are almost as simple as each other are still in order, and all listed" {
+  in_order = sweep(Primes([7, 8_388_593, 268_435_459]), 4, 60)
+  expect in_order[75].ratio.exponents == [-26816, 29993, -1487, -828]
+  expect sweep(Primes([8_653_264_063, 8_653_264_951, 8_653_265_497]), 4, 64)
+    .any(comma => comma.ratio.exponents == [283462, -3736, -280, -4571])
+}
+
 table Odd  | prime: Int {
   three    | 3
   five     | 5

@@ -93,6 +93,13 @@ fn in_rising_order(triad: Triad, primes: Primes) -> List<Ratio> {
     .sorted_by(interval => interval.cents(primes))
 }
 
+test "a chord rises, even where its notes are a hair below the octave" {
+  primes = Primes([(1 << 61) - 1])
+  harmonic = Ratio.of_prime(primes, 1)
+  chord = in_rising_order([Ratio.unison(primes), harmonic, harmonic.times(harmonic)], primes)
+  expect chord.map(interval => interval.exponents[1]) == [0, 2, 1]
+}
+
 const piano_keys: List<Text> = ["C", "C#", "D", "Eb", "E", "F", "F#", "G", "Ab", "A", "Bb", "B"]
 
 // Names the nearest piano key when step 0 is C, and the whole cents from it, as in "E-14".
