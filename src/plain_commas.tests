@@ -22,11 +22,11 @@ pub fn listed(primes: Primes, from: Weighting, to: Weighting) -> List<Comma> {
     }
   }
 
-  finds.worth_listing()
+  finds.worth_listing(wide.widened(300))
 }
 
 type Source = row | pair
-type Find { comma: Comma, complexity: F64, source: Source }
+type Find { comma: Comma, source: Source }
 type Finds { by_ratio: Map<Ratio, Find> = Map() }
 
 fn Finds.add(
@@ -42,19 +42,39 @@ fn Finds.add(
 
   ratio = if cents > 0.0 { found } else { found.inverse() }
   edit find = @by_ratio.get_or_insert_by(ratio, () => {
-    comma = Comma { ratio, cents: cents.abs(), weighting }
-    Find { comma, complexity: ratio.complexity(primes), source }
+    Find { comma: Comma { ratio, cents: cents.abs(), weighting }, source }
   })
 
   if source == :row { find.source = :row }
 }
 
-fn Finds.worth_listing(self) -> List<Comma> {
-  var commas = List<Comma>(), smallest = 100.0
-  for find in @by_ratio.values().sorted_by(each => (each.complexity, each.comma.cents)) {
-    if find.source == :row or find.comma.cents < smallest { commas.push(find.comma) }
-    smallest = min(smallest, find.comma.cents)
+// The logarithms have to be long enough to tell any two of the finds apart.
+fn Finds.worth_listing(self, primes: Primes) -> List<Comma> {
+  logs = List.filled_by(primes.values.size, i => primes.log(i))
+  var measured = @by_ratio.values().map(find => {
+    exponents = find.comma.ratio.exponents
+    Measured {
+      find,
+      complexity: octaves(exponents.map(exponent => exponent.abs()), logs),
+      size: octaves(exponents, logs),
+    }
+  })
+
+  measured.sort_with((a, b) => a.size.compare(b.size) < 0)
+  measured.sort_with((a, b) => a.complexity.compare(b.complexity) < 0)
+
+  var commas = List<Comma>(), smallest = copy logs[0]  // an octave
+  for next in measured {
+    is_smallest = next.size.compare(smallest) < 0
+    if next.find.source == :row or is_smallest { commas.push(next.find.comma) }
+    if is_smallest { smallest = next.size }
   }
 
   commas
+}
+
+type Measured { find: Find, complexity: Integer, size: Integer }
+
+fn octaves(exponents: [Int], logs: [Integer]) -> Integer {
+  matrix.dot(exponents.map(exponent => Integer.from_int(exponent)), logs)
 }
