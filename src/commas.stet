@@ -37,7 +37,7 @@ pub fn sweep(primes: Primes, from: Weighting, to: Weighting) -> List<Comma> {
   }
 
   add_pairs(edit finds, rows, wide, from)
-  worth_listing(finds.into_list(), rank)
+  worth_listing(finds.into_list(), wide)
 }
 
 // Numbers the candidates in the order that they come up. Each row is followed by its sum and its
@@ -176,38 +176,49 @@ inline fn Frontier.rules_out(self, cents: F64, complexity: F64) -> Bool {
       and simplest < complexity)
 }
 
-fn worth_listing(take finds: List<Find>, rank: Size) -> List<Comma> {
-  var commas = List<Comma>(), smallest = widest_cents
-  commas.reserve_exact(finds.size)
-  for position in simplest_first(finds) {
-    edit find = finds[Int(position)]
-    if find.cents < smallest or (find.is_row() and find.cents < widest_cents) {
-      ratio = Ratio { exponents: find.ratio.exponents.take() }
-      commas.push(Comma { ratio, cents: find.cents, weighting: weighting_of(find, rank) })
+fn worth_listing(take finds: List<Find>, primes: Primes) -> List<Comma> {
+  var listed = simplest_first(finds, primes), smallest: u64? = none
+  listed.retain(position => {
+    find = finds[Int(position)]
+    if find.cents >= widest_cents { return false }
+    if smallest is some(other) and is_smaller(finds[Int(other)], find, primes) {
+      return find.is_row()
     }
 
-    smallest = min(smallest, find.cents)
-  }
+    smallest = position
+    true
+  })
 
-  commas
+  listed.map(position => {
+    edit find = finds[Int(position)]
+    ratio = Ratio { exponents: find.ratio.exponents.take() }
+    Comma { ratio, cents: find.cents, weighting: weighting_of(find, primes.values.size) }
+  })
+}
+
+inline fn is_smaller(a: Find, b: Find, primes: Primes) -> Bool {
+  if (a.cents - b.cents).abs() > a.cents * 1e-15 { return a.cents < b.cents }
+  a.ratio.is_smaller(b.ratio, primes)
 }
 
 // Returns the positions of the finds. They're sorted by the leading bits of their complexities, and
-// then any that tie by all that's known of them.
-fn simplest_first(finds: [Find]) -> List<u64> {
-  bits = u64(finds.size).bit_width()
-  position_mask = (u64(1) << bits) - 1
+// then exactly wherever those are too close to tell. Of two that are as simple, the smaller leads.
+fn simplest_first(finds: [Find], primes: Primes) -> List<u64> {
+  position_mask = (u64(1) << u64(finds.size).bit_width()) - 1
   var keys = List.filled_by(finds.size, i => (finds[i].complexity.bits() & ~position_mask) | u64(i))
   numbers.sort_u64s(edit keys)
 
+  // How far a key can be off. Its float has a rounding for each prime, and a few within each term.
+  doubt = position_mask + u64(primes.values.size) + 8
   var start = 0
   for end in 1..=keys.size {
-    if end < keys.size and keys[end] >> bits == keys[start] >> bits { continue }
+    if end < keys.size and keys[end] - keys[end - 1] <= 2 * doubt { continue }
     for edit key in keys[start..end] { key &= position_mask }
     if end - start > 1 {
-      keys[start..end].sort_by(position => {
-        find = finds[Int(position)]
-        (find.complexity, find.cents, find.first_turn)
+      keys[start..end].sort_with((position, other) => {
+        (a, b) = (finds[Int(position)], finds[Int(other)])
+        a.ratio.is_simpler(b.ratio, primes)
+          or (not b.ratio.is_simpler(a.ratio, primes) and is_smaller(a, b, primes))
       })
     }
 

@@ -18,6 +18,17 @@ pub fn whole_octaves(exponents: [Int], primes: Primes) -> Int {
   full_whole_octaves(exponents, primes)
 }
 
+// Returns true if the first interval is the smaller, however little they differ.
+pub fn is_smaller(exponents: [Int], other: [Int], primes: Primes) -> Bool {
+  if exponents == other { return false }
+  if error_of(exponents) is some(error) and error_of(other) is some(other_error) {
+    gap = digit_sum(exponents, primes.log_digits[0]) - digit_sum(other, primes.log_digits[0])
+    if gap.abs() > error + other_error { return gap < 0 }
+  }
+
+  full_is_smaller(exponents, other, primes)
+}
+
 // The floats that are nearest to the size, which is negative if the interval falls.
 pub fn cents(exponents: [Int], primes: Primes) -> F64 { size(exponents, primes, 1200) }
 pub fn octaves(exponents: [Int], primes: Primes) -> F64 { size(exponents, primes, 1) }
@@ -87,20 +98,31 @@ fn full_log(exponents: [Int], primes: Primes) -> Integer {
   sum
 }
 
+// Bounds the error of that, since each logarithm is off by under 2.
+fn full_error(exponents: [Int]) -> Integer {
+  var error = matrix.zero()
+  for exponent in exponents { error = error.add(Integer.from_int(exponent).abs().shl(1)) }
+  error
+}
+
+// Different exponents never have the same size, so long enough logarithms tell them apart.
+fn full_is_smaller(exponents: [Int], other: [Int], primes: Primes) -> Bool {
+  gap = full_log(exponents, primes).sub(full_log(other, primes))
+  if gap.abs().compare(full_error(exponents).add(full_error(other))) > 0 { return gap.sign() < 0 }
+  full_is_smaller(exponents, other, primes.widened(primes.log_bits()))
+}
+
 fn full_whole_octaves(exponents: [Int], primes: Primes) -> Int {
   full_log(exponents, primes).shr(primes.log_bits()).to_int()
     else panic("a note is within 2^63 octaves")
 }
 
 fn full_size(exponents: [Int], primes: Primes, per_octave: PerOctave) -> F64 {
-  // Each logarithm is off by under 2.
   sum = full_log(exponents, primes)
-  var error = matrix.zero()
-  for exponent in exponents { error = error.add(Integer.from_int(exponent).abs().shl(1)) }
 
   // A comma's terms almost cancel, so widen the logarithms until the error is too small for a float
   // to show. Only the unison's true sum is 0, so that always happens.
-  if sum.abs().compare(error.shl(64)) < 0 {
+  if sum.abs().compare(full_error(exponents).shl(64)) < 0 {
     return full_size(exponents, primes.widened(primes.log_bits()), per_octave)
   }
 

@@ -1,4 +1,5 @@
 import ./commas
+import ./ratio { Ratio }
 
 fn expect_full_answers(exponents: [Int], primes: Primes) {
   if exponents.all(exponent => exponent == 0) { return }
@@ -33,4 +34,14 @@ test "exponents too large to add up quickly are still measured" {
   exponents = List.filled(6, Int.max_value())
   expect leading_size(exponents, primes, 1200) is none
   expect cents(exponents, primes).is_near(1200.0 * F64(30030).log2() * F64(2).powi(63), 1e12)
+}
+
+test "of two intervals that differ by a comma, however small, the lower is the smaller" {
+  primes = Primes([3, 5, 7])
+  lower = Ratio { exponents: [each(0, -1, 1 << 60), 1, 0, -1] }
+  for comma in commas.sweep(primes, 0, 242) {
+    higher = lower.times(comma.ratio)
+    expect lower.is_smaller(higher, primes) and not higher.is_smaller(lower, primes)
+    expect not higher.is_smaller(higher, primes)
+  }
 }

@@ -89,6 +89,15 @@ pub fn Ratio.complexity(self, primes: Primes) -> F64 {
 // The interval's size, which is negative if it falls.
 pub fn Ratio.cents(self, primes: Primes) -> F64 { measure.cents(@exponents, primes) }
 
+// These two are exact, so they can order ratios whose floats are too close to tell.
+pub fn Ratio.is_smaller(self, other: Ratio, primes: Primes) -> Bool {
+  measure.is_smaller(@exponents, other.exponents, primes)
+}
+
+pub fn Ratio.is_simpler(self, other: Ratio, primes: Primes) -> Bool {
+  measure.is_smaller(@exponents.map(n => n.abs()), other.exponents.map(n => n.abs()), primes)
+}
+
 // Past this complexity, a fraction has too many digits to read.
 const longest_fraction_bits = 72.0
 

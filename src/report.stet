@@ -88,9 +88,9 @@ fn add_loop(edit page: Page, primes: Primes, pump: Pump, chords: ChordLoop, equa
 }
 
 fn in_rising_order(triad: Triad, primes: Primes) -> List<Ratio> {
-  triad
-    .map(interval => interval.within_octave(primes))
-    .sorted_by(interval => interval.cents(primes))
+  var intervals = triad.map(interval => interval.within_octave(primes))
+  intervals.sort_with((a, b) => a.is_smaller(b, primes))
+  intervals
 }
 
 test "a chord rises, even where its notes are a hair below the octave" {
