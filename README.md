@@ -76,10 +76,12 @@ a run finishes, or that it never stops with an error.
   one prime over another, and the moves add up to the comma.
 - In its own tuning, a loop's last root is on the very step of its first, and its last chord has the
   first one's notes. Each chord shares a pure note with the next, octaves aside.
-- A logarithm that's worked out is never too high, and is under 2 too low in its last place. The
-  long logarithms of the primes up to 61 are read from a table that the proof doesn't reach, so a
-  test checks each at every length. The lattice, the cents and the ranking use that table, but the
-  steps don't.
+- The piano key that's chosen for a note's name is the nearest, and the cents from it are right to
+  half a cent. Spelling the name is only tested.
+- A fixed-point logarithm that's worked out is never too high, and is under 2 too low in its last
+  place. The long logarithms of the primes up to 61 are read from a table that the proof doesn't
+  reach, so a test checks each at every length. The lattice, the cents, the order of the commas and
+  the ranking use that table, but the steps don't.
 
 **Checked as it runs:**
 - Every basis that the sweep keeps is checked to meet the exact LLL conditions for delta = 99/100,
@@ -99,7 +101,8 @@ a run finishes, or that it never stops with an error.
   room. Tests compare its numbers with exact ones after every step. The proofs above don't rest on
   them, so a slip there could stop or hang a run, but couldn't get a wrong basis kept.
 - Which divisions are tried, and which of them are best.
-- Telling primes, reading a fraction, sizes in cents, and which commas are listed from the bases.
+- Telling primes, reading a fraction, sizes in cents, and which commas are listed from the bases,
+  in what order.
 - That a loop can always be built, which chords it has, the scales, and all printing.
 
 The tests compare each fast part with a plain version, and the LLL conditions with a textbook's
