@@ -22,9 +22,30 @@ test "a sweep says why it has no answer" with scenarios {
   with_tool(() => {
     expect run_command("3 --from 0 --to 1")
       == refusal(1, "these weightings find no comma; raise --to")
-    expect run_command("3 --from 200 --to 200")
-      == refusal(1, "the exponents outgrow 64 bits at weighting 200; stay below it")
     expect run_command(each("3 --from 9 --to 8", "3 --from -1", "3 --to 1001")).exit_code == 2
+  })
+}
+
+fn stay_below(weighting: Int) -> CommandResult {
+  refusal(1, "the exponents outgrow 64 bits at weighting {weighting}; stay below it")
+}
+
+test "a sweep that starts past the limit is told where the one from 0 stops" with scenarios {
+  with_tool(() => {
+    expect run_command("3 --from 200 --to 200") == stay_below(126)
+    expect run_command("3 5 --from 400 --to 500") == stay_below(186)
+    expect run_command("3 --from {each(0, 125, 126, 127, 1000)} --to 1000") == stay_below(126)
+    expect run_command("3 --from 0 --to 125").exit_code == 0
+  })
+}
+
+test "--from can move the limit either way" with scenarios {
+  with_tool(() => {
+    expect run_command("7 11 --from 0 --to 200") == stay_below(184)
+    expect run_command("7 11 --from 185 --to 185").stdout.starts_with("Commas of 2 7 11,")
+    expect run_command("7 11 --from 185 --to 200") == stay_below(186)
+    expect run_command("3 5 19 41 --from 0 --to 400") == stay_below(306)
+    expect run_command("3 5 19 41 --from 305 --to 400") == stay_below(305)
   })
 }
 
