@@ -49,6 +49,44 @@ test "--from can move the limit either way" with scenarios {
   })
 }
 
+fn stop_of(primes: Primes, from: Weighting, to: Weighting) -> Weighting? {
+  _ = commas.sweep(primes, from, to) catch overflow { return overflow.weighting }
+  none
+}
+
+const some_primes = [3, 5, 7, 11, 19, 41, 127, 257, (1 << 61) - 1]
+type Choice = Int where 0 <= it < 9
+type Few = Int where 1 <= it <= 4
+type Light = Int where 0 <= it <= 20
+
+test "the weighting to stay below is a real stop, and staying below it works" (
+  choices: [Choice; 4],
+  count: Few,
+  offset: Light,
+  more: Light,
+) with scenarios {
+  primes = Primes(choices[..count].map(at => some_primes[at]))
+  from = 60 * primes.values.size - 5 + offset  // The limit is usually in this range.
+  to = from + more
+  with_tool(() => {
+    arguments = "{primes.values.map(prime => "{prime}").join(" ")} --from {from} --to {to}"
+    answer = run_command(arguments)
+    own = stop_of(primes, from, to) else {
+      expect answer.stdout.starts_with("Commas of")
+      return
+    }
+
+    named = [
+      own,
+      stop_of(primes, 0, 1000) else panic("five primes stop long before 1000"),
+    ].first_where(stop => answer == stay_below(stop))
+      else panic("neither sweep stops there: {answer.stderr}")
+
+    if from < own { expect named == own }
+    expect stop_of(primes, if from < named { from } else { 0 }, named - 1) is none
+  })
+}
+
 test "a named comma gets its best scale and a loop" with scenarios {
   with_tool(() => {
     expect run_command("3 5 --comma 81/80 --scales 1 --max-steps 20")
