@@ -13,6 +13,7 @@ None.
 7. Dozens of weightings over eight primes take seconds at most.
 8. The suggested comma is never refused as too long when the table has one that a tried division erases and whose loop fits.
 9. A loop of one chord is only suggested when no listed comma that a tried division erases has a longer loop that fits.
+10. The weighting that the composer is told to stay below is one at which a sweep of those primes really stops, either their own or the one from 0.
 
 ## Other rules
 - 2 is always one of the primes, and is added if it's left out.
@@ -21,6 +22,7 @@ None.
 - The search lists gaps under 100 cents.
 - A sweep lists every row of a reduced basis that's a comma. It also lists a sum or difference of two rows, if that's smaller than every simpler comma found. The simplest comma is the one with the least numerator times denominator, and of two that tie, the smaller is listed first.
 - Each weighting starts from the last one's basis, so `--from` can change the list a little. `--pick` counts rows of the list that the same primes, `--from` and `--to` give.
+- A sweep that stops at its very first weighting names the one at which a sweep from 0 stops, if that's lower. Any other that stops names the weighting that it stopped at.
 - With neither `--pick` nor `--comma`, it tunes a listed comma that a tried division erases. Each of these preferences only settles what the earlier ones leave tied:
   1. One whose loop has at most `--max-chords` chords, as "Loop of N chords" counts them. If none fits, the rest still choose a row, which is then refused.
   2. One whose loop has two chords or more.

@@ -14,6 +14,12 @@ prints a scale in each, with a chord loop that only comes home because the comma
 
 It exits with 2 for a request that makes no sense, and with 1 for one that has no answer.
 
+A sweep stops when its exponents outgrow 64 bits, and names the weighting to stay below. That's
+about 60 for each prime, counting 2. From 0, it's 126 for `2 3`, 186 for `2 3 5`, 249 for `2 3 5 7`
+and 490 for the eight primes up to 19. A prime that's a hair from a power of 2 can bring it much
+lower. Each weighting starts from the last one's basis, so `--from` can move the limit by a few
+weightings, either way.
+
 ## Reading the output
 Here's part of the first command's list. At weighting k, closeness counts 2^k times as much as
 simplicity. Each row has the first weighting that found the comma, and the best three divisions that

@@ -61,9 +61,8 @@ fn read_comma(text: Str, primes: Primes) -> Ratio {
 
 fn find_commas(primes: Primes, options: Options) -> List<Comma> {
   found = commas.sweep(primes, options.from, options.to) catch e {
-    fail Refusal.no_answer(
-      "the exponents outgrow 64 bits at weighting {e.weighting}; stay below it"
-    )
+    limit = weighting_to_stay_below(primes, options.from, e.weighting)
+    fail Refusal.no_answer("the exponents outgrow 64 bits at weighting {limit}; stay below it")
   }
 
   if found.is_empty() {
@@ -71,6 +70,16 @@ fn find_commas(primes: Primes, options: Options) -> List<Comma> {
   }
 
   found
+}
+
+// A sweep that stops at its first weighting may have started far past the limit, which a sweep from
+// 0 then finds.
+fn weighting_to_stay_below(primes: Primes, from: Weighting, stopped_at: Weighting) -> Weighting {
+  if stopped_at == from {
+    _ = commas.sweep(primes, 0, stopped_at) catch e { return e.weighting }
+  }
+
+  stopped_at
 }
 
 fn print_scales(edit page: Page, comma: Ratio, primes: Primes, tried: Divisions, options: Options) {
