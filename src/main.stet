@@ -124,7 +124,7 @@ fn choose_comma(edit page: Page, primes: Primes, tried: Divisions, options: Opti
 
   best = tried.best_erasing(primes, found)
   comma_table.write(edit page, primes, found, best, print)
-  position = choice.suggest(found, primes, best)
+  position = choice.suggest(found, primes, best, options.max_chords)
     else fail Refusal.no_answer("none of these commas vanishes in {divisions_tried(options)}")
   page.add("\nTuning row {position + 1}. To choose another, add --pick N.\n\n")
   found[position].ratio

@@ -150,3 +150,66 @@ test "--max-chords limits the loop" with scenarios {
       == refusal(1, "the loop would have 4 chords; raise --max-chords to see it")
   })
 }
+
+// A run that prints the table, suggests a row, and then goes on as `tuned` does.
+fn suggested(table_text: Str, row: Int, tuned: CommandResult) -> CommandResult {
+  line = "Tuning row {row}. To choose another, add --pick N."
+  CommandResult { ..tuned, stdout: "{table_text}\n\n{line}\n\n{tuned.stdout}" }
+}
+
+test "the suggested comma fits --max-chords if any does, and a picked one is kept" with scenarios {
+  table_text = """
+    Commas of 2 3 5, simplest first
+
+    #   cents  weighting  vanishes in  ratio        factors
+    1  70.672          4  7 10 13      25/24        2^-3 3^-1 5^2
+    2  21.506          4  12 19 31     81/80        2^-4 3^4 5^-1
+    3  41.059          5  12 15 21     128/125      2^7 5^-3
+    4  49.166          6  15 22 29     250/243      2 3^-5 5^3
+    5  19.553          7  12 22 34     2048/2025    2^11 3^-4 5^-2
+    6   8.107          8  53 87 140    15625/15552  2^-6 3^-5 5^6
+    7   1.954          9  53 118 171   32805/32768  2^-15 3^8 5
+    """
+  too_long = refusal(1, "the loop would have 4 chords; raise --max-chords to see it")
+  with_tool(() => {
+    expect run_command("3 5 --to 9 --max-chords 4")
+      == suggested(table_text, 2, run_command("3 5 --comma 81/80"))
+    expect run_command("3 5 --to 9 --max-chords 3 --scales 1")
+      == suggested(table_text, 3, run_command("3 5 --comma 128/125 --scales 1"))
+    expect run_command("3 5 --to 9 --max-chords 1") == suggested(table_text, 2, too_long)
+    expect run_command("3 5 --pick 2 --max-chords 3") == too_long
+  })
+}
+
+test "the suggested comma fits the default --max-chords too" with scenarios {
+  with_tool(() => {
+    answer = run_command("3 11 --from 33 --to 37 --max-steps 5000 --scales 1")
+    expect answer.stdout.contains("Tuning row 3.") and answer.stdout.contains("Loop of 933 chords")
+  })
+}
+
+test "a loop of one chord is only suggested when no longer one fits" with scenarios {
+  table_text = """
+    Commas of 2 3 5 127, simplest first
+
+    #   cents  weighting  vanishes in  ratio      factors
+    1  70.672          4  7 10 13      25/24      2^-3 3^-1 5^2
+    2  21.506          4  12 19 74     81/80      2^-4 3^4 5^-1
+    3  98.153          4  5 6 8        127/120    2^-3 3^-1 5^-1 127
+    4  27.480          5  12 15 21     127/125    5^-3 127
+    5  13.578          4  12 15 19     128/127    2^7 127^-1
+    6  49.166          6  15 22 29     250/243    2 3^-5 5^3
+    7   5.974          7  12 87 99     2032/2025  2^4 3^-4 5^-2 127
+    """
+  (option, row, comma, length) = each(
+    ("", 7, "2032/2025", "6 chords"),
+    (" --max-chords 3", 4, "127/125", "3 chords"),
+    (" --max-chords 1", 5, "128/127", "1 chord"),
+  )
+  with_tool(() => {
+    tuned = run_command("3 5 127 --comma {comma} --scales 1")
+    expect tuned.stdout.contains("Loop of {length}\n")
+    expect run_command("3 5 127 --to 8 --scales 1{option}") == suggested(table_text, row, tuned)
+    expect run_command("3 5 127 --to 8 --scales 1 --pick {row}") == tuned
+  })
+}
