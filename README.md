@@ -32,6 +32,10 @@ erase it.
     11   14.191          5  41 46 68     245/243                  3^-5 5 7^2
     12    0.721          7  99 140 171   2401/2400                2^-5 3^-1 5^-2 7^4
 
+The suggested comma is one that a tried division erases. It prefers a loop that fits `--max-chords`,
+then a loop of two chords or more, then a comma of at most 25 cents or else the narrowest, then one
+that uses the largest prime, and then the earliest row.
+
 The third command prints this.
 
     The comma 225/224 = 2^-5 3^2 5^2 7^-1 is 7.712 cents.
@@ -78,6 +82,10 @@ a run finishes, or that it never stops with an error.
   scale is printed for a comma that its tuning doesn't erase.
 - Each division in the table's "vanishes in" column erases its comma, and the suggested comma has
   one. That the column leaves out no better division, and that a "-" is right, are only tested.
+- If any comma with a division in that column has a loop that fits `--max-chords`, the suggested
+  comma's loop fits. If such a loop has two chords or more, so does the suggested one. The count
+  that this goes by is that of the loop that's built. That the command passes the same limit to the
+  suggestion and to the refusal is only tested.
 - In pure intervals, a loop's roots go from 1/1 to exactly the comma. Octaves aside, each move is by
   one prime over another, and the moves add up to the comma.
 - In its own tuning, a loop's last root is on the very step of its first, and its last chord has the
@@ -99,7 +107,7 @@ a run finishes, or that it never stops with an error.
 - Both checks also compare the basis's volume with the lattice's. That part of them is only tested,
   and no proof rests on it.
 - Ordinary integer arithmetic is guarded, so it doesn't overflow silently. If an exponent outgrows
-  64 bits, the sweep stops and says where.
+  64 bits, the sweep stops and says so.
 
 **Only tested:**
 - That the quick reducer's fixed-width integers always have enough digits. It works modulo a power
@@ -107,6 +115,8 @@ a run finishes, or that it never stops with an error.
   room. Tests compare its numbers with exact ones after every step. The proofs above don't rest on
   them, so a slip there could stop or hang a run, but couldn't get a wrong basis kept.
 - Which divisions are tried, and which of them are best.
+- The suggestion's other preferences: cents, the largest prime and the earliest row.
+- That the weighting to stay below is one at which your sweep, or the one from 0, really stops.
 - Telling primes, reading a fraction, sizes in cents, and which commas are listed from the bases,
   in what order.
 - That a loop can always be built, which chords it has, the scales, and all printing.

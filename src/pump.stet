@@ -27,8 +27,16 @@ pub spec fn leads(move: Move, from: [Int], to: [Int]) -> Bool {
   }
 }
 
-// How many moves the comma's pump has. Each supplies one odd prime above and one below.
+// Each move supplies one odd prime above and one below, so the side that has more sets the count.
+pub spec fn fewest_moves(comma: Ratio) -> Int {
+  odd = comma.exponents[min(1, comma.exponents.size)..]
+  max(odd.sum(exponent => max(exponent, 0)), odd.sum(exponent => max(-exponent, 0)))
+}
+
+// How many moves the comma's pump has, without building it.
 pub fn Pump.length_for(comma: Ratio) -> i128 {
+  claim result == fewest_moves(comma)
+
   odd = comma.exponents[1..]
   var above = i128(0), below = i128(0)
   for exponent in odd {
@@ -45,6 +53,9 @@ pub fn Pump.new(comma: Ratio, primes: Primes) -> Pump {
 
   // In pure intervals, it goes from its start to exactly the comma.
   claim result.roots[result.moves.size] == comma
+
+  // It's as long as `length_for` says, which is what --max-chords goes by.
+  claim result.moves.size == fewest_moves(comma)
 
   // The moves add up to the comma, octaves aside.
   claim every prime in 1..comma.exponents.size {
@@ -66,6 +77,10 @@ pub fn Pump.new(comma: Ratio, primes: Primes) -> Pump {
         == reached[prime]
     }
 
+    // No move undoes another, so each adds one prime above.
+    invariant every prime, count in reached { count == 0 or count.sign() == goal[prime].sign() }
+    invariant moves.size == reached.sum(exponent => max(exponent, 0))
+
     move = Move { up: most_overdue(reached, goal, 1), down: most_overdue(reached, goal, -1) }
     reached[move.up] += 1
     reached[move.down] -= 1
@@ -82,6 +97,8 @@ pub fn Pump.new(comma: Ratio, primes: Primes) -> Pump {
 // one's uses are spread evenly over the loop. That varies the moves, and keeps the roots near a
 // straight line, so that they need few notes.
 fn most_overdue(reached: [Int], goal: [Int], sign: Int) -> Size {
+  claim result < goal.size and goal[result].sign() == sign
+
   var best: Size? = none, soonest = F64.infinity()
   for prime, exponent in goal {
     if exponent.sign() != sign or reached[prime] == exponent { continue }
