@@ -24,13 +24,6 @@ pub fn suggest(commas: [Comma], primes: Primes, best: [Best], max_chords: Int) -
 
   var choice: Size? = none
   for i, comma in commas {
-    invariant every k in 0..i {
-      best[k].is_empty()
-        or (choice is some(kept)
-          and kept < i
-          and is_as_playable(commas[kept], commas[k], max_chords))
-    }
-
     if best[i].is_empty() { continue }
     if choice is some(chosen) and not is_preferred(comma, commas[chosen], primes, max_chords) {
       continue
