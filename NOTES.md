@@ -14,6 +14,9 @@ None.
 8. The suggested comma is never refused as too long when the table has one that a tried division erases and whose loop fits.
 9. A loop of one chord is only suggested when no listed comma that a tried division erases has a longer loop that fits.
 10. The weighting that the composer is told to stay below is one at which a sweep of those primes really stops, either their own or the one from 0.
+11. The saved scale and the tuned loop have exactly the printed notes, and that loop ends on the very pitches it began on.
+12. Each time around, every note of the pure loop moves by exactly the comma, and each chord holds a note into the next.
+13. Saving never changes a file that the composer already has, and a refused run leaves no new file behind.
 
 ## Other rules
 - 2 is always one of the primes, and is added if it's left out.
@@ -40,3 +43,9 @@ None.
 - A chord is the harmonics 1, a and b for two odd primes, or its mirror image where that saves a note. With only one odd prime, b is its square.
 - A note that's exactly halfway between two piano keys is named after the higher one.
 - A ratio whose numerator times denominator is over 2^72 is written as powers of the primes.
+- In both MIDI files, a chord's notes are placed from middle C up to just below the next C, and its root is doubled an octave lower. A pure note takes the octave in which the tuning turns it into that note of the tuned loop, and its drift is never folded back.
+- Notes of exactly the same pitch sound as one, and a pitch that the next chord also has is held. Two pure notes are the same pitch only if they're the same ratio, so two that only round to the same key and bend both sound.
+- A MIDI note is its nearest key, or the higher of two that tie, and a bend that's right to 0.02 cents. The file sets each channel's bend range to two semitones.
+- A sounding note has a channel to itself, never channel 10, and its bend never moves. Every note ends. A new note takes the channel that has been silent longest, so that it doesn't bend a note that's still dying away.
+- Saving is refused for a pure note whose nearest key is outside 0 to 127, or else for a file that exists, or else for one that can't be written. Each reason is tried on all of the scales before the next.
+- Files are taken scale by scale in the printed order, and for each it's .scl, .mid and -pure.mid. A folder or a link with one of those names counts as a file that exists, even a link that leads nowhere.
