@@ -65,6 +65,10 @@ pub fn Ratio.times(self, other: Ratio) -> Ratio {
   Ratio { exponents: List.filled_by(@exponents.size, i => @exponents[i] + other.exponents[i]) }
 }
 
+pub fn Ratio.to_the(self, power: Int) -> Ratio {
+  Ratio { exponents: @exponents.map(exponent => exponent * power) }
+}
+
 pub fn Ratio.over(self, other: Ratio) -> Ratio { @times(other.inverse()) }
 
 // Moves the ratio by octaves until it's from 1/1 up to 2/1.
