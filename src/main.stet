@@ -1,6 +1,6 @@
 import cli
 import io
-import system { Stdout }
+import system { Setting, Stdout }
 import ./choice
 import ./comma_table
 import ./commas { Comma }
@@ -11,6 +11,8 @@ import ./primes { Primes }
 import ./pump { Pump }
 import ./ratio { Ratio }
 import ./report
+import ./save
+import ./score { Times }
 import ./tuning { Division, Tuning }
 
 // Finds commas among some primes, and scales and chord loops that erase them.
@@ -24,13 +26,21 @@ data Options {
   steps: Division?,           // use only the equal division of N steps
   max_steps: Division = 200,  // try equal divisions of up to N steps
   max_chords: Count = 1000,   // refuse a loop of more than N chords
+  save: cli.Setting?,         // save each scale of D steps as NAME-D.scl, .mid and -pure.mid
+  times: Times?,              // play a saved loop N times around (default: 4)
 }
   where from <= to, "--from is above --to",
-    pick is none or comma is none, "give --pick or --comma, and not both"
+    pick is none or comma is none, "give --pick or --comma, and not both",
+    times is none or save is not none, "--times needs --save",
+    save is none or save?.text() != "", "--save needs a name"
 
-Options is cli.Cli { primes as "PRIME", comma as "--comma RATIO" }
+Options is cli.Cli {
+  primes as "PRIME", comma as "--comma RATIO", save as "--save NAME"
+}
 
 type Count = Int where it >= 1
+
+const usual_times = 4
 
 // A request that makes no sense, or one that makes sense and has no answer.
 type Refusal = invalid(Text) | no_answer(Text)
@@ -95,10 +105,37 @@ fn print_scales(edit page: Page, comma: Ratio, primes: Primes, tried: Divisions,
 
   pump = Pump(comma, primes)
   report.add_heading(edit page, primes, comma, erasing)
-  for division in erasing.first_items(options.scales).sorted() {
+  printed = erasing.first_items(options.scales).sorted()
+  for division in printed {
     report.add_scale_and_loop(edit page, primes, pump, Tuning(primes, division))
     if page.size >= piece_size { print(edit page) }
   }
+
+  if options.save is some(name) {
+    save_scales(edit page, name.setting(), printed, pump, primes, options.times else usual_times)
+  }
+}
+
+fn save_scales(
+  edit page: Page,
+  name: Setting,
+  printed: [Division],
+  pump: Pump,
+  primes: Primes,
+  times: Times,
+) {
+  // A closed pipe ends the program, which mustn't happen between one file and the next.
+  print(edit page)
+  _ = Stdout.flush()
+
+  save.save(name, printed, pump, primes, times) catch e {
+    fail Refusal.no_answer(match e {
+      save.OffTheKeys(_) => "the pure loop would leave MIDI's keys, 0 to 127; lower --times"
+      io.Error(error) => "can't save {error.unquoted()}"
+    })
+  }
+
+  save.add_summary(edit page, name, printed, pump.comma().to_the(times), primes)
 }
 
 fn divisions_tried(options: Options) -> Text {

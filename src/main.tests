@@ -1,5 +1,6 @@
 // These tests run the real main on a simulated machine.
-import server/scenarios { CommandResult, run_command }
+import server/scenarios { CommandResult, read_file, read_file_bytes, run_command, write_file }
+import ./player { Heard, chord_at, is_close }
 
 const meantone: [u8] = embed "../test/meantone.out"
 
@@ -211,5 +212,124 @@ test "a loop of one chord is only suggested when no longer one fits" with scenar
     expect tuned.stdout.contains("Loop of {length}\n")
     expect run_command("3 5 127 --to 8 --scales 1{option}") == suggested(table_text, row, tuned)
     expect run_command("3 5 127 --to 8 --scales 1 --pick {row}") == tuned
+  })
+}
+
+// A run that prints what `arguments` do without --save, and then this summary.
+fn saved(arguments: Str, summary: Str) -> CommandResult {
+  CommandResult { stdout: "{run_command(arguments).stdout}\n{summary}\n" }
+}
+
+// One that prints just what they do without --save, and is then refused.
+fn not_saved(arguments: Str, message: Str) -> CommandResult {
+  CommandResult { ..refusal(1, message), stdout: run_command(arguments).stdout }
+}
+
+fn hear(path: Str) -> List<Heard> { player.listen(read_file_bytes(path) else panic("no {path}")) }
+
+fn has_files(stem: Str) -> Bool {
+  [".scl", ".mid", "-pure.mid"].any(ending => read_file_bytes("{stem}{ending}") is not none)
+}
+
+test "--save writes a scale, its loop and the pure loop" with scenarios {
+  with_tool(() => {
+    expect run_command("3 5 --comma 81/80 --steps 12 --save pump") == saved(
+      "3 5 --comma 81/80 --steps 12",
+      "Saved pump-12.scl, pump-12.mid and pump-12-pure.mid.\nThe pure loop ends 86.025 cents sharp.",
+    )
+    expect read_file("pump-12.scl") == """
+      81/80 in 12 equal
+      7
+      200.00000
+      400.00000
+      500.00000
+      700.00000
+      900.00000
+      1100.00000
+      2/1
+
+      """
+
+    (tuned, pure) = (hear("pump-12.mid"), hear("pump-12-pure.mid"))
+    expect chord_at(tuned, each(0, 4, 16)) == [-1200.0, 0.0, 400.0, 700.0]
+    expect chord_at(tuned, 1) == [-500.0, 200.0, 700.0, 1100.0]
+    expect tuned.filter(note => note.from == 0 and note.to > 1).map(note => note.key) == [67]
+    expect is_close(chord_at(pure, 4), [-1178.49, 21.51, 407.82, 723.46])
+    expect is_close(chord_at(pure, 16), [-1113.975, 86.025, 472.339, 787.98])
+    expect chord_at(tuned, 17).is_empty() and chord_at(pure, 17).is_empty()
+
+    expect run_command("3 5 --comma 128/125 --steps 12 --save pump")
+      == not_saved("3 5 --comma 128/125 --steps 12", "can't save pump-12.scl: it already exists")
+    expect hear("pump-12.mid") == tuned
+  })
+}
+
+test "a file that exists is kept, and no other is saved" with scenarios {
+  with_tool(() => {
+    write_file("pump-31-pure.mid", "mine\n")
+    expect run_command("3 5 --comma 81/80 --save pump")
+      == not_saved("3 5 --comma 81/80", "can't save pump-31-pure.mid: it already exists")
+    expect read_file("pump-31-pure.mid") == "mine\n" and read_file("pump-31.scl") is none
+    expect not has_files("pump-19")
+
+    expect run_command("3 5 --comma 80/81 --steps 19 --save pump --times 1") == saved(
+      "3 5 --comma 80/81 --steps 19",
+      "Saved pump-19.scl, pump-19.mid and pump-19-pure.mid.\nThe pure loop ends 21.506 cents flat.",
+    )
+  })
+}
+
+test "--save takes a folder that exists, and saves each printed scale" with scenarios {
+  with_tool(() => {
+    expect run_command("3 5 7 --to 7 --save out/seven")
+      == not_saved("3 5 7 --to 7", "can't save out/seven-31.scl: no such file or folder")
+
+    write_file("out/notes.txt", "ideas\n")
+    summary = """
+      Saved out/seven-31.scl, out/seven-31.mid and out/seven-31-pure.mid.
+      Saved out/seven-46.scl, out/seven-46.mid and out/seven-46-pure.mid.
+      The pure loop ends 137.948 cents sharp.
+      """
+    expect run_command("3 5 7 --to 7 --save out/seven --times 10") == saved("3 5 7 --to 7", summary)
+    expect is_close(chord_at(hear("out/seven-46.mid"), 30), [-1200.0, 0.0, 391.3, 704.35])
+    expect read_file("out/notes.txt") == "ideas\n"
+  })
+}
+
+test "a pure loop that leaves the keys is refused, ahead of a file that exists" with scenarios {
+  with_tool(() => {
+    loop_of = "3 5 --comma 25/24 --steps 7"
+    too_far = not_saved(loop_of, "the pure loop would leave MIDI's keys, 0 to 127; lower --times")
+    expect run_command("{loop_of} --save far --times 82") == too_far and not has_files("far-7")
+    expect run_command("{loop_of} --save far --times 81") == saved(
+      loop_of,
+      "Saved far-7.scl, far-7.mid and far-7-pure.mid.\nThe pure loop ends 5724.467 cents sharp.",
+    )
+    expect run_command("{loop_of} --save far --times 82") == too_far
+  })
+}
+
+test "a run that's refused without --save is refused in the same way with it" with scenarios {
+  arguments = each("3 4", "3 --steps 13", "3 5 --comma 81/80 --max-chords 3")
+  with_tool(() => {
+    expect run_command("{arguments} --save pump") == run_command(arguments)
+  })
+}
+
+test "--save needs a name, and --times needs --save and a count from 1 to 100" with scenarios {
+  with_tool(() => {
+    expect run_command("3 5 --comma 81/80 --times {each(2, 4)}")
+      == refusal(2, "--times needs --save (see --help)")
+    expect run_command("3 5 --save=") == refusal(2, "--save needs a name (see --help)")
+    expect run_command("3 5 --save pump --times {each(0, 101)}").exit_code == 2
+  })
+}
+
+test "of two runs that save under one name at once, one is refused" with scenarios {
+  with_tool(() => {
+    scenarios.check_concurrent(
+      "3 5 --comma 81/80 --steps 12 --save pump",
+      "3 5 --comma 128/125 --steps 12 --save pump",
+    )
   })
 }

@@ -1,19 +1,23 @@
 // Saves several new files, or none of them.
 import io
+import system { FsError }
+
+// The position of the file that couldn't be saved, and why.
+pub data Unsaved { at: Size, reason: FsError }
 
 // Saves `contents(i)` as `paths[i]`. If any of the names is taken, it fails with `exists` for the
 // first, and otherwise it fails for the first file that can't be written.
 pub fn save_all(paths: [Path], contents: fn(Size) -> List<u8> fails io.Error) {
   // A name that can't be looked up mustn't hide a later one that's taken. Creating it says why.
-  for path in paths {
+  for at, path in paths {
     is_taken = io.exists(path) catch _ { false }
-    if is_taken { fail io.error(path, :exists) }
+    if is_taken { fail Unsaved { at, reason: :exists } }
   }
 
   var created = 0
-  for i, path in paths {
+  for at, path in paths {
     {
-      bytes = contents(i)
+      bytes = contents(at)
 
       // This fails if another program has taken the name meanwhile, so the file is surely ours.
       file = io.create_new(path, none)
@@ -22,7 +26,7 @@ pub fn save_all(paths: [Path], contents: fn(Size) -> List<u8> fails io.Error) {
       file.sync()
     } catch e {
       remove_all(paths[..created])
-      fail e
+      fail Unsaved { at, reason: e.reason }
     }
   }
 }

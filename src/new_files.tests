@@ -13,7 +13,7 @@ test "the first name that's taken is refused, even after one that's denied" {
   Fs.files["b"] = copy "mine".bytes
   Fs.files["c"] = []
   Fs.denied = ["a"]
-  expect save_three() fails io.Error { path: "b", reason: :exists, .. }
+  expect save_three() fails Unsaved { at: 1, reason: :exists }
   expect Fs.files.size == 2 and io.read_text("b") == "mine"
 }
 
@@ -21,7 +21,7 @@ test "a disk that fills up is left as it was" {
   free_bytes = each(0..18)
   Fs.free_bytes = free_bytes
   save_three() catch e {
-    expect e.reason is :full and e.path == ["a", "b", "c"][free_bytes / 6] and Fs.files.is_empty()
+    expect e == Unsaved { at: free_bytes / 6, reason: :full } and Fs.files.is_empty()
     return
   }
 
@@ -30,7 +30,7 @@ test "a disk that fills up is left as it was" {
 
 test "whichever change fails, no file is left" {
   Fs.failing_changes = [each(0..9)]  // Each file is created, written and synced.
-  expect save_three() fails io.Error { .. }
+  expect save_three() fails Unsaved { .. }
   expect Fs.files.is_empty()
 }
 
@@ -38,7 +38,7 @@ test "a file that appears while the others are being saved is kept" {
   expect save_all(["a", "b", "c"], i => {
     if i == 1 { Fs.files["b"] = copy "mine".bytes }
     copy "ours".bytes
-  }) fails io.Error { path: "b", reason: :exists, .. }
+  }) fails Unsaved { at: 1, reason: :exists }
 
   expect Fs.files.size == 1 and io.read_text("b") == "mine"
 }

@@ -1,4 +1,4 @@
-// Collects ASCII output, with room to spare so that a number is copied in one piece.
+// Collects output, with room to spare so that a number is copied in one piece.
 
 const spare = 32
 

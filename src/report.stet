@@ -38,11 +38,16 @@ pub fn add_scale_and_loop(edit page: Page, primes: Primes, pump: Pump, equal: Tu
   add_scale(edit page, chords.scale, equal)
   add_loop(edit page, primes, pump, chords, equal)
 
-  drift = pump.comma().cents(primes)
   page.add("\nThe loop lands on its starting note. ")
   page.add("In pure intervals it misses by {pump.comma().name(primes)}, ")
-  Gap(drift.abs()).add_to(edit page)
-  page.add(if drift > 0.0 { " cents sharp.\n" } else { " cents flat.\n" })
+  add_drift(edit page, pump.comma(), primes)
+}
+
+// Ends a sentence with a size and a direction, as in "21.506 cents sharp."
+pub fn add_drift(edit page: Page, drift: Ratio, primes: Primes) {
+  cents = drift.cents(primes)
+  Gap(cents.abs()).add_to(edit page)
+  page.add(if cents > 0.0 { " cents sharp.\n" } else { " cents flat.\n" })
 }
 
 fn add_primes(edit page: Page, primes: Primes, equal: Tuning) {

@@ -11,12 +11,17 @@ pub type Times = Int where 1 <= it <= 100
 // The bass, and then the triad. Each is a pure interval from middle C.
 pub type Chord = [Ratio; 4]
 
-// The chords are those of the first time around.
-pub type Score { chords: List<Chord>, comma: Ratio, pub readonly tuning: Tuning, times: Times }
+pub type Score {
+  pub readonly comma: Ratio,
+  pub readonly tuning: Tuning,
+  pub readonly scale: List<Size>,
+  chords: List<Chord>,  // The first time around.
+  times: Times,
+}
 
 pub fn Score.new(pump: Pump, arranged: ChordLoop, tuning: Tuning, times: Times) -> Score {
   chords = List.filled_by(pump.moves.size, k => voiced(pump.roots[k], arranged.triads[k], tuning))
-  Score { chords, comma: pump.comma(), tuning, times }
+  Score { comma: pump.comma(), tuning, scale: arranged.scale, chords, times }
 }
 
 fn voiced(root: Ratio, triad: Triad, tuning: Tuning) -> Chord {

@@ -1,0 +1,117 @@
+// The three files that are saved for each scale.
+import io
+import system { Setting }
+import ./harmony
+import ./midi { Note, Track }
+import ./new_files
+import ./page { Page }
+import ./primes { Primes }
+import ./pump { Pump }
+import ./ratio { Ratio }
+import ./report
+import ./score { Score, Times }
+import ./tuning { Division, Tuning }
+
+// In the order that they're saved and named.
+table Kind | ending: Str {
+  scala    | ".scl"
+  tuned    | ".mid"
+  pure     | "-pure.mid"
+}
+
+// A pure note's nearest key isn't one of MIDI's.
+pub type OffTheKeys {}
+
+// Saves the files for all of the divisions, or for none of them.
+pub fn save(name: Setting, divisions: [Division], pump: Pump, primes: Primes, times: Times) {
+  for division in divisions {
+    if not fits_the_keys(score_in(division, pump, primes, times), primes) { fail OffTheKeys {} }
+  }
+
+  // There can be thousands, so each file is only made when it's due.
+  files = divisions.flat_map(division => Kind.all.map(kind => (division, kind)))
+  paths = files.map(((division, kind)) => path_of(name, division, kind))
+  new_files.save_all(paths, i => {
+    (division, kind) = files[i]
+    contents(kind, score_in(division, pump, primes, times), primes)
+      else fail io.error(paths[i], :too_large)
+  }) catch e {
+    (division, kind) = files[e.at]
+    fail io.Error { path: name_of(name, division, kind), reason: e.reason }
+  }
+}
+
+// Says what was saved, and how far the pure loop drifts.
+pub fn add_summary(
+  edit page: Page,
+  name: Setting,
+  divisions: [Division],
+  drift: Ratio,
+  primes: Primes,
+) {
+  page.add_byte('\n')
+  for division in divisions {
+    names = Kind.all.map(kind => name_of(name, division, kind))
+    page.add("Saved {names[0]}, {names[1]} and {names[2]}.\n")
+  }
+
+  page.add("The pure loop ends ")
+  report.add_drift(edit page, drift, primes)
+}
+
+// As the composer would write it. A path can show with "./" in front.
+fn name_of(name: Setting, division: Division, kind: Kind) -> Text {
+  "{name}-{division}{kind.ending}"
+}
+
+fn path_of(name: Setting, division: Division, kind: Kind) -> Path {
+  "{name}-{division}{kind.ending}"
+}
+
+fn score_in(division: Division, pump: Pump, primes: Primes, times: Times) -> Score {
+  equal = Tuning(primes, division)
+  Score(pump, harmony.arrange(pump, primes, equal), equal, times)
+}
+
+fn fits_the_keys(score: Score, primes: Primes) -> Bool {
+  every second in 0..score.seconds() {
+    score.pure_chord(second).all(note => Note.of_ratio(note, primes) is not none)
+  }
+}
+
+// Returns none if the file would be too long for its format.
+fn contents(kind: Kind, score: Score, primes: Primes) -> List<u8>? {
+  match kind {
+    :scala => scala(score, primes).into_bytes()
+    :tuned => tuned_midi(score)
+    :pure => pure_midi(score, primes)
+  }
+}
+
+fn scala(score: Score, primes: Primes) -> Text {
+  var text = "{score.comma.name(primes)} in {score.tuning.division} equal\n{score.scale.size}\n"
+  for step in score.scale[1..] { text.add("{score.tuning.cents(F64(step)).to_fixed(5)}\n") }
+  text + "2/1\n"
+}
+
+fn tuned_midi(score: Score) -> List<u8>? {
+  var track = Track.new<i128>()
+  for second in 0..score.seconds() {
+    track.play(score.tuned_chord(second), steps => {
+      Note.of_steps(Int(steps), score.tuning.division) else panic("it's within an octave of C")
+    })
+  }
+
+  track.finish()
+}
+
+fn pure_midi(score: Score, primes: Primes) -> List<u8>? {
+  var track = Track.new<Ratio>()
+  for second in 0..score.seconds() {
+    track.play(score.pure_chord(second), note => {
+      Note.of_ratio(note, primes) else panic("a loop that leaves the keys is refused")
+    })
+  }
+
+  track.finish()
+}
