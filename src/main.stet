@@ -27,7 +27,7 @@ data Options {
   max_steps: Division = 200,  // try equal divisions of up to N steps
   max_chords: Count = 1000,   // refuse a loop of more than N chords
   save: cli.Setting?,         // save each scale of D steps as NAME-D.scl, .mid and -pure.mid
-  times: Times?,              // play a saved loop N times around (default: 4)
+  times: Times?,              // play a saved loop N times around, 4 by default
 }
   where from <= to, "--from is above --to",
     pick is none or comma is none, "give --pick or --comma, and not both",
