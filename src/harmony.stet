@@ -28,7 +28,12 @@ pub spec fn share_a_note(root: Ratio, triad: Triad, next_root: Ratio, next_triad
   }
 }
 
-spec fn is_same_note(root: [Int], interval: [Int], next_root: [Int], next_interval: [Int]) -> Bool {
+pub spec fn is_same_note(
+  root: [Int],
+  interval: [Int],
+  next_root: [Int],
+  next_interval: [Int],
+) -> Bool {
   root.size == next_root.size
     and root.size <= min(interval.size, next_interval.size)
     and every prime in 1..root.size {

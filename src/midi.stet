@@ -19,6 +19,13 @@ pub data Note { key: Key, bend: Bend }
 
 // These two measure from middle C, and return none if the nearest key isn't one of MIDI's.
 pub fn Note.of_steps(steps: Int, division: Division) -> Note? {
+  // The key is within 50 cents of the pitch, and with the bend it's within half a unit.
+  claim (result is not none) == (-121 * division <= 24 * steps < 135 * division)
+  claim if result is some(Note { key, bend }) {
+    (1200 * steps - 100 * (key - 60) * division).abs() <= 50 * division
+      and 2 * (12 * 4096 * steps - (4096 * (key - 60) + bend) * division).abs() <= division
+  }
+
   Note.of_half_units((steps * half_units_per_octave).floor_div(division))
 }
 

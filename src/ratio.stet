@@ -66,6 +66,8 @@ pub fn Ratio.times(self, other: Ratio) -> Ratio {
 }
 
 pub fn Ratio.to_the(self, power: Int) -> Ratio {
+  claim result.exponents == @exponents.map(exponent => exponent * power)
+
   Ratio { exponents: @exponents.map(exponent => exponent * power) }
 }
 

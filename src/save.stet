@@ -1,7 +1,6 @@
 // The three files that are saved for each scale.
 import io
 import system { Setting }
-import ./harmony
 import ./midi { Note, Track }
 import ./new_files
 import ./page { Page }
@@ -69,8 +68,7 @@ fn path_of(name: Setting, division: Division, kind: Kind) -> Path {
 }
 
 fn score_in(division: Division, pump: Pump, primes: Primes, times: Times) -> Score {
-  equal = Tuning(primes, division)
-  Score(pump, harmony.arrange(pump, primes, equal), equal, times)
+  Score(pump, primes, Tuning(primes, division), times)
 }
 
 fn fits_the_keys(score: Score, primes: Primes) -> Bool {

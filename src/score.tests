@@ -1,10 +1,7 @@
-import ./primes { Primes }
 import ./tuning { Division }
 
 fn score_of(primes: Primes, comma: Str, division: Division, times: Times) -> Score {
-  pump = Pump(Ratio.parse(comma, primes), primes)
-  equal = Tuning(primes, division)
-  Score(pump, harmony.arrange(pump, primes, equal), equal, times)
+  Score(Pump(Ratio.parse(comma, primes), primes), primes, Tuning(primes, division), times)
 }
 
 fn pure_cents(score: Score, second: Size, primes: Primes) -> Text {
@@ -49,7 +46,7 @@ test "any score has the printed notes, holds one from chord to chord, and drifts
   comma = Ratio { exponents: [-steps * often / division] + odd.map(power => power * often) }
   pump = Pump(comma, primes)
   arranged = harmony.arrange(pump, primes, equal)
-  score = Score(pump, arranged, equal, times)
+  score = Score(pump, primes, equal, times)
 
   length = pump.moves.size
   expect score.tuned_chord(score.seconds() - 1) == score.tuned_chord(0)

@@ -22,7 +22,7 @@ proof fn harmonic_is_held(move: Move, root: Ratio, triad: Triad, next_root: Rati
   claim share_a_note(root, triad, next_root, next)
 }
 
-proof fn steps_add(prime_steps: [Int], a: [Int], b: [Int], product: [Int], count: Int) {
+pub proof fn steps_add(prime_steps: [Int], a: [Int], b: [Int], product: [Int], count: Int) {
   require 0 <= count <= min(min(prime_steps.size, product.size), min(a.size, b.size))
   require every i in 0..count { product[i] == a[i] + b[i] }
   claim tempered_by_first(prime_steps, product, count)
