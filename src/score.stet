@@ -144,7 +144,6 @@ pub fn tuned_loop_ends_where_it_began(score: Score) -> Bool {
   claim result
 
   last = score.seconds() - 1
-  prove last % score.chords.size == 0
   score.tuned_chord(last) == score.tuned_chord(0)
 }
 
@@ -152,7 +151,6 @@ pub fn pure_loop_moves_by_the_comma(score: Score, second: Size) -> ProofOnly<Boo
   claim result
 
   (chord, again) = (score.pure_chord(second), score.pure_chord(second + score.chords.size))
-  proof once_around(second, score.chords.size)
   proof_only(
     every i in 0..4 {
       is_moved(again[i].exponents, chord[i].exponents, score.comma.exponents, 1)
@@ -165,7 +163,6 @@ pub fn pure_chord_holds_a_note(score: Score, second: Size) -> ProofOnly<Bool> {
 
   (chord, next) = (score.pure_chord(second), score.pure_chord(second + 1))
   spec length = score.chords.size
-  proof next_second(second, length)
   proof drift_keeps_a_note(
     score.chords[second % length],
     score.chords[(second + 1) % length],

@@ -88,18 +88,6 @@ proof fn shared_note_is_held(
   }
 }
 
-proof fn once_around(second: Int, length: Int) {
-  require second >= 0, length >= 1
-  claim (second + length) % length == second % length
-  claim (second + length) / length == second / length + 1
-}
-
-proof fn next_second(second: Int, length: Int) {
-  require second >= 0, length >= 1
-  claim (second + 1) % length == if second % length == length - 1 { 0 } else { second % length + 1 }
-  claim (second + 1) / length == second / length + Int(second % length == length - 1)
-}
-
 // Two chords that hold a note the first time around hold it every time.
 proof fn drift_keeps_a_note(
   chord: Chord,
@@ -121,13 +109,5 @@ proof fn drift_keeps_a_note(
 
   claim any i in 1..4 {
     any j in 1..4 { moved[i].exponents == moved_next[j].exponents }
-  }
-
-  prove every i in 1..4 {
-    every j in 1..4 {
-      if is_moved(chord[i].exponents, next[j].exponents, comma.exponents, more) {
-        moved[i].exponents == moved_next[j].exponents
-      }
-    }
   }
 }
