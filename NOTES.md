@@ -49,3 +49,6 @@ None.
 - A sounding note has a channel to itself, never channel 10, and its bend never moves. Every note ends. A new note takes the channel that has been silent longest, so that it doesn't bend a note that's still dying away.
 - Saving is refused for a pure note whose nearest key is outside 0 to 127, or else for a file that exists, or else for one that can't be written. Each reason is tried on all of the scales before the next.
 - Files are taken scale by scale in the printed order, and for each it's .scl, .mid and -pure.mid. A folder or a link with one of those names counts as a file that exists, even a link that leads nowhere.
+- A pure loop that leaves the keys is told to lower `--times` even at `--times 1`.
+- A MIDI track that's past the format's 4 GB counts as a file that can't be written.
+- If a refused run can't remove a file that it has made, it names that file on standard error.

@@ -10,9 +10,11 @@ prints a scale in each, with a chord loop that only comes home because the comma
     scales 2 3 5 7 --pick 12                      # tune row 12 of that list
     scales 2 3 5 7 --comma 225/224 --steps 22     # tune your own comma, in 22 equal
     scales 2 3 5 7 11 13 17 19 --from 0 --to 60   # sweep more weightings
+    scales 2 3 5 7 --save pump                    # also save each scale and loop, to hear them
     scales --help
 
-It exits with 2 for a request that makes no sense, and with 1 for one that has no answer.
+It exits with 2 for a request that makes no sense, and with 1 for one that has no answer or can't be
+saved.
 
 A sweep stops when its exponents outgrow 64 bits, and names the weighting to stay below. That's
 about 60 for each prime, counting 2. From 0, it's 126 for `2 3`, 186 for `2 3 5`, 249 for `2 3 5 7`
@@ -73,6 +75,29 @@ above its root, and shares a pure note with the next, so singers in pure interva
 the comma each time around. A note's name is the nearest piano key and the cents from it, starting
 from C.
 
+## Hearing a loop
+Add `--save NAME`, where NAME may begin with a folder that exists.
+
+    $ scales 3 5 --comma 81/80 --steps 12 --save pump
+    ...
+    Saved pump-12.scl, pump-12.mid and pump-12-pure.mid.
+    The pure loop ends 86.025 cents sharp.
+
+Each printed scale gets three files.
+- **pump-12.mid** plays the loop in that scale, from middle C, a second for each chord. It goes
+  around 4 times, or `--times N` up to 100, and ends on its first chord.
+- **pump-12-pure.mid** plays the same chords in pure intervals, and drifts by the comma each time
+  around. Listen to how far its last chord is from its first.
+- **pump-12.scl** is the scale, for a synthesizer that loads Scala tunings.
+
+Open a .mid file in any General MIDI player, such as `timidity pump-12.mid`. Each note is tuned by
+a pitch bend on a channel of its own. So in a sequencer, keep the channels apart, use an instrument
+that bends each one separately, and leave it in its usual tuning, without the .scl file.
+
+Nothing is saved if the pure loop would drift off MIDI's keys, if one of the files already exists,
+or if one can't be written. A run that's killed while it saves, as by Ctrl-C, leaves the files that
+it has made, and the last may be cut short.
+
 ## What's sure
 **Proved,** for any basis, list or loop that the program gets as far as building. No proof says that
 a run finishes, or that it never stops with an error.
@@ -92,6 +117,13 @@ a run finishes, or that it never stops with an error.
   first one's notes. Each chord shares a pure note with the next, octaves aside.
 - The piano key that's chosen for a note's name is the nearest, and the cents from it are right to
   half a cent. Spelling the name is only tested.
+- The chords that are handed to the MIDI writer for the tuned loop are on the loop's own steps, with
+  the root an octave lower, and the last is on the very pitches of the first. In the pure loop, each
+  of those notes moves by exactly the comma each time around, and each chord has a note of the next,
+  in the same octave.
+- A tuned note's MIDI key is the nearest, and its bend is right to 0.013 cents.
+- Saving writes only to files that it has just created, under names that were free, and removes no
+  others. If it fails, it tries to remove each of those.
 - A fixed-point logarithm that's worked out is never too high, and is under 2 too low in its last
   place. The long logarithms of the primes up to 61 are read from a table that the proof doesn't
   reach, so a test checks each at every length. The lattice, the cents, the order of the commas and
@@ -120,16 +152,22 @@ a run finishes, or that it never stops with an error.
 - Telling primes, reading a fraction, sizes in cents, and which commas are listed from the bases,
   in what order.
 - That a loop can always be built, which chords it has, the scales, and all printing.
+- The saved files' bytes: the Scala scale, a pure note's key and bend, and which notes are held,
+  struck and ended, on which channels. Also the order of the reasons for refusing to save.
 
 The tests compare each fast part with a plain version, and the LLL conditions with a textbook's
-fractions. test/output.py rechecks the printed tables and loops in Python's arithmetic. The claims
-stand beside the code, and their lemmas are in src/proofs/.
+fractions. test/output.py rechecks the printed tables and loops in Python's arithmetic, and
+test/saved.py checks every note of the saved files against those tables. The claims stand beside the
+code, and their lemmas are in src/proofs/.
 
 ## Speed
 test/survey.py runs 330 sets of eight primes, each with 61 weightings and 1,200 divisions, and then
 one set with 451 weightings and 100,000 divisions. A run of the first kind took about 1 ms and
 0.7 MB, and the last about 20 ms and 1.2 MB. With more than eight primes, LLL runs in integers of
 any size, and 13 primes with 57 weightings took 40 ms.
+
+Saving a loop of 933 chords, 100 times around, took 0.1 s and made 7 MB of files. Saving 9,999
+scales of a short loop took 32 s.
 
 src/main.counts has the branch counts that guide the build. After a large change, take them again:
 
