@@ -1,7 +1,6 @@
 // A loop as it's heard: each note in its octave, one chord a second, time after time around.
 part proofs/score
 
-import arrays
 import ./harmony { Triad, played }
 import ./primes { Primes }
 import ./pump { Pump }
@@ -120,7 +119,8 @@ pub fn Score.tuned_chord(self, second: Size) -> [i128; 4] {
     result[i] == tempered(@tuning.prime_steps, note.exponents)
   }
 
-  arrays.map(@chords[second % @chords.size], note => @tuning.steps(note))
+  [bass, a, b, c] = @chords[second % @chords.size]
+  [@tuning.steps(bass), @tuning.steps(a), @tuning.steps(b), @tuning.steps(c)]
 }
 
 // The same chord in pure intervals, which drift by the comma each time around.
@@ -130,7 +130,8 @@ pub fn Score.pure_chord(self, second: Size) -> Chord {
   }
 
   drift = @comma.to_the(second / @chords.size)
-  arrays.map(@chords[second % @chords.size], note => note.times(drift))
+  [bass, a, b, c] = @chords[second % @chords.size]
+  [bass.times(drift), a.times(drift), b.times(drift), c.times(drift)]
 }
 
 // Returns true if `moved` is exactly the note times this many commas.
