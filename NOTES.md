@@ -1,7 +1,7 @@
 # Notes
 
 ## Open questions
-None.
+- Should `--key` move the saved loops too? Its ticket only names the printed columns, but rule 11 says that the saved loop has the printed notes. So both MIDI files move up with the names, always upward: `--key B` starts on the B above middle C, and not the one just below. A loop that drifts far sharp then leaves MIDI's keys at a lower `--times`.
 
 ## Rules that must always hold
 1. The reduced basis spans the same lattice as the original.
@@ -17,6 +17,9 @@ None.
 11. The saved scale and the tuned loop have exactly the printed notes, and that loop ends on the very pitches it began on.
 12. Each time around, every note of the pure loop moves by exactly the comma, and each chord holds a note into the next.
 13. Saving never changes a file that the composer already has, and a refused run leaves no new file behind.
+14. In any key, a note's name is its nearest piano key, and the cents from it are right to half a cent.
+15. The key never changes which comma, divisions, steps or ratios are printed.
+16. Without `--key`, or with `--key C`, every answer is as it was before there was a `--key`, and as fast.
 
 ## Other rules
 - 2 is always one of the primes, and is added if it's left out.
@@ -42,12 +45,14 @@ None.
 - A loop has as few moves as it can, so a comma such as 32/31 gets only one chord. That counts as a loop, and isn't padded. In a coarse division, a chord's notes can fall on the same step.
 - A chord is the harmonics 1, a and b for two odd primes, or its mirror image where that saves a note. With only one odd prime, b is its square.
 - A note that's exactly halfway between two piano keys is named after the higher one.
+- A white key is always its plain letter. The black keys are C# Eb F# Ab Bb in the key of C, Db Eb Gb Ab Bb in F and any key that's written with a flat, and C# D# F# G# A# in any other.
 - A ratio whose numerator times denominator is over 2^72 is written as powers of the primes.
-- In both MIDI files, a chord's notes are placed from middle C up to just below the next C, and its root is doubled an octave lower. A pure note takes the octave in which the tuning turns it into that note of the tuned loop, and its drift is never folded back.
+- In both MIDI files, step 0 is the `--key` note from middle C up to the B above it. A chord's notes are placed from step 0 up to just below its octave, and its root is doubled an octave lower. A pure note takes the octave in which the tuning turns it into that note of the tuned loop, and its drift is never folded back.
+- A Scala file only has intervals from step 0, so it's the same in every key.
 - Notes of exactly the same pitch sound as one, and a pitch that the next chord also has is held. Two pure notes are the same pitch only if they're the same ratio, so two that only round to the same key and bend both sound.
 - A MIDI note is its nearest key, or the higher of two that tie, and a bend that's right to 0.02 cents. The file sets each channel's bend range to two semitones.
 - A sounding note has a channel to itself, never channel 10, and its bend never moves. Every note ends. A new note takes the channel that has been silent longest, so that it doesn't bend a note that's still dying away.
-- Saving is refused for a pure note whose nearest key is outside 0 to 127, or else for a file that exists, or else for one that can't be written. Each reason is tried on all of the scales before the next.
+- Saving is refused for a pure note whose nearest key, once `--key` has moved it, is outside 0 to 127, or else for a file that exists, or else for one that can't be written. Each reason is tried on all of the scales before the next.
 - Files are taken scale by scale in the printed order, and for each it's .scl, .mid and -pure.mid. A folder or a link with one of those names counts as a file that exists, even a link that leads nowhere.
 - A pure loop that leaves the keys is told to lower `--times` even at `--times 1`.
 - A MIDI track that's past the format's 4 GB counts as a file that can't be written.
