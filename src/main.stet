@@ -107,7 +107,7 @@ fn print_scales(edit page: Page, comma: Ratio, primes: Primes, tried: Divisions,
   report.add_heading(edit page, primes, comma, erasing)
   printed = erasing.first_items(options.scales).sorted()
   for division in printed {
-    report.add_scale_and_loop(edit page, primes, pump, Tuning(primes, division))
+    report.add_scale_and_loop(edit page, primes, pump, Tuning(primes, division), :c)
     if page.size >= piece_size { print(edit page) }
   }
 

@@ -2,6 +2,7 @@
 import sorted/numbers
 import ./gap { Gap }
 import ./harmony { ChordLoop, Triad }
+import ./home_key { HomeKey }
 import ./page { Page }
 import ./primes { Primes }
 import ./pump { Pump }
@@ -27,7 +28,13 @@ pub fn add_heading(edit page: Page, primes: Primes, comma: Ratio, erasing: [Divi
 }
 
 // One tuning: its primes, the scale that the loop needs, and the loop.
-pub fn add_scale_and_loop(edit page: Page, primes: Primes, pump: Pump, equal: Tuning) {
+pub fn add_scale_and_loop(
+  edit page: Page,
+  primes: Primes,
+  pump: Pump,
+  equal: Tuning,
+  home: HomeKey,
+) {
   // No scale is printed for a comma that it doesn't erase.
   proved require equal.prime_steps == nearest_steps(primes.values, equal.division)
   proved require vanishes(primes.values, equal.division, pump.comma().exponents)
@@ -35,8 +42,8 @@ pub fn add_scale_and_loop(edit page: Page, primes: Primes, pump: Pump, equal: Tu
   chords = harmony.arrange(pump, primes, equal)
   page.add("\n== {equal.division} equal steps of {equal.cents(1.0).to_fixed(3)} cents ==\n\n")
   add_primes(edit page, primes, equal)
-  add_scale(edit page, chords.scale, equal)
-  add_loop(edit page, primes, pump, chords, equal)
+  add_scale(edit page, chords.scale, equal, home)
+  add_loop(edit page, primes, pump, chords, equal, home)
 
   page.add("\nThe loop lands on its starting note. ")
   page.add("In pure intervals it misses by {pump.comma().name(primes)}, ")
@@ -61,19 +68,26 @@ fn add_primes(edit page: Page, primes: Primes, equal: Tuning) {
   page.add_table(rows, [:right, :right, :right])
 }
 
-fn add_scale(edit page: Page, scale: [Size], equal: Tuning) {
+fn add_scale(edit page: Page, scale: [Size], equal: Tuning, home: HomeKey) {
   var rows: List<[Text; 4]> = [["step", "cents", "note", "to next"]]
   for i, step in scale {
     next = if i + 1 < scale.size { scale[i + 1] } else { equal.division }
     cents = equal.cents(F64(step)).to_fixed(2)
-    rows.push(["{step}", cents, note_name(step, equal.division), "{next - step}"])
+    rows.push(["{step}", cents, home.note_name(step, equal.division), "{next - step}"])
   }
 
   page.add("\nScale of {scale.size.with_noun("note", "notes")}\n")
   page.add_table(rows, [:right, :right, :left, :right])
 }
 
-fn add_loop(edit page: Page, primes: Primes, pump: Pump, chords: ChordLoop, equal: Tuning) {
+fn add_loop(
+  edit page: Page,
+  primes: Primes,
+  pump: Pump,
+  chords: ChordLoop,
+  equal: Tuning,
+  home: HomeKey,
+) {
   var rows: List<[Text; 6]> = [["move", "by steps", "pure root", "chord", "steps", "notes"]]
   for k, root in pump.roots {
     triad = in_rising_order(chords.triads[k], primes)
@@ -84,7 +98,7 @@ fn add_loop(edit page: Page, primes: Primes, pump: Pump, chords: ChordLoop, equa
       root.name(primes),
       triad.map(interval => interval.name(primes)).join(", "),
       notes.map(step => "{step}").join(" "),
-      notes.map(step => note_name(step, equal.division)).join(" "),
+      notes.map(step => home.note_name(step, equal.division)).join(" "),
     ])
   }
 
@@ -104,31 +118,6 @@ test "a chord rises, even where its notes are a hair below the octave" {
   chord = in_rising_order([Ratio.unison(primes), harmonic, harmonic.times(harmonic)], primes)
   expect chord.map(interval => interval.exponents[1]) == [0, 2, 1]
 }
-
-const piano_keys: List<Text> = ["C", "C#", "D", "Eb", "E", "F", "F#", "G", "Ab", "A", "Bb", "B"]
-
-// Names the nearest piano key when step 0 is C, and the whole cents from it, as in "E-14".
-fn note_name(step: Size, division: Division) -> Text {
-  (key, offset) = nearest_key(step, division)
-  "{piano_keys[key % 12]}{if offset == 0 { "" } else { signed(offset) }}"
-}
-
-// Returns the semitones above step 0, and the cents from there.
-fn nearest_key(step: Size, division: Division) -> (Int, Int) {
-  // The key is within 50 cents of the note, and with the cents added it's within half a cent.
-  claim (1200 * step - 100 * result.0 * division).abs() <= 50 * division
-  claim 2 * (1200 * step - (100 * result.0 + result.1) * division).abs() <= division
-
-  cents = (step * 2400 + division) / (2 * division)
-  key = (step * 24 + division) / (2 * division)
-  (key, cents - key * 100)
-}
-
-expect note_name(7, 12) == "G"
-expect note_name(10, 31) == "E-13"
-expect note_name(1, 31) == "C+39"
-expect note_name(30, 31) == "C-39"
-expect note_name(80, 113) == "Ab+50"  // 849.56 cents
 
 fn signed(n: i128) -> Text {
   if n > 0 { "+{n}" } else { "{n}" }
