@@ -128,7 +128,7 @@ fn save_scales(
   print(edit page)
   _ = Stdout.flush()
 
-  save.save(name, printed, pump, primes, times) catch e {
+  save.save(name, printed, pump, primes, times, :c) catch e {
     fail Refusal.no_answer(match e {
       save.OffTheKeys(_) => "the pure loop would leave MIDI's keys, 0 to 127; lower --times"
       io.Error(error) => "can't save {error.unquoted()}"

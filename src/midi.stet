@@ -1,4 +1,5 @@
 // Writes chords of any pitches as a standard MIDI file of format 0, a second for each.
+import ./home_key { HomeKey }
 import ./measure
 import ./primes { Primes }
 import ./ratio { Ratio }
@@ -17,26 +18,29 @@ pub type Bend = Int where -units_per_key / 2 <= it <= units_per_key / 2
 // The nearest key, and the bend from it.
 pub data Note { key: Key, bend: Bend }
 
-// These two measure from middle C, and return none if the nearest key isn't one of MIDI's.
-pub fn Note.of_steps(steps: Int, division: Division) -> Note? {
+// These two measure from the home key's note in the octave from middle C, and return none if the
+// nearest key isn't one of MIDI's.
+pub fn Note.of_steps(steps: Int, division: Division, home: HomeKey) -> Note? {
   // The key is within 50 cents of the pitch, and with the bend it's within half a unit.
-  claim (result is not none) == (-121 * division <= 24 * steps < 135 * division)
+  spec pitch = 12 * steps + home.above_c * division  // in semitones from middle C, times division
+  claim (result is not none) == (-121 * division <= 2 * pitch < 135 * division)
   claim if result is some(Note { key, bend }) {
-    (1200 * steps - 100 * (key - 60) * division).abs() <= 50 * division
-      and 2 * (12 * 4096 * steps - (4096 * (key - 60) + bend) * division).abs() <= division
+    (100 * pitch - 100 * (key - 60) * division).abs() <= 50 * division
+      and 2 * (4096 * pitch - (4096 * (key - 60) + bend) * division).abs() <= division
   }
 
-  Note.of_half_units((steps * half_units_per_octave).floor_div(division))
+  Note.of_half_units((steps * half_units_per_octave).floor_div(division), home)
 }
 
-pub fn Note.of_ratio(ratio: Ratio, primes: Primes) -> Note? {
-  Note.of_half_units(measure.whole_octaves(ratio.to_the(half_units_per_octave).exponents, primes))
+pub fn Note.of_ratio(ratio: Ratio, primes: Primes, home: HomeKey) -> Note? {
+  halves = measure.whole_octaves(ratio.to_the(half_units_per_octave).exponents, primes)
+  Note.of_half_units(halves, home)
 }
 
 // A pitch that's rounded down to half units still tells which key and which bend are nearest.
-fn Note.of_half_units(halves: Int) -> Note? {
+fn Note.of_half_units(halves: Int, home: HomeKey) -> Note? {
   keys = (halves + units_per_key).floor_div(2 * units_per_key)
-  key = try Key.of(middle_c + keys)
+  key = try Key.of(middle_c + home.above_c + keys)
   Note { key, bend: (halves + 1).floor_div(2) - keys * units_per_key }
 }
 

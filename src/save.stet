@@ -1,6 +1,7 @@
 // The three files that are saved for each scale.
 import io
 import system { Setting }
+import ./home_key { HomeKey }
 import ./midi { Note, Track }
 import ./new_files
 import ./page { Page }
@@ -22,9 +23,18 @@ table Kind | ending: Str {
 pub type OffTheKeys {}
 
 // Saves the files for all of the divisions, or for none of them.
-pub fn save(name: Setting, divisions: [Division], pump: Pump, primes: Primes, times: Times) {
+pub fn save(
+  name: Setting,
+  divisions: [Division],
+  pump: Pump,
+  primes: Primes,
+  times: Times,
+  home: HomeKey,
+) {
   for division in divisions {
-    if not fits_the_keys(score_in(division, pump, primes, times), primes) { fail OffTheKeys {} }
+    if not fits_the_keys(score_in(division, pump, primes, times), primes, home) {
+      fail OffTheKeys {}
+    }
   }
 
   // There can be thousands, so each file is only made when it's due.
@@ -32,7 +42,7 @@ pub fn save(name: Setting, divisions: [Division], pump: Pump, primes: Primes, ti
   paths = files.map(((division, kind)) => path_of(name, division, kind))
   new_files.save_all(paths, i => {
     (division, kind) = files[i]
-    contents(kind, score_in(division, pump, primes, times), primes)
+    contents(kind, score_in(division, pump, primes, times), primes, home)
       else fail io.error(paths[i], :too_large)
   }) catch e {
     (division, kind) = files[e.at]
@@ -71,18 +81,18 @@ fn score_in(division: Division, pump: Pump, primes: Primes, times: Times) -> Sco
   Score(pump, primes, Tuning(primes, division), times)
 }
 
-fn fits_the_keys(score: Score, primes: Primes) -> Bool {
+fn fits_the_keys(score: Score, primes: Primes, home: HomeKey) -> Bool {
   every second in 0..score.seconds() {
-    score.pure_chord(second).all(note => Note.of_ratio(note, primes) is not none)
+    score.pure_chord(second).all(note => Note.of_ratio(note, primes, home) is not none)
   }
 }
 
 // Returns none if the file would be too long for its format.
-fn contents(kind: Kind, score: Score, primes: Primes) -> List<u8>? {
+fn contents(kind: Kind, score: Score, primes: Primes, home: HomeKey) -> List<u8>? {
   match kind {
     :scala => scala(score, primes).into_bytes()
-    :tuned => tuned_midi(score)
-    :pure => pure_midi(score, primes)
+    :tuned => tuned_midi(score, home)
+    :pure => pure_midi(score, primes, home)
   }
 }
 
@@ -92,22 +102,23 @@ fn scala(score: Score, primes: Primes) -> Text {
   text + "2/1\n"
 }
 
-fn tuned_midi(score: Score) -> List<u8>? {
+fn tuned_midi(score: Score, home: HomeKey) -> List<u8>? {
   var track = Track.new<i128>()
   for second in 0..score.seconds() {
     track.play(score.tuned_chord(second), steps => {
-      Note.of_steps(Int(steps), score.tuning.division) else panic("it's within an octave of C")
+      Note.of_steps(Int(steps), score.tuning.division, home)
+        else panic("it's within an octave of step 0")
     })
   }
 
   track.finish()
 }
 
-fn pure_midi(score: Score, primes: Primes) -> List<u8>? {
+fn pure_midi(score: Score, primes: Primes, home: HomeKey) -> List<u8>? {
   var track = Track.new<Ratio>()
   for second in 0..score.seconds() {
     track.play(score.pure_chord(second), note => {
-      Note.of_ratio(note, primes) else panic("a loop that leaves the keys is refused")
+      Note.of_ratio(note, primes, home) else panic("a loop that leaves the keys is refused")
     })
   }
 

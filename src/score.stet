@@ -10,7 +10,7 @@ import ./tuning { Tuning, tempered, tempered_by_first }
 // How many times a loop is played around.
 pub type Times = Int where 1 <= it <= 100
 
-// The bass, and then the triad. Each is a pure interval from middle C.
+// The bass, and then the triad. Each is a pure interval from step 0.
 pub type Chord = [Ratio; 4]
 
 pub type Score {
@@ -76,13 +76,13 @@ fn voiced(root: Ratio, triad: Triad, tuning: Tuning) -> Chord {
 
   [
     in_octave(root, -1, tuning),
-    above_middle_c(root, triad[0], tuning),
-    above_middle_c(root, triad[1], tuning),
-    above_middle_c(root, triad[2], tuning),
+    above_step_0(root, triad[0], tuning),
+    above_step_0(root, triad[1], tuning),
+    above_step_0(root, triad[2], tuning),
   ]
 }
 
-fn above_middle_c(root: Ratio, interval: Ratio, tuning: Tuning) -> Ratio {
+fn above_step_0(root: Ratio, interval: Ratio, tuning: Tuning) -> Ratio {
   proved require tuning.prime_steps.size >= 1 and tuning.prime_steps[0] == tuning.division
   claim is_placed(result.exponents, root.exponents, interval.exponents, tuning)
   claim tempered(tuning.prime_steps, result.exponents) == played(root, [interval], tuning)[0]
@@ -95,7 +95,7 @@ fn above_middle_c(root: Ratio, interval: Ratio, tuning: Tuning) -> Ratio {
   placed
 }
 
-// Moves a pure note by octaves, until the tuning plays it in this one. Middle C starts octave 0.
+// Moves a pure note by octaves, until the tuning plays it in this one. Step 0 starts octave 0.
 fn in_octave(note: Ratio, octave: Int, tuning: Tuning) -> Ratio {
   proved require tuning.prime_steps.size >= 1 and tuning.prime_steps[0] == tuning.division
   claim result.exponents.size == note.exponents.size == tuning.prime_steps.size
@@ -113,7 +113,7 @@ fn in_octave(note: Ratio, octave: Int, tuning: Tuning) -> Ratio {
 // The last second is the first chord once more.
 pub fn Score.seconds(self) -> Size { @times * @chords.size + 1 }
 
-// The chord at this second, in steps from middle C.
+// The chord at this second, in steps from step 0.
 pub fn Score.tuned_chord(self, second: Size) -> [i128; 4] {
   claim every i, note in @chords[second % @chords.size] {
     result[i] == tempered(@tuning.prime_steps, note.exponents)

@@ -1,7 +1,7 @@
 part of score
 
 // Returns true if `placed` is the root times the interval, octaves aside, and the tuning plays it
-// in the octave from middle C.
+// in the octave from step 0.
 spec fn is_placed(placed: [Int], root: [Int], interval: [Int], tuning: Tuning) -> Bool {
   placed.size == root.size == tuning.prime_steps.size
     and root.size <= interval.size
