@@ -30,6 +30,17 @@ pub table HomeKey | above_c: AboveC | spelling: Spelling {
   b               | 11              | :sharps
 }
 
+// A key is written as its own name for step 0.
+pub HomeKey is Shown {
+  fn text(self) -> Text { @spelling.names[@above_c] }
+}
+
+pub HomeKey is FromText {
+  misfit = "must be one of C C# Db D D# Eb E F F# Gb G G# Ab A A# Bb B"
+
+  fn read(text: Str) -> HomeKey? { HomeKey.all.first_where(home => home.text() == text) }
+}
+
 // Names the nearest piano key, and the whole cents from it, as in "E-14".
 pub fn HomeKey.note_name(self, step: Size, division: Division) -> Text {
   (key, offset) = @nearest_key(step, division)

@@ -5,6 +5,7 @@ import ./choice
 import ./comma_table
 import ./commas { Comma }
 import ./divisions { Divisions }
+import ./home_key { HomeKey }
 import ./lattice { Weighting }
 import ./page { Page, piece_size }
 import ./primes { Primes }
@@ -26,6 +27,7 @@ data Options {
   steps: Division?,           // use only the equal division of N steps
   max_steps: Division = 200,  // try equal divisions of up to N steps
   max_chords: Count = 1000,   // refuse a loop of more than N chords
+  key: HomeKey = :c,          // make NOTE step 0, such as D, F# or Eb
   save: cli.Setting?,         // save each scale of D steps as NAME-D.scl, .mid and -pure.mid
   times: Times?,              // play a saved loop N times around, 4 by default
 }
@@ -35,7 +37,7 @@ data Options {
     save is none or save?.text() != "", "--save needs a name"
 
 Options is cli.Cli {
-  primes as "PRIME", comma as "--comma RATIO", save as "--save NAME"
+  primes as "PRIME", comma as "--comma RATIO", key as "--key NOTE", save as "--save NAME"
 }
 
 type Count = Int where it >= 1
@@ -107,12 +109,13 @@ fn print_scales(edit page: Page, comma: Ratio, primes: Primes, tried: Divisions,
   report.add_heading(edit page, primes, comma, erasing)
   printed = erasing.first_items(options.scales).sorted()
   for division in printed {
-    report.add_scale_and_loop(edit page, primes, pump, Tuning(primes, division), :c)
+    report.add_scale_and_loop(edit page, primes, pump, Tuning(primes, division), options.key)
     if page.size >= piece_size { print(edit page) }
   }
 
   if options.save is some(name) {
-    save_scales(edit page, name.setting(), printed, pump, primes, options.times else usual_times)
+    times = options.times else usual_times
+    save_scales(edit page, name.setting(), printed, pump, primes, times, options.key)
   }
 }
 
@@ -123,12 +126,13 @@ fn save_scales(
   pump: Pump,
   primes: Primes,
   times: Times,
+  home: HomeKey,
 ) {
   // A closed pipe ends the program, which mustn't happen between one file and the next.
   print(edit page)
   _ = Stdout.flush()
 
-  save.save(name, printed, pump, primes, times, :c) catch e {
+  save.save(name, printed, pump, primes, times, home) catch e {
     fail Refusal.no_answer(match e {
       save.OffTheKeys(_) => "the pure loop would leave MIDI's keys, 0 to 127; lower --times"
       io.Error(error) => "can't save {error.unquoted()}"

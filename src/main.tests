@@ -215,6 +215,50 @@ test "a loop of one chord is only suggested when no longer one fits" with scenar
   })
 }
 
+const in_c: [u8] = embed "../test/keys/c.out"
+const in_d_flat: [u8] = embed "../test/keys/d_flat.out"
+const in_d: [u8] = embed "../test/keys/d.out"
+const in_e: [u8] = embed "../test/keys/e.out"
+const in_f: [u8] = embed "../test/keys/f.out"
+const in_a_sharp: [u8] = embed "../test/keys/a_sharp.out"
+
+fn printing(output: [u8]) -> CommandResult { CommandResult { stdout: output.utf8_lossy() } }
+
+test "--key renames the notes of a named, suggested or picked comma" with scenarios {
+  with_tool(() => {
+    expect run_command("3 5 --comma 81/80 --steps 12 --key E") == printing(in_e)
+    expect run_command("3 5 --comma 81/80 --steps 12 --key Db") == printing(in_d_flat)
+    expect run_command("3 5 --comma 81/80 --key D") == printing(in_d)
+    expect run_command("3 11 --comma 243/242 --steps 24 --key A#") == printing(in_a_sharp)
+    expect run_command("3 5 7 --to 7 --key F") == printing(in_f)
+    expect run_command("3 5 --pick 2 --key D") == printing(in_d)
+  })
+}
+
+test "the key is C by default" with scenarios {
+  with_tool(() => {
+    expect run_command("3 5 7 --pick 10 --steps 22{each("", " --key C")}") == printing(in_c)
+  })
+}
+
+test "--key takes only its seventeen notes, written exactly so" with scenarios {
+  notes = "C C# Db D D# Eb E F F# Gb G G# Ab A A# Bb B"
+  refused = refusal(2, "--key must be one of {notes} (see --help)")
+  with_tool(() => {
+    for note in notes.words() {
+      expect run_command("3 5 --comma 81/80 --key {note}").stdout.contains(" 0.00  {note} ")
+    }
+
+    expect run_command("3 5 --key Cb") == refused
+    expect run_command("3 5 --comma 81/80 --key bb") == refused
+    for other in ["", "c", "DB", "E#", "Fb", "B#", "C##", "H", "D4", "E♭", "c_sharp", "0"] {
+      expect run_command("3 5 --key={other}") == refused
+    }
+
+    expect run_command("--help").stdout.contains("--key NOTE")
+  })
+}
+
 // A run that prints what `arguments` do without --save, and then this summary.
 fn saved(arguments: Str, summary: Str) -> CommandResult {
   CommandResult { stdout: "{run_command(arguments).stdout}\n{summary}\n" }
@@ -306,6 +350,37 @@ test "a pure loop that leaves the keys is refused, ahead of a file that exists" 
       "Saved far-7.scl, far-7.mid and far-7-pure.mid.\nThe pure loop ends 5724.467 cents sharp.",
     )
     expect run_command("{loop_of} --save far --times 82") == too_far
+  })
+}
+
+test "both saved loops move up with --key, and the Scala scale stays" with scenarios {
+  with_tool(() => {
+    expect run_command("3 5 --comma 81/80 --steps 31 --save c").exit_code == 0
+    expect run_command("3 5 --comma 81/80 --steps 31 --key D --save d") == saved(
+      "3 5 --comma 81/80 --steps 31 --key D",
+      "Saved d-31.scl, d-31.mid and d-31-pure.mid.\nThe pure loop ends 86.025 cents sharp.",
+    )
+    expect is_close(chord_at(hear("d-31.mid"), 0), [-1000.0, 200.0, 587.1, 896.77])  // D F#-13 A-3
+    expect read_file("d-31.scl") == read_file("c-31.scl")
+    for ending in [".mid", "-pure.mid"] {
+      expect hear("d-31{ending}")
+        == hear("c-31{ending}").map(note => Heard { ..note, key: note.key + 2 })
+    }
+  })
+}
+
+test "in a higher key, a pure loop leaves the keys sooner going up, and later going down"
+    with scenarios {
+  (rising, falling) = ("3 5 --comma 25/24 --steps 7", "3 5 --comma 24/25 --steps 7")
+  too_far = "the pure loop would leave MIDI's keys, 0 to 127; lower --times"
+  with_tool(() => {
+    expect run_command("{rising} --key B --save up --times 66")
+      == not_saved("{rising} --key B", too_far)
+    expect not has_files("up-7")
+    expect run_command("{rising} --key B --save up --times 65").exit_code == 0
+
+    expect run_command("{falling} --save down --times 80") == not_saved(falling, too_far)
+    expect run_command("{falling} --key B --save down --times 80").exit_code == 0
   })
 }
 
