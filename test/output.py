@@ -10,6 +10,7 @@ from fractions import Fraction
 
 getcontext().prec = 250
 EIGHT_PRIMES = "2 3 5 7 11 13 17 19"
+KEYS = "C C# Db D D# Eb E F F# Gb G G# Ab A A# Bb B".split()
 
 
 def run(arguments):
@@ -95,6 +96,46 @@ def check_loop(section, comma, primes):
     assert sorted(played) == [int(row[0]) for row in table_rows(section, "Scale of")]
 
 
+def above_c(name):
+    return "C.D.EF.G.A.B".index(name[0]) + {"": 0, "#": 1, "b": -1}[name[1:]]
+
+
+def check_name(note, step, division, key):
+    name, cents = re.fullmatch(r"([A-G][#b]?)([+-][1-9]\d?)?", note).groups("0")
+    exact = 100 * above_c(key) + Fraction(1200 * int(step), division)
+    nearest = math.floor(exact / 100 + Fraction(1, 2))
+    assert above_c(name) == nearest % 12, (note, step, division, key)
+    assert abs(100 * nearest + int(cents) - exact) <= Fraction(1, 2), (note, step, division, key)
+
+    if key == "C":
+        black = "C# Eb F# Ab Bb"
+    else:
+        black = "Db Eb Gb Ab Bb" if key == "F" or key.endswith("b") else "C# D# F# G# A#"
+    assert name in f"C D E F G A B {black}".split(), (note, key)
+
+
+def without_names(output):
+    """Returns the words, with only the cents left of each note."""
+    return [re.sub(r"^[A-G][#b]?(?=[+-]|$)", "", word) for word in output.split()]
+
+
+def check_keys(arguments):
+    """Checks that each key names every note rightly, and changes nothing else."""
+    usual = run(arguments)
+    assert run(f"{arguments} --key C") == usual
+    for key in KEYS:
+        output = run(f"{arguments} --key {key}")
+        assert without_names(output) == without_names(usual)
+        assert output.count("\n") == usual.count("\n")
+        for section in output.split("\n== ")[1:]:
+            division = int(section.split()[0])
+            for step, _, note, _ in table_rows(section, "Scale of"):
+                check_name(note, step, division, key)
+            for *_, steps, notes in table_rows(section, "Loop of"):
+                for step, note in zip(steps.split(), notes.split(), strict=True):
+                    check_name(note, step, division, key)
+
+
 def check(primes_text, options=""):
     """Checks one run, and returns how many commas it lists."""
     primes = [int(prime) for prime in primes_text.split()]
@@ -117,3 +158,9 @@ for few in "2 3", "2 5", "2 3 5", "2 7 11 13", "2 3 5 65537":
     check(few)
 check("2 3 5", "--comma 80/81 --scales 99")
 check("2 3", f"--comma {3 ** 665}/{2 ** 1054} --steps 665")
+
+check_keys(f"{EIGHT_PRIMES} --max-steps 100000")
+check_keys(f"{EIGHT_PRIMES} --pick 99 --max-steps 1000")
+check_keys("3 5 --comma 80/81 --scales 99")
+check_keys("3 11 --comma 243/242 --steps 24")  # Some notes are halfway between two piano keys.
+check_keys(f"3 --comma {3 ** 665}/{2 ** 1054} --steps 665")  # It plays every step.

@@ -41,6 +41,12 @@ def table_rows(text, title):
     return [re.split(r"\s{2,}", line.strip()) for line in lines[2:]]
 
 
+def cents_above_c(note):
+    """Reads a printed name, such as "F#-13"."""
+    letter, accidental, cents = re.fullmatch(r"([A-G])([#b]?)([+-]\d+)?", note).groups("0")
+    return 100 * ("C.D.EF.G.A.B".index(letter) + {"": 0, "#": 1, "b": -1}[accidental]) + int(cents)
+
+
 def listen(path):
     """Returns each note's first second, last second, cents from middle C, and key."""
     with open(path, "rb") as file:
@@ -93,7 +99,8 @@ def check_midi(path, chords, cents_of):
 def check_scale(folder, section, comma_text, primes, times):
     division = int(section.split()[0])
     stem = f"{folder}/x-{division}"
-    scale = [int(row[0]) for row in table_rows(section, "Scale of")]
+    rows = table_rows(section, "Scale of")
+    scale, home = [int(row[0]) for row in rows], cents_above_c(rows[0][2])
     with open(f"{stem}.scl") as file:
         title, count, *notes, octave = file.read().splitlines()
     assert (title, count, octave) == (f"{comma_text} in {division} equal", str(len(scale)), "2/1")
@@ -112,8 +119,11 @@ def check_scale(folder, section, comma_text, primes, times):
         return [pure[0] + octaves, *pure[1:]]
 
     tuned, pure = [], []
-    for *_, root_text, chord, steps_text, _ in table_rows(section, "Loop of")[:-1]:
+    for *_, root_text, chord, steps_text, names in table_rows(section, "Loop of")[:-1]:
         root, steps = exponents(root_text, primes), [int(step) for step in steps_text.split()]
+        for step, name in zip(steps, names.split(), strict=True):
+            gap = home + 1200 * step / division - cents_above_c(name)
+            assert abs(math.remainder(gap, 1200)) <= 0.5, name
         tones = [exponents(tone, primes) for tone in chord.split(", ")]
         notes = [root, *([r + t for r, t in zip(root, tone)] for tone in tones)]
         steps.insert(0, steps[0] - division)
@@ -125,11 +135,11 @@ def check_scale(folder, section, comma_text, primes, times):
     def drifted(chord, count):
         return {tuple(e + count * c for e, c in zip(note, comma)) for note in chord}
 
-    check_midi(f"{stem}.mid", tuned * times + tuned[:1], lambda step: 1200 * step / division)
+    check_midi(f"{stem}.mid", tuned * times + tuned[:1], lambda step: home + 1200 * step / division)
     check_midi(
         f"{stem}-pure.mid",
         [drifted(chord, n) for n in range(times) for chord in pure] + [drifted(pure[0], times)],
-        lambda note: math.fsum(e * cents for e, cents in zip(note, prime_cents)),
+        lambda note: home + math.fsum(e * cents for e, cents in zip(note, prime_cents)),
     )
 
 
@@ -166,6 +176,12 @@ check("2 8191", "--comma 8192/8191 --steps 5", 9)  # The scale is one note.
 check("2 3", f"--comma {3 ** 665}/{2 ** 1054} --steps 665", 100)
 for row in range(1, 160, 7):
     check("2 3 5 7 11 13 17 19", f"--pick {row} --max-steps 100000", 5)
+
+for key in "C C# Db D D# Eb E F F# Gb G G# Ab A A# Bb B".split():
+    check("2 3 5 7", f"--key {key}", 4)
+check("2 3 11", "--comma 243/242 --steps 24 --key A#", 4)  # Some notes are halfway between keys.
+check("2 3 5", "--comma 25/24 --steps 7 --key B", 65)
+check("2 3", f"--comma {3 ** 665}/{2 ** 1054} --steps 665 --key B", 100)
 
 check_refused("x", "x-31.mid: it already exists", lambda at: os.symlink("none", f"{at}/x-31.mid"))
 check_refused("x", "x-31.scl: it already exists", lambda at: os.mkdir(f"{at}/x-31.scl"))
