@@ -44,8 +44,36 @@ pub HomeKey is FromText {
 // Names the nearest piano key, and the whole cents from it, as in "E-14".
 pub fn HomeKey.note_name(self, step: Size, division: Division) -> Text {
   (key, offset) = @nearest_key(step, division)
-  name = @spelling.names[key % 12]
+  name = @spell(key % 12)
   if offset == 0 { name } else if offset > 0 { "{name}+{offset}" } else { "{name}{offset}" }
+}
+
+fn HomeKey.spell(self, key: AboveC) -> Str {
+  claim is_name_of(result, key)
+
+  // A white key is its plain letter, and a black one is spelled to suit the home key.
+  spec home = @text()
+  claim (result.size == 1) == (key is 0 | 2 | 4 | 5 | 7 | 9 | 11)
+  claim if result.size == 2 {
+    (result[1] == 'b')
+      == if home == "C" { key is 3 | 8 | 10 } else { home == "F" or home.ends_with("b") }
+  }
+
+  @spelling.names[key]
+}
+
+// Reads a name as a musician would: a letter, which a sharp raises and a flat lowers.
+spec fn is_name_of(name: Str, key: Int) -> Bool {
+  match name.bytes {
+    [letter] => is_white_key(letter, key)
+    [letter, '#'] => is_white_key(letter, key - 1)
+    [letter, 'b'] => is_white_key(letter, key + 1)
+    else => false
+  }
+}
+
+spec fn is_white_key(letter: u8, key: Int) -> Bool {
+  [('C', 0), ('D', 2), ('E', 4), ('F', 5), ('G', 7), ('A', 9), ('B', 11)].has((Char(letter), key))
 }
 
 // Returns the semitones up from the C at or below step 0, and the cents from there.
@@ -54,6 +82,9 @@ fn HomeKey.nearest_key(self, step: Size, division: Division) -> (Int, Int) {
   spec pitch = 100 * @above_c * division + 1200 * step  // in cents from that C, times the division
   claim (pitch - 100 * result.0 * division).abs() <= 50 * division
   claim 2 * (pitch - (100 * result.0 + result.1) * division).abs() <= division
+
+  // Of two keys that are as near, it's the higher.
+  claim pitch - 100 * result.0 * division < 50 * division
 
   cents = (step * 2400 + division) / (2 * division)
   semitones = (step * 24 + division) / (2 * division)
