@@ -10,6 +10,7 @@ prints a scale in each, with a chord loop that only comes home because the comma
     scales 2 3 5 7 --pick 12                      # tune row 12 of that list
     scales 2 3 5 7 --comma 225/224 --steps 22     # tune your own comma, in 22 equal
     scales 2 3 5 7 11 13 17 19 --from 0 --to 60   # sweep more weightings
+    scales 2 3 5 7 --key Eb                       # start each scale and loop on Eb
     scales 2 3 5 7 --save pump                    # also save each scale and loop, to hear them
     scales --help
 
@@ -73,7 +74,22 @@ The third command prints this.
 The moves multiply to the comma, while their steps add up to zero. A chord is written as intervals
 above its root, and shares a pure note with the next, so singers in pure intervals would drift by
 the comma each time around. A note's name is the nearest piano key and the cents from it, starting
-from C.
+from C unless you choose another key.
+
+## Choosing a key
+`--key NOTE` makes NOTE step 0. It's one of these, written exactly so:
+
+    C C# Db D D# Eb E F F# Gb G G# Ab A A# Bb B
+
+Each name moves up by as many piano keys as NOTE is above C, and keeps its cents. So in 31 equal,
+`C E-13 G-3` becomes `D F#-13 A-3` with `--key D`. Steps, cents and pure roots are still measured
+from step 0. A white key is always its plain letter, and the black keys are spelled to suit NOTE.
+
+| NOTE | Black keys |
+|-|-|
+| C | C# Eb F# Ab Bb |
+| F, or any that's written with a flat | Db Eb Gb Ab Bb |
+| any other | C# D# F# G# A# |
 
 ## Hearing a loop
 Add `--save NAME`, where NAME may begin with a folder that exists.
@@ -89,6 +105,10 @@ Each printed scale gets three files.
 - **pump-12-pure.mid** plays the same chords in pure intervals, and drifts by the comma each time
   around. Listen to how far its last chord is from its first.
 - **pump-12.scl** is the scale, for a synthesizer that loads Scala tunings.
+
+With `--key`, both loops move up as the names do, so `--key D` plays from the D above middle C. The
+.scl file is the same in every key, since it only has intervals. Set your synthesizer to start it on
+that note.
 
 Open a .mid file in any General MIDI player, such as `timidity pump-12.mid`. Each note is tuned by
 a pitch bend on a channel of its own. So in a sequencer, keep the channels apart, use an instrument
@@ -115,13 +135,14 @@ a run finishes, or that it never stops with an error.
   one prime over another, and the moves add up to the comma.
 - In its own tuning, a loop's last root is on the very step of its first, and its last chord has the
   first one's notes. Each chord shares a pure note with the next, octaves aside.
-- The piano key that's chosen for a note's name is the nearest, and the cents from it are right to
-  half a cent. Spelling the name is only tested.
+- In any key, the piano key that's chosen for a note's name is the nearest, or the higher of two
+  that tie, and the cents from it are right to half a cent. Each piano key's spelling names that
+  very key, and follows the table above. Putting the name and its cents together is only tested.
 - The chords that are handed to the MIDI writer for the tuned loop are on the loop's own steps, with
   the root an octave lower, and the last is on the very pitches of the first. In the pure loop, each
   of those notes moves by exactly the comma each time around, and each chord has a note of the next,
   in the same octave.
-- A tuned note's MIDI key is the nearest, and its bend is right to 0.013 cents.
+- In any key, a tuned note's MIDI key is the nearest, and its bend is right to 0.013 cents.
 - Saving writes only to files that it has just created, under names that were free, and removes no
   others. If it fails, it tries to remove each of those.
 - A fixed-point logarithm that's worked out is never too high, and is under 2 too low in its last
@@ -152,6 +173,8 @@ a run finishes, or that it never stops with an error.
 - Telling primes, reading a fraction, sizes in cents, and which commas are listed from the bases,
   in what order.
 - That a loop can always be built, which chords it has, the scales, and all printing.
+- Reading `--key`, that the same key reaches the printed names and the saved loops, and that it
+  changes nothing else that's printed.
 - The saved files' bytes: the Scala scale, a pure note's key and bend, and which notes are held,
   struck and ended, on which channels. Also the order of the reasons for refusing to save.
 
