@@ -119,36 +119,35 @@ or if one can't be written. A run that's killed while it saves, as by Ctrl-C, le
 it has made, and the last may be cut short.
 
 ## What's sure
-**Proved,** for any basis, list or loop that the program gets as far as building. No proof says that
-a run finishes, or that it never stops with an error.
-- The basis that the sweep keeps at each weighting spans the original lattice, with either reducer.
+**Proved.** The proofs are about what the program works out. Passing your options in, and turning
+the answers into printed text and saved bytes, are only tested. No proof says that a run finishes,
+or that it never stops with an error.
+- The basis that the sweep keeps at each weighting spans the original lattice.
 - Each prime is tuned to its truly nearest step.
-- The divisions offered for a comma are exactly the tried ones in which it comes to no steps, and no
-  scale is printed for a comma that its tuning doesn't erase.
+- The divisions offered for a comma are exactly the tried ones that erase it, and no scale is
+  printed for a comma that its tuning doesn't erase.
 - Each division in the table's "vanishes in" column erases its comma, and the suggested comma has
   one. That the column leaves out no better division, and that a "-" is right, are only tested.
-- If any comma with a division in that column has a loop that fits `--max-chords`, the suggested
-  comma's loop fits. If such a loop has two chords or more, so does the suggested one. The count
-  that this goes by is that of the loop that's built. That the command passes the same limit to the
-  suggestion and to the refusal is only tested.
+- Of the commas with a division in that column, the suggested one has a loop that fits
+  `--max-chords` if any does. It has two chords or more if any loop that fits does.
 - In pure intervals, a loop's roots go from 1/1 to exactly the comma. Octaves aside, each move is by
-  one prime over another, and the moves add up to the comma.
+  one prime over another, the moves add up to the comma, and each chord shares a note with the next.
 - In its own tuning, a loop's last root is on the very step of its first, and its last chord has the
-  first one's notes. Each chord shares a pure note with the next, octaves aside.
-- In any key, the piano key that's chosen for a note's name is the nearest, or the higher of two
-  that tie, and the cents from it are right to half a cent. Each piano key's spelling names that
-  very key, and follows the table above. Putting the name and its cents together is only tested.
-- The chords that are handed to the MIDI writer for the tuned loop are on the loop's own steps, with
-  the root an octave lower, and the last is on the very pitches of the first. In the pure loop, each
+  first one's notes.
+- In any key, the piano key that's found for a note is the nearest, or the higher of two that tie,
+  and the cents from it are right to half a cent. Each of the twelve piano keys is spelled as
+  "Choosing a key" says. Making the note's name from those parts is only tested.
+- The chords that are worked out for the tuned MIDI loop are on the loop's own steps, with the root
+  doubled an octave lower, and the last is on the very pitches of the first. In the pure loop, each
   of those notes moves by exactly the comma each time around, and each chord has a note of the next,
-  in the same octave.
+  in the same octave. That each file plays its chords in order, `--times` around, is only tested.
 - In any key, a tuned note's MIDI key is the nearest, and its bend is right to 0.013 cents.
-- Saving writes only to files that it has just created, under names that were free, and removes no
-  others. If it fails, it tries to remove each of those.
-- A fixed-point logarithm that's worked out is never too high, and is under 2 too low in its last
-  place. The long logarithms of the primes up to 61 are read from a table that the proof doesn't
-  reach, so a test checks each at every length. The lattice, the cents, the order of the commas and
-  the ranking use that table, but the steps don't.
+- Saving writes only to files that it has just created, under names that were free. If one can't be
+  saved, it tries to remove those that it has made, and it removes no other names. It goes by name,
+  so if you replace one of those files while it's still saving, yours is removed instead.
+- A logarithm that's worked out is never too high, and is low by under 2 in its last binary place.
+  But the long logarithms of the primes up to 61 come from a stored table, which is only tested. The
+  lattice, the cents, the order of the commas and the ranking use that table. A prime's step doesn't.
 
 **Checked as it runs:**
 - Every basis that the sweep keeps is checked to meet the exact LLL conditions for delta = 99/100,
@@ -175,8 +174,9 @@ a run finishes, or that it never stops with an error.
 - That a loop can always be built, which chords it has, the scales, and all printing.
 - Reading `--key`, that the same key reaches the printed names and the saved loops, and that it
   changes nothing else that's printed.
-- The saved files' bytes: the Scala scale, a pure note's key and bend, and which notes are held,
-  struck and ended, on which channels. Also the order of the reasons for refusing to save.
+- That a save which succeeds leaves all three files for each scale, and what's in them: the Scala
+  scale, the bend range, a pure note's key and bend, and which notes are held, struck and ended, on
+  which channels. Also the order of the reasons for refusing to save.
 
 The tests compare each fast part with a plain version, and the LLL conditions with a textbook's
 fractions. test/output.py rechecks the printed tables and loops in Python's arithmetic, and
