@@ -1,6 +1,8 @@
+import file_details
 import system { FakeDisk }
+import unix { FakeStderr }
 
-with Fs, Disk, FileInfo, FileControl = FakeDisk.new()
+with Fs, Disk, FileInfo, FileControl = FakeDisk.new(), Stderr = FakeStderr.new()
 
 fn save_three() { save_all(["a", "b", "c"], i => copy "file {i}".bytes) }
 
@@ -42,3 +44,88 @@ test "a file that appears while the others are being saved is kept" {
 
   expect Fs.files.size == 1 and io.read_text("b") == "mine"
 }
+
+// What the composer may do to a file that has been saved, while later ones are being saved.
+type Meddling =
+  | replace
+  | replace_with_a_copy
+  | remove_and_create
+  | write_over
+  | write_over_keeping_size_and_time
+  | add_to
+  | cut_short
+  | replace_with_a_folder
+  | replace_with_a_link
+  | move_away
+  | remove
+  | change_mode
+
+// Returns the names that are then the composer's.
+fn meddle(how: Meddling, name: Str) -> List<Text> {
+  path: Path = "./{name}"
+  aside: Path = "./{name}.old"
+  match how {
+    :replace => io.save(path, "mine")
+    :replace_with_a_copy => {
+      file_details.copy_with_times(path, aside)
+      io.rename(aside, path)
+    }
+    :remove_and_create => {
+      io.remove(path)
+      io.create_new(path, none).add("mine!!")
+    }
+    :write_over => io.open_to_write(path).write_at(0, "all of it is mine")
+    :write_over_keeping_size_and_time => {
+      file = io.open_to_write(path)
+      time = file.stat().modified
+      file.write_at(0, "mine")
+      file_details.set_times(path, time, time)
+    }
+    :add_to => io.open_to_write(path).add(" and mine")
+    :cut_short => io.open_to_write(path).resize(2)
+    :replace_with_a_folder => {
+      io.remove(path)
+      io.make_folders(path)
+    }
+    :replace_with_a_link => {
+      io.rename(path, aside)
+      file_details.make_symlink(system.any_path("{name}.old"), path)
+      return [name, "{name}.old"]
+    }
+    :move_away => {
+      io.rename(path, aside)
+      return ["{name}.old"]
+    }
+    :remove => {
+      io.remove(path)
+      return []
+    }
+    :change_mode => {
+      file_details.chmod(path, 0o400)
+      return []
+    }
+  }
+
+  [name]
+}
+
+test "a refused save leaves just the composer's files, and names each that it didn't remove" {
+  (first, second) = (each(Meddling.all), each(Meddling.all))
+  var before = List<io.Entry>(), theirs: List<Text> = ["d"]
+  expect save_all(["a", "b", "c", "d"], i => {
+    if i == 3 {
+      theirs += meddle(first, "a") + meddle(second, "c")
+      io.save("d", "mine")
+      before = io.list(".")
+    }
+
+    copy "file {i}".bytes
+  }) fails Unsaved { at: 3, reason: :exists }
+
+  expect io.list_names(".") == theirs.sorted()
+  expect io.list(".") == before.filter(entry => theirs.has(entry.name))
+  expect is_named("a") == (first != :change_mode) and is_named("c") == (second != :change_mode)
+  expect not is_named("b")
+}
+
+fn is_named(name: Str) -> Bool { Stderr.bytes.contains("/{name}: ") }
