@@ -16,7 +16,7 @@
 10. The weighting that the composer is told to stay below is one at which a sweep of those primes really stops, either their own or the one from 0.
 11. The saved scale and the tuned loop have exactly the printed notes, and that loop ends on the very pitches it began on.
 12. Each time around, every note of the pure loop moves by exactly the comma, and each chord holds a note into the next.
-13. Saving never changes a file that the composer already has, and a refused run leaves no new file behind.
+13. Saving never changes or removes a file of the composer's, and a refused run leaves none of its own without naming it. A saved file that the composer has replaced or written over is theirs.
 14. In any key, a note's name is its nearest piano key, and the cents from it are right to half a cent.
 15. The key never changes which comma, divisions, steps or ratios are printed.
 16. Without `--key`, or with `--key C`, every answer is as it was before there was a `--key`, and as fast.
@@ -56,4 +56,4 @@
 - Files are taken scale by scale in the printed order, and for each it's .scl, .mid and -pure.mid. A folder or a link with one of those names counts as a file that exists, even a link that leads nowhere.
 - A pure loop that leaves the keys is told to lower `--times` even at `--times 1`.
 - A MIDI track that's past the format's 4 GB counts as a file that can't be written.
-- If a refused run can't remove a file that it has made, it names that file on standard error.
+- A refused run names on standard error each file that it made and didn't remove, even one that the composer has changed, moved or deleted. A change to a file's permissions alone doesn't make it theirs.

@@ -118,6 +118,13 @@ Nothing is saved if the pure loop would drift off MIDI's keys, if one of the fil
 or if one can't be written. A run that's killed while it saves, as by Ctrl-C, leaves the files that
 it has made, and the last may be cut short.
 
+A run that's refused partway removes the files that it has made, and names any that it doesn't. One
+that you've replaced or written over meanwhile is yours, and stays. It tells by each file's
+identity, size, modification time and bytes, so there are two kinds of change that it can't notice:
+- One that leaves all four as they were, such as writing the same bytes and putting the time back.
+- One in the instant between its creating a file and filling it, or after its last look at a file
+  that it removes. That includes a later write by a program that still has the file open.
+
 ## What's sure
 **Proved.** The proofs are about what the program works out. Passing your options in, and turning
 the answers into printed text and saved bytes, are only tested. No proof says that a run finishes,
@@ -143,8 +150,8 @@ or that it never stops with an error.
   in the same octave. That each file plays its chords in order, `--times` around, is only tested.
 - In any key, a tuned note's MIDI key is the nearest, and its bend is right to 0.013 cents.
 - Saving writes only to files that it has just created, under names that were free. If one can't be
-  saved, it tries to remove those that it has made, and it removes no other names. It goes by name,
-  so if you replace one of those files while it's still saving, yours is removed instead.
+  saved, each that it has made is removed or gets a message. It removes no other names, and only a
+  file that it has just found unchanged. How it tells that, and the messages, are only tested.
 - A logarithm that's worked out is never too high, and is low by under 2 in its last binary place.
   But the long logarithms of the primes up to 61 come from a stored table, which is only tested. The
   lattice, the cents, the order of the commas and the ranking use that table. A prime's step doesn't.

@@ -128,4 +128,4 @@ test "a refused save leaves just the composer's files, and names each that it di
   expect not is_named("b")
 }
 
-fn is_named(name: Str) -> Bool { Stderr.bytes.contains("/{name}: ") }
+fn is_named(name: Str) -> Bool { Stderr.bytes.contains("{name}: ") }
