@@ -47,3 +47,16 @@ for change in "echo mine >new && mv new r-6.scl", "echo mine >r-6.scl":
         code, messages = long_save(folder, "r", f"{change} && echo other >r-12617.scl")
         assert code == 1 and messages.endswith("can't save r-12617.scl: it already exists\n")
         assert files_in(folder) == {"r-6.scl": b"mine\n", "r-12617.scl": b"other\n"}
+
+with empty_folder() as folder:
+    setup = "mkdir a b && ln -s a cur && echo mine >b/r-6.scl && echo mine >b/r-12617.scl"
+    subprocess.run(setup, shell=True, cwd=folder, check=True)
+    assert long_save(folder, "cur/r", "ln -sfn b cur") == (0, "")
+    assert len(os.listdir(folder / "a")) == 5031
+    assert files_in(folder / "b") == {"r-6.scl": b"mine\n", "r-12617.scl": b"mine\n"}
+
+with empty_folder() as folder:
+    (folder / "song").mkdir()
+    ending = long_save(folder, "song/r", "mv song piece && echo mine >piece/r-12617.scl")
+    assert ending == (1, "scales: can't save song/r-12617.scl: it already exists\n")
+    assert files_in(folder) == {"piece/r-12617.scl": b"mine\n"}
