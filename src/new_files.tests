@@ -129,3 +129,53 @@ test "a refused save leaves just the composer's files, and names each that it di
 }
 
 fn is_named(name: Str) -> Bool { Stderr.bytes.contains("{name}: ") }
+
+// What the composer may do to the folder top/song, or to the link `current` that leads to it.
+type Upheaval = switch_link | remove_link | rename | rename_parent | swap
+
+// Returns where the song's folder and the other one are then.
+fn upheave(how: Upheaval) -> (Path, Path) {
+  match how {
+    :switch_link | :remove_link => {
+      io.remove("current")
+      if how == :switch_link { file_details.make_symlink("other", "current") }
+      ("top/song", "other")
+    }
+    :rename => {
+      io.rename("top/song", "piece")
+      ("piece", "other")
+    }
+    :rename_parent => {
+      io.rename("top", "album")
+      ("album/song", "other")
+    }
+    :swap => {
+      expect io.swap("top/song", "other")
+      ("other", "top/song")
+    }
+  }
+}
+
+test "a save keeps to the folder where it began, and leaves all of its files there or none" {
+  (how, moment, is_refused) = (each(Upheaval.all), each(0..3), each(false, true))
+  io.make_folders("top/song")
+  file_details.make_symlink("top/song", "current")
+  Fs.files["other/a"] = copy "mine".bytes
+
+  var folders: (Path, Path) = ("top/song", "other"), unsaved: Unsaved? = none
+  save_all(["current/a", "current/b", "current/c"], i => {
+    if i == moment and unsaved is none { folders = upheave(how) }
+    if i == 2 and is_refused {
+      unsaved = Unsaved { at: 2, reason: :too_large }
+      fail io.error("c", :too_large)
+    }
+
+    copy "ours".bytes
+  }) catch e {
+    expect e == unsaved
+  }
+
+  (song, other) = folders
+  expect io.list_names(song).join(" ") == if is_refused { "" } else { "a b c" }
+  expect io.list_names(other) == ["a"] and io.read_text("{other}/a") == "mine"
+}

@@ -188,3 +188,17 @@ check_refused("x", "x-31.scl: it already exists", lambda at: os.mkdir(f"{at}/x-3
 
 # The first two names fit in 255 bytes, and the third doesn't.
 check_refused("x" * 246, "x" * 246 + "-19-pure.mid: ")
+
+# However NAME is written, its files go where the system takes that path to lead.
+NAMES = "a/x a/ a//x a/./x ./x . .. a/. a/.. a/../x link/x link/ link/../x a\\x \udcff/\udcfe"
+for name in NAMES.split():
+    for start in "", "{}/", "{}/link/../../":
+        with tempfile.TemporaryDirectory() as folder:
+            os.makedirs(f"{folder}/a/b")
+            os.mkdir(f"{folder}/\udcff")  # This isn't UTF-8.
+            os.symlink("a/b", f"{folder}/link")
+            given = start.format(folder) + name
+            done = run(folder, f"3 5 --comma 81/80 --steps 12 --save {given}")
+            assert done.returncode == 0, done.stderr
+            for ending in ".scl", ".mid", "-pure.mid":
+                assert os.path.isfile(os.path.join(folder, f"{given}-12{ending}")), given
