@@ -20,6 +20,7 @@
 14. In any key, a note's name is its nearest piano key, and the cents from it are right to half a cent.
 15. The key never changes which comma, divisions, steps or ratios are printed.
 16. Without `--key`, or with `--key C`, every answer is as it was before there was a `--key`, and as fast.
+17. A run either saves everything in the folder where it began saving, or is refused.
 
 ## Other rules
 - 2 is always one of the primes, and is added if it's left out.
@@ -57,3 +58,4 @@
 - A pure loop that leaves the keys is told to lower `--times` even at `--times 1`.
 - A MIDI track that's past the format's 4 GB counts as a file that can't be written.
 - A refused run names on standard error each file that it made and didn't remove, even one that the composer has changed, moved or deleted. A change to a file's permissions alone doesn't make it theirs.
+- A folder that's renamed during a save, or whose link is switched, is no reason to refuse. The "Saved" lines and a refusal still use NAME as it was given, but a file that wasn't removed is named by its folder's full path as it is then.

@@ -118,6 +118,9 @@ Nothing is saved if the pure loop would drift off MIDI's keys, if one of the fil
 or if one can't be written. A run that's killed while it saves, as by Ctrl-C, leaves the files that
 it has made, and the last may be cut short.
 
+All of a run's files go into the folder where it began saving, even if you rename that folder or
+point a link elsewhere meanwhile.
+
 A run that's refused partway removes the files that it has made, and names any that it doesn't. One
 that you've replaced or written over meanwhile is yours, and stays. It tells by each file's
 identity, size, modification time and bytes, so there are two kinds of change that it can't notice:
@@ -149,9 +152,10 @@ or that it never stops with an error.
   of those notes moves by exactly the comma each time around, and each chord has a note of the next,
   in the same octave. That each file plays its chords in order, `--times` around, is only tested.
 - In any key, a tuned note's MIDI key is the nearest, and its bend is right to 0.013 cents.
-- Saving writes only to files that it has just created, under names that were free. If one can't be
-  saved, each that it has made is removed or gets a message. It removes no other names, and only a
-  file that it has just found unchanged. How it tells that, and the messages, are only tested.
+- Saving opens its folder once, and reaches every file through that. It writes only to files that it
+  has just created, under names that were free. If one can't be saved, each that it has made is
+  removed or reported. It removes no other names, and only a file that it has just found unchanged.
+  How it tells that, and printing the report, are only tested.
 - A logarithm that's worked out is never too high, and is low by under 2 in its last binary place.
   But the long logarithms of the primes up to 61 come from a stored table, which is only tested. The
   lattice, the cents, the order of the commas and the ranking use that table. A prime's step doesn't.

@@ -4,7 +4,7 @@ import unix { FakeStderr }
 
 with Fs, Disk, FileInfo, FileControl = FakeDisk.new(), Stderr = FakeStderr.new()
 
-fn save_three() { save_all(["a", "b", "c"], i => copy "file {i}".bytes) }
+fn save_three() { save_all(".", ["a", "b", "c"], i => copy "file {i}".bytes) }
 
 test "each file gets its own contents" {
   save_three()
@@ -37,7 +37,7 @@ test "whichever change fails, no file is left" {
 }
 
 test "a file that appears while the others are being saved is kept" {
-  expect save_all(["a", "b", "c"], i => {
+  expect save_all(".", ["a", "b", "c"], i => {
     if i == 1 { Fs.files["b"] = copy "mine".bytes }
     copy "ours".bytes
   }) fails Unsaved { at: 1, reason: :exists }
@@ -112,7 +112,7 @@ fn meddle(how: Meddling, name: Str) -> List<Text> {
 test "a refused save leaves just the composer's files, and names each that it didn't remove" {
   (first, second) = (each(Meddling.all), each(Meddling.all))
   var before = List<io.Entry>(), theirs: List<Text> = ["d"]
-  expect save_all(["a", "b", "c", "d"], i => {
+  expect save_all(".", ["a", "b", "c", "d"], i => {
     if i == 3 {
       theirs += meddle(first, "a") + meddle(second, "c")
       io.save("d", "mine")
@@ -128,7 +128,7 @@ test "a refused save leaves just the composer's files, and names each that it di
   expect not is_named("b")
 }
 
-fn is_named(name: Str) -> Bool { Stderr.bytes.contains("{name}: ") }
+fn is_named(name: Str) -> Bool { Stderr.bytes.contains("/{name}: ") }
 
 // What the composer may do to the folder top/song, or to the link `current` that leads to it.
 type Upheaval = switch_link | remove_link | rename | rename_parent | swap
@@ -163,7 +163,7 @@ test "a save keeps to the folder where it began, and leaves all of its files the
   Fs.files["other/a"] = copy "mine".bytes
 
   var folders: (Path, Path) = ("top/song", "other"), unsaved: Unsaved? = none
-  save_all(["current/a", "current/b", "current/c"], i => {
+  save_all("current", ["a", "b", "c"], i => {
     if i == moment and unsaved is none { folders = upheave(how) }
     if i == 2 and is_refused {
       unsaved = Unsaved { at: 2, reason: :too_large }
@@ -178,4 +178,37 @@ test "a save keeps to the folder where it began, and leaves all of its files the
   (song, other) = folders
   expect io.list_names(song).join(" ") == if is_refused { "" } else { "a b c" }
   expect io.list_names(other) == ["a"] and io.read_text("{other}/a") == "mine"
+}
+
+test "a file that can't be removed is named where it is now" {
+  io.make_folders("song")
+  expect save_all("song", ["a", "b"], i => {
+    if i == 1 {
+      io.rename("song", "piece")
+      file_details.chmod("piece", 0o500)
+    }
+
+    copy "ours".bytes
+  }) fails Unsaved { at: 1, reason: :denied }
+
+  expect Stderr.bytes.utf8() == "scales: can't remove /here/piece/a: {FsError.denied}\n"
+}
+
+test "whichever call fails, each file that's left is named" {
+  Fs.failing_calls = [each(0..30)] + each([], [each(0..30)])
+  save_three() catch _ {
+    Fs.failing_calls = []
+    expect io.list_names(".").all(name => is_named(name))
+    return
+  }
+
+  expect Fs.files.size == 3
+}
+
+test "a folder needn't be readable" {
+  file_details.make_folder("drop", 0o300)
+  save_all("drop", ["a", "b"], _ => copy "ours".bytes)
+  Fs.free_bytes = 6
+  expect save_all("drop", ["c", "d"], _ => copy "ours".bytes) fails Unsaved { at: 1, reason: :full }
+  expect Fs.files.keys() == ["drop/a", "drop/b"]
 }

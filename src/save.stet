@@ -39,15 +39,23 @@ pub fn save(
 
   // There can be thousands, so each file is only made when it's due.
   files = divisions.flat_map(division => Kind.all.map(kind => (division, kind)))
-  paths = files.map(((division, kind)) => path_of(name, division, kind))
-  new_files.save_all(paths, i => {
+  (folder, stem) = folder_and_stem(name)
+  names = files.map(((division, kind)) => name_of(stem, division, kind))
+  new_files.save_all(folder, names, i => {
     (division, kind) = files[i]
     contents(kind, score_in(division, pump, primes, times), primes, home)
-      else fail io.error(paths[i], :too_large)
+      else fail io.Error { path: names[i], reason: :too_large }
   }) catch e {
     (division, kind) = files[e.at]
     fail io.Error { path: name_of(name, division, kind), reason: e.reason }
   }
+}
+
+// A name is only the start of a path, so "out/" and "out/.." both save in out.
+fn folder_and_stem(name: Setting) -> (Path, Text) {
+  a_file: Setting = "{name}-"
+  (before, after) = name.path_text().cut_last('/')
+  ("{a_file.parent_folder()}", after else before)
 }
 
 // Says what was saved, and how far the pure loop drifts.
@@ -68,14 +76,7 @@ pub fn add_summary(
   report.add_drift(edit page, drift, primes)
 }
 
-// As the composer would write it. A path can show with "./" in front.
-fn name_of(name: Setting, division: Division, kind: Kind) -> Text {
-  "{name}-{division}{kind.ending}"
-}
-
-fn path_of(name: Setting, division: Division, kind: Kind) -> Path {
-  "{name}-{division}{kind.ending}"
-}
+fn name_of(start: Str, division: Division, kind: Kind) -> Text { "{start}-{division}{kind.ending}" }
 
 fn score_in(division: Division, pump: Pump, primes: Primes, times: Times) -> Score {
   Score(pump, primes, Tuning(primes, division), times)
