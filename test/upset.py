@@ -60,3 +60,9 @@ with empty_folder() as folder:
     ending = long_save(folder, "song/r", "mv song piece && echo mine >piece/r-12617.scl")
     assert ending == (1, "scales: can't save song/r-12617.scl: it already exists\n")
     assert files_in(folder) == {"piece/r-12617.scl": b"mine\n"}
+
+with empty_folder() as folder, open("/dev/full", "w") as full:
+    command = [PROGRAM, *"3 5 --comma 81/80 --save p".split()]
+    done = subprocess.run(command, cwd=folder, stdout=full, stderr=subprocess.PIPE, text=True)
+    assert (done.returncode, files_in(folder)) == (1, {})
+    assert done.stderr == "scales: can't print the scales, so nothing is saved: the disk is full\n"
