@@ -44,6 +44,11 @@ type Count = Int where it >= 1
 
 const usual_times = 4
 
+// Nothing is saved unless all that has been printed so far got through.
+claim before save.save {
+  after Stdout.write returned _ { Stdout.flush returned :done }
+}
+
 // A request that makes no sense, or one that makes sense and has no answer.
 type Refusal = invalid(Text) | no_answer(Text)
 

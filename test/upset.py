@@ -1,6 +1,7 @@
 #!/usr/bin/env python3
 """Upsets the built program's saves on a real disk, and checks what each one leaves."""
 import os
+import resource
 import signal
 import subprocess
 import tempfile
@@ -57,12 +58,51 @@ with empty_folder() as folder:
 
 with empty_folder() as folder:
     (folder / "song").mkdir()
-    ending = long_save(folder, "song/r", "mv song piece && echo mine >piece/r-12617.scl")
-    assert ending == (1, "scales: can't save song/r-12617.scl: it already exists\n")
+    refusal = long_save(folder, "song/r", "mv song piece && echo mine >piece/r-12617.scl")
+    assert refusal == (1, "scales: can't save song/r-12617.scl: it already exists\n")
     assert files_in(folder) == {"piece/r-12617.scl": b"mine\n"}
 
-with empty_folder() as folder, open("/dev/full", "w") as full:
-    command = [PROGRAM, *"3 5 --comma 81/80 --save p".split()]
-    done = subprocess.run(command, cwd=folder, stdout=full, stderr=subprocess.PIPE, text=True)
-    assert (done.returncode, files_in(folder)) == (1, {})
-    assert done.stderr == "scales: can't print the scales, so nothing is saved: the disk is full\n"
+
+def ending(arguments, **output):
+    """Returns a run's exit code, how many files it leaves, and its messages."""
+    with empty_folder() as folder:
+        command = [PROGRAM, *arguments.split()]
+        done = subprocess.run(command, cwd=folder, stderr=subprocess.PIPE, text=True, **output)
+        return done.returncode, len(os.listdir(folder)), done.stderr
+
+
+def with_room_for(size, arguments):
+    """Loses all of the output after this many bytes, and still has room for the saved files."""
+    limit = 1 << 20
+    with tempfile.TemporaryFile() as output:
+        output.seek(limit - size)
+        return ending(
+            arguments,
+            stdout=output,
+            preexec_fn=lambda: resource.setrlimit(resource.RLIMIT_FSIZE, (limit, limit)),
+        )
+
+
+UNPRINTED = "scales: can't print the scales, so nothing is saved: "
+LOST = "The program couldn't write its standard output.\n"
+
+# The last of these is printed in several pieces.
+for plain, count in ("3 5 --comma 81/80", 6), ("3 5 7", 6), ("3 5 7 --scales 25", 75):
+    saving = f"{plain} --save p"
+    with open("/dev/full", "w") as full:
+        assert ending(saving, stdout=full) == (1, 0, UNPRINTED + "the disk is full\n")
+        assert ending(plain, stdout=full) == (101, 0, LOST)
+
+    size = len(subprocess.check_output([PROGRAM, *plain.split()]))
+    unprinted = [with_room_for(room, saving) for room in (*range(0, size, 500), size - 1)]
+    unprinted.append(ending(saving, preexec_fn=lambda: os.close(1)))
+    for code, files, messages in unprinted:
+        assert (code, files) == (1, 0) and messages.startswith(UNPRINTED), (code, files, messages)
+    for room in size, size + 50:
+        assert with_room_for(room, saving) == (101, count, LOST)
+
+    # A closed pipe ends a run quietly, even one that's started with SIGPIPE ignored.
+    reader, writer = os.pipe()
+    os.close(reader)
+    assert ending(saving, stdout=writer) == (-signal.SIGPIPE, 0, "")
+    assert ending(saving, stdout=writer, restore_signals=False) == (141, 0, "")
