@@ -21,6 +21,7 @@
 15. The key never changes which comma, divisions, steps or ratios are printed.
 16. Without `--key`, or with `--key C`, every answer is as it was before there was a `--key`, and as fast.
 17. A run either saves everything in the folder where it began saving, or is refused.
+18. Nothing is saved unless the scales have been printed.
 
 ## Other rules
 - 2 is always one of the primes, and is added if it's left out.
@@ -53,9 +54,10 @@
 - Notes of exactly the same pitch sound as one, and a pitch that the next chord also has is held. Two pure notes are the same pitch only if they're the same ratio, so two that only round to the same key and bend both sound.
 - A MIDI note is its nearest key, or the higher of two that tie, and a bend that's right to 0.02 cents. The file sets each channel's bend range to two semitones.
 - A sounding note has a channel to itself, never channel 10, and its bend never moves. Every note ends. A new note takes the channel that has been silent longest, so that it doesn't bend a note that's still dying away.
-- Saving is refused for a pure note whose nearest key, once `--key` has moved it, is outside 0 to 127, or else for a file that exists, or else for one that can't be written. Each reason is tried on all of the scales before the next.
+- Saving is refused if the scales can't be printed, or else for a pure note whose nearest key, once `--key` has moved it, is outside 0 to 127, or else for a file that exists, or else for one that can't be written. Each reason is tried on all of the scales before the next.
 - Files are taken scale by scale in the printed order, and for each it's .scl, .mid and -pure.mid. A folder or a link with one of those names counts as a file that exists, even a link that leads nowhere.
 - A pure loop that leaves the keys is told to lower `--times` even at `--times 1`.
 - A MIDI track that's past the format's 4 GB counts as a file that can't be written.
 - A refused run names on standard error each file that it made and didn't remove, even one that the composer has changed, moved or deleted. A change to a file's permissions alone doesn't make it theirs.
 - A folder that's renamed during a save, or whose link is switched, is no reason to refuse. The "Saved" lines and a refusal still use NAME as it was given, but a file that wasn't removed is named by its folder's full path as it is then.
+- A pipe that's closed before the scales are printed ends the run quietly with nothing saved, even if SIGPIPE is ignored.

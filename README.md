@@ -15,7 +15,9 @@ prints a scale in each, with a chord loop that only comes home because the comma
     scales --help
 
 It exits with 2 for a request that makes no sense, and with 1 for one that has no answer or can't be
-saved.
+saved. Exit 101 means that it did the work but some of its output was lost, as on a full disk. With
+`--save`, that's only the lines after saving, and the files stay. An internal error also exits with
+101, with its own message. A closed pipe, as after `| head`, ends it quietly with 141.
 
 A sweep stops when its exponents outgrow 64 bits, and names the weighting to stay below. That's
 about 60 for each prime, counting 2. From 0, it's 126 for `2 3`, 186 for `2 3 5`, 249 for `2 3 5 7`
@@ -114,9 +116,9 @@ Open a .mid file in any General MIDI player, such as `timidity pump-12.mid`. Eac
 a pitch bend on a channel of its own. So in a sequencer, keep the channels apart, use an instrument
 that bends each one separately, and leave it in its usual tuning, without the .scl file.
 
-Nothing is saved if the pure loop would drift off MIDI's keys, if one of the files already exists,
-or if one can't be written. A run that's killed while it saves, as by Ctrl-C, leaves the files that
-it has made, and the last may be cut short.
+Nothing is saved, and it exits with 1, if the scales can't be printed, if the pure loop would drift
+off MIDI's keys, if one of the files already exists, or if one can't be written. A run that's killed
+while it saves, as by Ctrl-C, leaves the files that it has made, and the last may be cut short.
 
 All of a run's files go into the folder where it began saving, even if you rename that folder or
 point a link elsewhere meanwhile.
@@ -152,6 +154,7 @@ or that it never stops with an error.
   of those notes moves by exactly the comma each time around, and each chord has a note of the next,
   in the same octave. That each file plays its chords in order, `--times` around, is only tested.
 - In any key, a tuned note's MIDI key is the nearest, and its bend is right to 0.013 cents.
+- Saving only starts once all that was printed before it has been written out.
 - Saving opens its folder once, and reaches every file through that. It writes only to files that it
   has just created, under names that were free. If one can't be saved, each that it has made is
   removed or reported. It removes no other names, and only a file that it has just found unchanged.

@@ -133,9 +133,12 @@ fn save_scales(
   times: Times,
   home: HomeKey,
 ) {
-  // A closed pipe ends the program, which mustn't happen between one file and the next.
   print(edit page)
-  _ = Stdout.flush()
+  if Stdout.flush() is :failed(reason) {
+    // A closed pipe only gets here if SIGPIPE is ignored. The runtime then exits quietly with 141.
+    if reason == :closed { return }
+    fail Refusal.no_answer("can't print the scales, so nothing is saved: {reason}")
+  }
 
   save.save(name, printed, pump, primes, times, home) catch e {
     fail Refusal.no_answer(match e {
