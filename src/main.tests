@@ -109,6 +109,17 @@ test "a comma that can't be tuned is refused, with the reason" with scenarios {
   })
 }
 
+test "a fraction is judged by its lowest terms" with scenarios {
+  with_tool(() => {
+    expect run_command("3 5 --comma 567/560 --steps 12")
+      == run_command("3 5 --comma 81/80 --steps 12")
+    expect run_command("3 5 --comma 77/70")
+      == refusal(2, "the comma has the factor 11, which these primes can't make")
+    expect run_command("3 5 --comma 7/7")
+      == refusal(2, "the comma is a unison, so there's nothing to erase")
+  })
+}
+
 test "with only primes, it prints the table and tunes a suggestion" with scenarios {
   with_tool(() => {
     table_text = """
