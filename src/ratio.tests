@@ -5,6 +5,21 @@ test "a fraction is factored, in whatever terms it's given" {
   expect Ratio.parse("6/6", five_limit()).is_unison()
 }
 
+type Positive = Int where it >= 1
+
+// The powers, or the factor that's refused.
+fn reading(text: Str) -> Text {
+  Ratio.parse(text, five_limit()).factors(five_limit()) catch e { "{e}" }
+}
+
+test "a common factor changes neither a ratio nor a refusal" (
+  top: Positive,
+  bottom: Positive,
+  common: Positive,
+) {
+  expect reading("{i128(top) * common}/{i128(bottom) * common}") == reading("{top}/{bottom}")
+}
+
 test "anything else is refused" {
   text = each("", "81", "81/", "/80", "0/1", "1/0", "-81/80", "8.1/8", "1/2/3")
   expect Ratio.parse(text, five_limit()) fails :not_a_fraction
