@@ -8,15 +8,23 @@ pub data Ratio { exponents: List<Int> }
 
 pub type ParseError = not_a_fraction | other_factor(Nat)
 
-// Reads a fraction such as "81/80", which needn't be in its lowest terms.
+// Reads a fraction such as "81/80", and judges it by its lowest terms.
 pub fn Ratio.parse(text: Str, primes: Primes) -> Ratio {
   (top, some(bottom)) = text.cut('/') else fail ParseError.not_a_fraction
-  above = factorize(top, primes)
-  below = factorize(bottom, primes)
-  Ratio { exponents: List.filled_by(above.size, i => above[i] - below[i]) }
+  (above, top_rest) = factorize(top, primes)
+  (below, bottom_rest) = factorize(bottom, primes)
+  common = top_rest.gcd(bottom_rest)
+  for rest in [top_rest, bottom_rest] {
+    if rest == common { continue }
+    division = rest.div_rem(common) else panic("neither term is zero")
+    fail ParseError.other_factor(division.quotient)
+  }
+
+  above.over(below)
 }
 
-fn factorize(digits: Str, primes: Primes) -> List<Int> {
+// Returns the part of a number that the primes make, and the factor that's left.
+fn factorize(digits: Str, primes: Primes) -> (Ratio, Nat) {
   var rest = Nat.parse_decimal(digits, digits.size) else fail ParseError.not_a_fraction
   if rest.is_zero() { fail ParseError.not_a_fraction }
 
@@ -29,8 +37,7 @@ fn factorize(digits: Str, primes: Primes) -> List<Int> {
     }
   }
 
-  if rest != Nat.from_u64(1) { fail ParseError.other_factor(rest) }
-  exponents
+  (Ratio { exponents }, rest)
 }
 
 // Returns none if an exponent, or its negative, doesn't fit in 64 bits.

@@ -21,7 +21,7 @@ test "a common factor changes neither a ratio nor a refusal" (
 }
 
 test "anything else is refused" {
-  text = each("", "81", "81/", "/80", "0/1", "1/0", "-81/80", "8.1/8", "1/2/3")
+  text = each("", "81", "81/", "/80", "0/1", "1/0", "7/0", "-81/80", "8.1/8", "1/2/3")
   expect Ratio.parse(text, five_limit()) fails :not_a_fraction
   expect Ratio.parse("50/49", five_limit()) fails :other_factor(_)
 }
