@@ -270,6 +270,27 @@ test "--key takes only its seventeen notes, written exactly so" with scenarios {
   })
 }
 
+const wide: [u8] = embed "../test/powers/wide.out"
+const starling: [u8] = embed "../test/powers/starling.out"
+
+fn not_a_ratio() -> CommandResult {
+  forms = "a fraction, such as 81/80, or powers of these primes, each once, such as '2^-4 3^4 5^-1'"
+  refusal(2, "--comma takes {forms}")
+}
+
+test "--comma takes powers of the primes" with scenarios {
+  with_tool(() => {
+    expect run_command("3 5 --comma '2^38 3^-2 5^-15' --steps 31") == printing(wide)
+    expect run_command("3 5 7 --comma ' 7 5^-3  3^2 2 ' --steps 19") == printing(starling)
+    expect run_command("3 5 --comma '2^-4 3^4 5^-9223372036854775808'") == not_a_ratio()
+    expect run_command("3 5 --comma '2^-4 3^2 3^2 5^-1'") == not_a_ratio()
+
+    huge = "2^-8000000000000000000 3^8000000000000000000 5^-2000000000000000000"
+    expect run_command("3 5 --comma '{huge}'")
+      == refusal(1, "the loop would have 8000000000000000000 chords; raise --max-chords to see it")
+  })
+}
+
 // A run that prints what `arguments` do without --save, and then this summary.
 fn saved(arguments: Str, summary: Str) -> CommandResult {
   CommandResult { stdout: "{run_command(arguments).stdout}\n{summary}\n" }
