@@ -35,6 +35,15 @@ test "a printed fraction reads back, and has the size that floats give" (powers:
   expect (ratio.cents(five_limit()) - 1200.0 * value.log2()).abs() < 1e-9
 }
 
+type AnyExponent = Int where it > Int.min_value()
+
+test "any ratio reads back, in each form that it's printed in" (powers: [AnyExponent; 3]) {
+  primes = Primes([3, (1 << 61) - 1])
+  ratio = Ratio { exponents: powers.map(n => Int(n)) }
+  expect Ratio.parse(ratio.name(primes), primes) == ratio
+  if not ratio.is_unison() { expect Ratio.parse(ratio.factors(primes), primes) == ratio }
+}
+
 test "a long ratio is named by its powers" {
   expect Ratio { exponents: [-84, 53, 0] }.name(five_limit()) == "2^-84 3^53"
   expect Ratio { exponents: [-15, 8, 1] }.factors(five_limit()) == "2^-15 3^8 5"

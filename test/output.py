@@ -148,6 +148,19 @@ def check(primes_text, options=""):
     return check_commas(output, primes) if output.startswith("Commas of") else 0
 
 
+def check_given_back(primes_text, sweep):
+    """Checks that each way that the table writes a comma gets the answer that picking it does."""
+    def answer(*options):
+        command = [os.environ["PROGRAM"], *primes_text.split(), *options]
+        done = subprocess.run(command, capture_output=True)
+        assert done.returncode in (0, 1), (options, done.stderr)
+        return done.returncode, done.stdout, done.stderr
+
+    for row, _, _, _, *forms in table_rows(run(f"{primes_text} {sweep}"), "Commas of"):
+        picked = answer(*sweep.split(), "--pick", row)
+        assert forms and all(answer("--comma", form) == picked for form in forms), forms
+
+
 assert check(EIGHT_PRIMES, "--from 0 --to 60") > 200
 assert check(EIGHT_PRIMES, "--from 0 --to 450") > 1000  # The exponents come close to 64 bits.
 check(EIGHT_PRIMES, "--max-steps 100000")
@@ -158,6 +171,9 @@ for few in "2 3", "2 5", "2 3 5", "2 7 11 13", "2 3 5 65537":
     check(few)
 check("2 3 5", "--comma 80/81 --scales 99")
 check("2 3", f"--comma {3 ** 665}/{2 ** 1054} --steps 665")
+
+check_given_back("3 5", "--from 0 --to 185")  # It's the last before the exponents outgrow 64 bits.
+check_given_back(EIGHT_PRIMES, "--from 0 --to 60")
 
 check_keys(f"{EIGHT_PRIMES} --max-steps 100000")
 check_keys(f"{EIGHT_PRIMES} --pick 99 --max-steps 1000")
