@@ -22,7 +22,7 @@
 16. Without `--key`, or with `--key C`, every answer is as it was before there was a `--key`, and as fast.
 17. A run either saves everything in the folder where it began saving, or is refused.
 18. Nothing is saved unless the scales have been printed.
-19. A comma gets the same answer and the same saved files however it's written.
+19. A comma gets the same answer and the same saved files however it's written, and any comma in the table can be given to `--comma` as printed.
 
 ## Other rules
 - 2 is always one of the primes, and is added if it's left out.
@@ -39,8 +39,9 @@
   4. One that uses the largest prime.
   5. The earliest row.
 - A comma that's chosen by `--pick` or `--comma` is never swapped for another.
-- `--comma` takes any fraction of the primes but 1/1, however wide. One below 1/1 gives a loop that drifts flat.
+- `--comma` takes any ratio of the primes but 1/1, however wide. One below 1/1 gives a loop that drifts flat.
 - A fraction is judged by its lowest terms. A refusal names all that the primes can't make of the numerator, or else of the denominator, so 50/49 has "the factor 49". Text such as 7/0 has no lowest terms, and is refused as not a fraction.
+- In powers, a prime or an exponent may have leading zeros. Only spaces separate terms, so a tab is refused, and so is a prime that wasn't given, even to the power 0.
 - Each prime is tuned to its nearest step, and no other is tried. So `--comma 81/80 --steps 17` is refused, though 17 erases it with its second-nearest 5.
 - A division that only repeats a smaller one, as 24 repeats 12 for 2, 3 and 5, isn't tried unless `--steps` names it. Divisions start at 5 steps, so one that's smaller is tried once, as its first multiple from there: 6 stands for 3. `--steps` overrides `--max-steps`.
 - Divisions with every prime within 20 cents rank first. After that, the best is the one whose worst prime is off by the least part of a step. The best few are printed from small to large.

@@ -9,6 +9,7 @@ prints a scale in each, with a chord loop that only comes home because the comma
     scales 2 3 5 7                                # list commas, and tune a suggested one
     scales 2 3 5 7 --pick 12                      # tune row 12 of that list
     scales 2 3 5 7 --comma 225/224 --steps 22     # tune your own comma, in 22 equal
+    scales 2 3 5 --comma '2^38 3^-2 5^-15'        # or give it as powers, as the table prints it
     scales 2 3 5 7 11 13 17 19 --from 0 --to 60   # sweep more weightings
     scales 2 3 5 7 --key Eb                       # start each scale and loop on Eb
     scales 2 3 5 7 --save pump                    # also save each scale and loop, to hear them
@@ -77,6 +78,17 @@ The moves multiply to the comma, while their steps add up to zero. A chord is wr
 above its root, and shares a pure note with the next, so singers in pure intervals would drift by
 the comma each time around. A note's name is the nearest piano key and the cents from it, starting
 from C unless you choose another key.
+
+## Naming a comma
+`--comma` takes a fraction, which is judged by its lowest terms, or powers of the primes. These are
+all the same comma, and get the same answer:
+
+    --comma 81/80    --comma 567/560    --comma '2^-4 3^4 5^-1'
+
+Powers are terms `P^E` in any order, with spaces between, so put them in quotes. P is 2 or one of
+your primes, each at most once, and a bare P means `P^1`. E is decimal digits, with or without a
+minus sign, from 0 up to 9223372036854775807 in size. So you can copy any row's ratio or factors
+from the table.
 
 ## Choosing a key
 `--key NOTE` makes NOTE step 0. It's one of these, written exactly so:
@@ -183,8 +195,8 @@ or that it never stops with an error.
 - Which divisions are tried, and which of them are best.
 - The suggestion's other preferences: cents, the largest prime and the earliest row.
 - That the weighting to stay below is one at which your sweep, or the one from 0, really stops.
-- Telling primes, reading a fraction, sizes in cents, and which commas are listed from the bases,
-  in what order.
+- Telling primes, reading a fraction or powers, sizes in cents, and which commas are listed from the
+  bases, in what order.
 - That a loop can always be built, which chords it has, the scales, and all printing.
 - Reading `--key`, that the same key reaches the printed names and the saved loops, and that it
   changes nothing else that's printed.

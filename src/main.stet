@@ -22,7 +22,7 @@ data Options {
   from: Weighting = 4,        // the first weighting; a low one favors simple commas
   to: Weighting = 27,         // the last weighting; a high one favors small commas
   pick: Count?,               // tune the comma in row N of the table
-  comma: Text?,               // tune this comma, such as 81/80, and skip the search
+  comma: Text?,               // skip the search and tune this comma, as 81/80 or '2^-4 3^4 5^-1'
   scales: Count = 2,          // print the best N scales
   steps: Division?,           // use only the equal division of N steps
   max_steps: Division = 200,  // try equal divisions of up to N steps
@@ -66,6 +66,8 @@ fn read_comma(text: Str, primes: Primes) -> Ratio {
     fail Refusal.invalid(match e {
       :not_a_fraction => "--comma takes a fraction, such as 81/80"
       :other_factor(factor) => "the comma has the factor {factor}, which these primes can't make"
+      :not_powers => "--comma takes a fraction, such as 81/80, "
+        + "or powers of these primes, each once, such as '2^-4 3^4 5^-1'"
     })
   }
 

@@ -99,12 +99,13 @@ test "a named comma gets its best scale and a loop" with scenarios {
 
 test "a comma that can't be tuned is refused, with the reason" with scenarios {
   with_tool(() => {
-    expect run_command("3 5 --comma 81") == refusal(2, "--comma takes a fraction, such as 81/80")
+    expect run_command("3 5 --comma {each("81", "''")}") == not_a_ratio()
+    expect run_command("3 5 --comma 81/") == refusal(2, "--comma takes a fraction, such as 81/80")
     expect run_command("3 5 --comma 50/49")
       == refusal(2, "the comma has the factor 49, which these primes can't make")
-    expect run_command("3 --comma 3/3")
+    expect run_command("3 --comma {each("3/3", "3^0")}")
       == refusal(2, "the comma is a unison, so there's nothing to erase")
-    expect run_command("3 --comma 2/1")
+    expect run_command("3 --comma {each("2/1", "2")}")
       == refusal(1, "2/1 doesn't vanish in any equal division of 5 to 200 steps")
   })
 }
@@ -284,6 +285,7 @@ test "--comma takes powers of the primes" with scenarios {
     expect run_command("3 5 7 --comma ' 7 5^-3  3^2 2 ' --steps 19") == printing(starling)
     expect run_command("3 5 --comma '2^-4 3^4 5^-9223372036854775808'") == not_a_ratio()
     expect run_command("3 5 --comma '2^-4 3^2 3^2 5^-1'") == not_a_ratio()
+    expect run_command("--help").stdout.contains("'2^-4 3^4 5^-1'")
 
     huge = "2^-8000000000000000000 3^8000000000000000000 5^-2000000000000000000"
     expect run_command("3 5 --comma '{huge}'")
@@ -337,6 +339,18 @@ test "--save writes a scale, its loop and the pure loop" with scenarios {
     expect run_command("3 5 --comma 128/125 --steps 12 --save pump")
       == not_saved("3 5 --comma 128/125 --steps 12", "can't save pump-12.scl: it already exists")
     expect hear("pump-12.mid") == tuned
+  })
+}
+
+test "a comma gets the same answer and files, however it's written" with scenarios {
+  comma = each("567/560", "'5^-1 7^0 3^4 2^-4'")
+  names = ["x-12.scl", "x-12.mid", "x-12-pure.mid"]
+  with_tool(() => {
+    answer = run_command("3 5 7 --comma 81/80 --steps 12 --save x")
+    files = names.map(name => read_file_bytes(name))
+    for name in names { scenarios.remove_file(name) }
+    expect run_command("3 5 7 --comma {comma} --steps 12 --save x") == answer
+    expect answer.exit_code == 0 and names.map(name => read_file_bytes(name)) == files
   })
 }
 

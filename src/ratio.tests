@@ -20,10 +20,54 @@ test "a common factor changes neither a ratio nor a refusal" (
   expect reading("{i128(top) * common}/{i128(bottom) * common}") == reading("{top}/{bottom}")
 }
 
-test "anything else is refused" {
-  text = each("", "81", "81/", "/80", "0/1", "1/0", "7/0", "-81/80", "8.1/8", "1/2/3")
+test "anything else with a slash is refused" {
+  text = each("3^4/80", "81/", "/80", "0/1", "1/0", "7/0", "-81/80", "8.1/8", "1/2/3")
   expect Ratio.parse(text, five_limit()) fails :not_a_fraction
   expect Ratio.parse("50/49", five_limit()) fails :other_factor(_)
+}
+
+test "powers may come in any order, with extra spaces and zeros" {
+  text = each("2^-4 3^4", "  3^4   2^-4 ", "5^0 3^4 2^-4", "2^-04 3^{"0".repeat(30)}4 5^-0")
+  expect Ratio.parse(text, five_limit()) == Ratio { exponents: [-4, 4, 0] }
+  expect Ratio.parse(each("5", "5^1", "05"), five_limit()) == Ratio { exponents: [0, 0, 1] }
+}
+
+test "anything else without a slash is refused" {
+  text = each(
+    "",
+    " ",
+    "81",
+    "1",
+    "0",
+    "4^2",
+    "7",
+    "7^0",
+    "-3",
+    "+3",
+    "3 3",
+    "3^0 3",
+    "3 03",
+    "3^",
+    "^3",
+    "3^-",
+    "3^+4",
+    "3^--4",
+    "3^4^2",
+    "3 ^4",
+    "3^ 4",
+    "3^1.0",
+    "3^1_0",
+    "3^0x1",
+    "3^٤",
+    "3\t5",
+    "3\n",
+    "3*5",
+    "3,5",
+    "3^9223372036854775808",
+    "3^-9223372036854775808",
+    "3^18446744073709551617",
+  )
+  expect Ratio.parse(text, five_limit()) fails :not_powers
 }
 
 type Exponent = Int where -7 <= it <= 7
