@@ -1,7 +1,7 @@
 # Notes
 
 ## Open questions
-- Should `--key` move the saved loops too? Its ticket only names the printed columns, but rule 11 says that the saved loop has the printed notes. So both MIDI files move up with the names, always upward: `--key B` starts on the B above middle C, and not the one just below. A loop that drifts far sharp then leaves MIDI's keys at a lower `--times`.
+- Should a loop that `--max-chords` allows be refused if it won't fit in this machine's memory? Powers make such a loop easy to ask for. No exponent may cause a crash, but the advice to raise `--max-chords` is to stay, and no limit was given. So only a loop of 2^48 chords or more, which no machine could hold, is refused. A shorter one is tried, and can run out of memory.
 
 ## Rules that must always hold
 1. The reduced basis spans the same lattice as the original.
@@ -23,8 +23,10 @@
 17. A run either saves everything in the folder where it began saving, or is refused.
 18. Nothing is saved unless the scales have been printed.
 19. A comma gets the same answer and the same saved files however it's written, and any comma in the table can be given to `--comma` as printed.
+20. No exponent, however large, gives a wrong number or a crash. The open question above is the one exception.
 
 ## Other rules
+- The last of a repeated option wins. `--from` and `--to` each keep their default when only the other is given, so `--from 30` alone is refused.
 - 2 is always one of the primes, and is added if it's left out.
 - Primes may come in any order and repeat. Each has to fit in a signed 64-bit integer, as does each exponent.
 - Leading bits may settle the exact check, so long as every error is bounded, and what they leave open is redone exactly.
@@ -52,7 +54,7 @@
 - A note that's exactly halfway between two piano keys is named after the higher one.
 - A white key is always its plain letter. The black keys are C# Eb F# Ab Bb in the key of C, Db Eb Gb Ab Bb in F and any key that's written with a flat, and C# D# F# G# A# in any other.
 - A ratio whose numerator times denominator is over 2^72 is written as powers of the primes.
-- In both MIDI files, step 0 is the `--key` note from middle C up to the B above it. A chord's notes are placed from step 0 up to just below its octave, and its root is doubled an octave lower. A pure note takes the octave in which the tuning turns it into that note of the tuned loop, and its drift is never folded back.
+- In both MIDI files, step 0 is the `--key` note from middle C up to the B above it, so a key always moves the loops upward. A chord's notes are placed from step 0 up to just below its octave, and its root is doubled an octave lower. A pure note takes the octave in which the tuning turns it into that note of the tuned loop, and its drift is never folded back.
 - A Scala file only has intervals from step 0, so it's the same in every key.
 - Notes of exactly the same pitch sound as one, and a pitch that the next chord also has is held. Two pure notes are the same pitch only if they're the same ratio, so two that only round to the same key and bend both sound.
 - A MIDI note is its nearest key, or the higher of two that tie, and a bend that's right to 0.02 cents. The file sets each channel's bend range to two semitones.

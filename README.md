@@ -90,6 +90,10 @@ your primes, each at most once, and a bare P means `P^1`. E is decimal digits, w
 minus sign, from 0 up to 9223372036854775807 in size. So you can copy any row's ratio or factors
 from the table.
 
+Large exponents make a long loop, which is refused unless you raise `--max-chords`. Each chord takes
+about a kilobyte, so raising that into the millions can exhaust your memory. A loop of 2^48 chords
+or more is always refused.
+
 ## Choosing a key
 `--key NOTE` makes NOTE step 0. It's one of these, written exactly so:
 
@@ -206,8 +210,9 @@ or that it never stops with an error.
 
 The tests compare each fast part with a plain version, and the LLL conditions with a textbook's
 fractions. test/output.py rechecks the printed tables and loops in Python's arithmetic, and
-test/saved.py checks every note of the saved files against those tables. The claims stand beside the
-code, and their lemmas are in src/proofs/.
+test/saved.py checks every note of the saved files against those tables. test/upset.py changes files
+and folders during a save, and loses its output. The claims stand beside the code, and their lemmas
+are in src/proofs/.
 
 ## Speed
 test/survey.py runs 330 sets of eight primes, each with 61 weightings and 1,200 divisions, and then

@@ -9,7 +9,7 @@ import ./home_key { HomeKey }
 import ./lattice { Weighting }
 import ./page { Page, piece_size }
 import ./primes { Primes }
-import ./pump { Pump }
+import ./pump { Pump, most_moves }
 import ./ratio { Ratio }
 import ./report
 import ./save
@@ -110,6 +110,10 @@ fn print_scales(edit page: Page, comma: Ratio, primes: Primes, tried: Divisions,
   length = Pump.length_for(comma)
   if length > options.max_chords {
     fail Refusal.no_answer("the loop would have {length} chords; raise --max-chords to see it")
+  }
+
+  if length > most_moves {
+    fail Refusal.no_answer("the loop would have {length} chords, which is more than memory holds")
   }
 
   pump = Pump(comma, primes)

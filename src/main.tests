@@ -293,6 +293,15 @@ test "--comma takes powers of the primes" with scenarios {
   })
 }
 
+test "a loop that no memory could hold is refused, whatever --max-chords allows" with scenarios {
+  length = each(1 << 48, 8_000_000_000_000_000_000)
+  comma = "2^-{length} 3^{length} 5^-{length / 4}"
+  with_tool(() => {
+    expect run_command("3 5 --comma '{comma}' --max-chords {Int.max_value()}")
+      == refusal(1, "the loop would have {length} chords, which is more than memory holds")
+  })
+}
+
 // A run that prints what `arguments` do without --save, and then this summary.
 fn saved(arguments: Str, summary: Str) -> CommandResult {
   CommandResult { stdout: "{run_command(arguments).stdout}\n{summary}\n" }

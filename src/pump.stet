@@ -18,6 +18,9 @@ pub type Pump { pub readonly moves: List<Move>, pub readonly roots: List<Ratio> 
       and leads(move, @roots[k].exponents, @roots[k + 1].exponents)
   }
 
+// No machine could build a longer pump, since a list holds at most 2^48 roots.
+pub const most_moves = (1 << 48) - 1
+
 pub fn Pump.comma(self) -> read Ratio { @roots[@moves.size] }
 
 // Returns true if the move leads from one root to the other, octaves aside.

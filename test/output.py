@@ -2,6 +2,7 @@
 """Runs the built program at full size, and checks what it prints in Python's own arithmetic."""
 import math
 import os
+import random
 import re
 import subprocess
 import time
@@ -148,17 +149,30 @@ def check(primes_text, options=""):
     return check_commas(output, primes) if output.startswith("Commas of") else 0
 
 
+def answer(arguments, last):
+    command = [os.environ["PROGRAM"], *arguments.split(), last]
+    done = subprocess.run(command, capture_output=True, text=True, timeout=10)
+    assert done.returncode in (0, 1), (command, done.stderr)
+    return done.returncode, done.stdout, done.stderr
+
+
 def check_given_back(primes_text, sweep):
     """Checks that each way that the table writes a comma gets the answer that picking it does."""
-    def answer(*options):
-        command = [os.environ["PROGRAM"], *primes_text.split(), *options]
-        done = subprocess.run(command, capture_output=True)
-        assert done.returncode in (0, 1), (options, done.stderr)
-        return done.returncode, done.stdout, done.stderr
-
     for row, _, _, _, *forms in table_rows(run(f"{primes_text} {sweep}"), "Commas of"):
-        picked = answer(*sweep.split(), "--pick", row)
-        assert forms and all(answer("--comma", form) == picked for form in forms), forms
+        picked = answer(f"{primes_text} {sweep} --pick", row)
+        assert forms and all(answer(f"{primes_text} --comma", form) == picked for form in forms)
+
+
+def check_huge(terms):
+    """Checks the refusal of a comma that has a huge exponent, in 12 equal."""
+    text = " ".join(f"{p}^{e}".removesuffix("^1") for p, e in terms.items() if e)
+    chords = max(sum(max(sign * e, 0) for p, e in terms.items() if p > 2) for sign in (1, -1))
+    if sum(e * round(12 * math.log2(p)) for p, e in terms.items()):
+        message = f"{text} doesn't vanish in 12 equal steps"
+    else:
+        message = f"the loop would have {chords} chords; raise --max-chords to see it"
+    arguments = f"{' '.join(map(str, terms))} --steps 12 --comma"
+    assert answer(arguments, text) == (1, "", f"scales: {message}\n"), text
 
 
 assert check(EIGHT_PRIMES, "--from 0 --to 60") > 200
@@ -174,6 +188,19 @@ check("2 3", f"--comma {3 ** 665}/{2 ** 1054} --steps 665")
 
 check_given_back("3 5", "--from 0 --to 185")  # It's the last before the exponents outgrow 64 bits.
 check_given_back(EIGHT_PRIMES, "--from 0 --to 60")
+
+LARGEST = 2 ** 63 - 1
+draw = random.Random(1)
+for _ in range(200):
+    sizes = [0, 1, 2 ** 32, 2 ** 62, LARGEST, draw.randrange(LARGEST)]
+    odd = {p: draw.choice(sizes) * draw.choice((1, -1)) for p in (3, 5, 2 ** 63 - 25)}
+    check_huge({2: draw.choice((2 ** 62, LARGEST, -LARGEST)), **odd})
+
+    # This is (81/80)^a (36/35)^b, which vanishes.
+    a, b = (draw.randint(-LARGEST // 7, LARGEST // 7) for _ in range(2))
+    check_huge({2: 2 * b - 4 * a, 3: 4 * a + 2 * b, 5: -a - b, 7: -b})
+check_huge({2: 2 ** 62, 3: 0})  # Its steps are a multiple of 2^64.
+check_huge({2: 0, 137: LARGEST, 139: -LARGEST, 149: LARGEST, 151: -LARGEST})  # 2^64 - 2 chords
 
 check_keys(f"{EIGHT_PRIMES} --max-steps 100000")
 check_keys(f"{EIGHT_PRIMES} --pick 99 --max-steps 1000")
