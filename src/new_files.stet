@@ -47,7 +47,6 @@ fn save_in(folder: Folder, names: [Text], contents: fn(Size) -> List<u8> fails i
 
   var left = List<io.Stat?>()
   for at, name in names {
-    invariant left.size == at
     invariant every Folder.create_new(_, made) returned _ { names[..at].has(made) }
 
     {
