@@ -15,7 +15,7 @@ pub fn suggest(commas: [Comma], primes: Primes, best: [Best], max_chords: Int) -
     every i in 0..commas.size { best[i].is_empty() }
   }
 
-  // Rules 8 and 9: a loop that's too long, or has just one chord, is a last resort.
+  // A loop that's too long, or has just one chord, is a last resort.
   claim if result is some(chosen) {
     every i, comma in commas {
       if not best[i].is_empty() { is_as_playable(commas[chosen], comma, max_chords) }

@@ -54,7 +54,7 @@ pub fn Sweep.reduce(edit self, primes: Primes, weighting: Weighting) {
   proved require @is_of(primes)
   claim @is_of(primes)
 
-  // Rules 1 and 2, whichever reducer and whichever check it took.
+  // The basis spans the original lattice and is reduced, whichever reducer and check it took.
   claim bases.is_same_lattice(
     vectors(exponents_of(@basis), primes, weighting),
     exact_rows(primes, weighting),

@@ -1,5 +1,5 @@
 #!/usr/bin/env python3
-"""Times the load in TICKET.md on $PROGRAM, and checks that its output hasn't changed."""
+"""Times 330 sets of eight primes and one deep sweep, and checks that their output is unchanged."""
 import hashlib
 import itertools
 import os

@@ -70,7 +70,7 @@ pub spec fn is_subtracted(
   }
 }
 
-// Rule 1 follows for any rows at all.
+// An invertible transform of any rows at all spans the same lattice as they do.
 pub proof fn keeps_the_lattice(transform: [List<Int>], rows: [List<Int>], width: Int) {
   require is_invertible(transform), transform.size == rows.size, has_width(rows, width), width >= 0
   claim is_same_lattice(product(transform, rows, width), rows)
