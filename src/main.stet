@@ -12,9 +12,9 @@ import ./primes { Primes }
 import ./pump { Pump, most_moves }
 import ./ratio { Ratio }
 import ./report
-import ./save
+import ./save { Performance }
 import ./score { Times }
-import ./tuning { Division, Tuning }
+import ./tuning { Division, Tuning, vanishes }
 
 // Finds commas among some primes, and scales and chord loops that erase them.
 data Options {
@@ -101,14 +101,30 @@ fn weighting_to_stay_below(primes: Primes, from: Weighting, stopped_at: Weightin
   stopped_at
 }
 
-fn print_scales(edit page: Page, comma: Ratio, primes: Primes, tried: Divisions, options: Options) {
+// Returns the tried divisions that erase the comma, best first.
+fn find_erasing(
+  comma: Ratio,
+  primes: Primes,
+  tried: Divisions,
+  options: Options,
+) -> List<Division> {
+  claim if succeeds {
+    every division in result { vanishes(primes.values, division, comma.exponents) }
+  }
+
   erasing = tried.erasing(primes, comma)
   if erasing.is_empty() {
     fail Refusal.no_answer("{comma.name(primes)} doesn't vanish in {divisions_tried(options)}")
   }
 
+  erasing
+}
+
+fn build_loop(comma: Ratio, primes: Primes, max_chords: Count) -> Pump {
+  claim if succeeds { result.comma() == comma }
+
   length = Pump.length_for(comma)
-  if length > options.max_chords {
+  if length > max_chords {
     fail Refusal.no_answer("the loop would have {length} chords; raise --max-chords to see it")
   }
 
@@ -116,29 +132,21 @@ fn print_scales(edit page: Page, comma: Ratio, primes: Primes, tried: Divisions,
     fail Refusal.no_answer("the loop would have {length} chords, which is more than memory holds")
   }
 
-  pump = Pump(comma, primes)
-  report.add_heading(edit page, primes, comma, erasing)
-  printed = erasing.first_items(options.scales).sorted()
-  for division in printed {
-    report.add_scale_and_loop(edit page, primes, pump, Tuning(primes, division), options.key)
-    if page.size >= piece_size { print(edit page) }
+  Pump(comma, primes)
+}
+
+fn print_scales(edit page: Page, chosen: [Division], pump: Pump, primes: Primes, home: HomeKey) {
+  proved require every division in chosen {
+    vanishes(primes.values, division, pump.comma().exponents)
   }
 
-  if options.save is some(name) {
-    times = options.times else usual_times
-    save_scales(edit page, name.setting(), printed, pump, primes, times, options.key)
+  for division in chosen {
+    report.add_scale_and_loop(edit page, primes, pump, Tuning(primes, division), home)
+    if page.size >= piece_size { print(edit page) }
   }
 }
 
-fn save_scales(
-  edit page: Page,
-  name: Setting,
-  printed: [Division],
-  pump: Pump,
-  primes: Primes,
-  times: Times,
-  home: HomeKey,
-) {
+fn save_scales(edit page: Page, name: Setting, printed: [Division], performance: Performance) {
   print(edit page)
   if Stdout.flush() is :failed(reason) {
     // A closed pipe only gets here if SIGPIPE is ignored. The runtime then exits quietly with 141.
@@ -146,14 +154,14 @@ fn save_scales(
     fail Refusal.no_answer("can't print the scales, so nothing is saved: {reason}")
   }
 
-  save.save(name, printed, pump, primes, times, home) catch e {
+  save.save(name, printed, performance) catch e {
     fail Refusal.no_answer(match e {
       save.OffTheKeys(_) => "the pure loop would leave MIDI's keys, 0 to 127; lower --times"
       io.Error(error) => "can't save {error.unquoted()}"
     })
   }
 
-  save.add_summary(edit page, name, printed, pump.comma().to_the(times), primes)
+  save.add_summary(edit page, name, printed, performance)
 }
 
 fn divisions_tried(options: Options) -> Text {
@@ -194,7 +202,18 @@ fn run(edit page: Page, options: Options) {
   }
 
   comma = choose_comma(edit page, primes, tried, options)
-  print_scales(edit page, comma, primes, tried, options)
+  erasing = find_erasing(comma, primes, tried, options)
+  pump = build_loop(comma, primes, options.max_chords)
+  chosen = erasing.first_items(options.scales).sorted()
+
+  report.add_heading(edit page, primes, comma, erasing)
+  print_scales(edit page, chosen, pump, primes, options.key)
+
+  if options.save is some(name) {
+    times = options.times else usual_times
+    performance = Performance { pump, primes, times, home: options.key }
+    save_scales(edit page, name.setting(), chosen, performance)
+  }
 }
 
 fn main() -> u8 {

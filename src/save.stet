@@ -22,19 +22,13 @@ table Kind | ending: Str {
 // A pure note's nearest key isn't one of MIDI's.
 pub type OffTheKeys {}
 
+// How the loop is played, which is the same in every scale.
+pub data Performance { pump: Pump, primes: Primes, times: Times, home: HomeKey }
+
 // Saves the files for all of the divisions, or for none of them.
-pub fn save(
-  name: Setting,
-  divisions: [Division],
-  pump: Pump,
-  primes: Primes,
-  times: Times,
-  home: HomeKey,
-) {
+pub fn save(name: Setting, divisions: [Division], performance: Performance) {
   for division in divisions {
-    if not fits_the_keys(score_in(division, pump, primes, times), primes, home) {
-      fail OffTheKeys {}
-    }
+    if not performance.fits_the_keys(division) { fail OffTheKeys {} }
   }
 
   // There can be thousands, so each file is only made when it's due.
@@ -43,8 +37,7 @@ pub fn save(
   names = files.map(((division, kind)) => name_of(stem, division, kind))
   new_files.save_all(folder, names, i => {
     (division, kind) = files[i]
-    contents(kind, score_in(division, pump, primes, times), primes, home)
-      else fail io.Error { path: names[i], reason: :too_large }
+    performance.contents(division, kind) else fail io.Error { path: names[i], reason: :too_large }
   }) catch e {
     (division, kind) = files[e.at]
     fail io.Error { path: name_of(name, division, kind), reason: e.reason }
@@ -53,6 +46,8 @@ pub fn save(
 
 // A name is only the start of a path, so "out/" and "out/.." both save in out.
 fn folder_and_stem(name: Setting) -> (Path, Text) {
+  // Every file's name goes on with a "-". Without it, `parent_folder` would take those two for
+  // folders, and return the one above.
   a_file: Setting = "{name}-"
   (before, after) = name.path_text().cut_last('/')
   ("{a_file.parent_folder()}", after else before)
@@ -63,8 +58,7 @@ pub fn add_summary(
   edit page: Page,
   name: Setting,
   divisions: [Division],
-  drift: Ratio,
-  primes: Primes,
+  performance: Performance,
 ) {
   page.add_byte('\n')
   for division in divisions {
@@ -73,41 +67,45 @@ pub fn add_summary(
   }
 
   page.add("The pure loop ends ")
-  report.add_drift(edit page, drift, primes)
+  report.add_drift(edit page, performance.drift(), performance.primes)
 }
 
 fn name_of(start: Str, division: Division, kind: Kind) -> Text { "{start}-{division}{kind.ending}" }
 
-fn score_in(division: Division, pump: Pump, primes: Primes, times: Times) -> Score {
-  Score(pump, primes, Tuning(primes, division), times)
+fn Performance.drift(self) -> Ratio { @pump.comma().to_the(@times) }
+
+fn Performance.score_in(self, division: Division) -> Score {
+  Score(@pump, @primes, Tuning(@primes, division), @times)
 }
 
-fn fits_the_keys(score: Score, primes: Primes, home: HomeKey) -> Bool {
+fn Performance.fits_the_keys(self, division: Division) -> Bool {
+  score = @score_in(division)
   every second in 0..score.seconds() {
-    score.pure_chord(second).all(note => Note.of_ratio(note, primes, home) is not none)
+    score.pure_chord(second).all(note => Note.of_ratio(note, @primes, @home) is not none)
   }
 }
 
 // Returns none if the file would be too long for its format.
-fn contents(kind: Kind, score: Score, primes: Primes, home: HomeKey) -> List<u8>? {
+fn Performance.contents(self, division: Division, kind: Kind) -> List<u8>? {
+  score = @score_in(division)
   match kind {
-    :scala => scala(score, primes).into_bytes()
-    :tuned => tuned_midi(score, home)
-    :pure => pure_midi(score, primes, home)
+    :scala => @scala(score).into_bytes()
+    :tuned => @tuned_midi(score)
+    :pure => @pure_midi(score)
   }
 }
 
-fn scala(score: Score, primes: Primes) -> Text {
-  var text = "{score.comma.name(primes)} in {score.tuning.division} equal\n{score.scale.size}\n"
+fn Performance.scala(self, score: Score) -> Text {
+  var text = "{score.comma.name(@primes)} in {score.tuning.division} equal\n{score.scale.size}\n"
   for step in score.scale[1..] { text.add("{score.tuning.cents(F64(step)).to_fixed(5)}\n") }
   text + "2/1\n"
 }
 
-fn tuned_midi(score: Score, home: HomeKey) -> List<u8>? {
+fn Performance.tuned_midi(self, score: Score) -> List<u8>? {
   var track = Track.new<i128>()
   for second in 0..score.seconds() {
     track.play(score.tuned_chord(second), steps => {
-      Note.of_steps(Int(steps), score.tuning.division, home)
+      Note.of_steps(Int(steps), score.tuning.division, @home)
         else panic("it's within an octave of step 0")
     })
   }
@@ -115,11 +113,11 @@ fn tuned_midi(score: Score, home: HomeKey) -> List<u8>? {
   track.finish()
 }
 
-fn pure_midi(score: Score, primes: Primes, home: HomeKey) -> List<u8>? {
+fn Performance.pure_midi(self, score: Score) -> List<u8>? {
   var track = Track.new<Ratio>()
   for second in 0..score.seconds() {
     track.play(score.pure_chord(second), note => {
-      Note.of_ratio(note, primes, home) else panic("a loop that leaves the keys is refused")
+      Note.of_ratio(note, @primes, @home) else panic("a loop that leaves the keys is refused")
     })
   }
 
