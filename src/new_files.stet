@@ -6,10 +6,14 @@ import unix { FileInfo }
 // The position of the file that couldn't be saved, and why.
 pub data Unsaved { at: Size, reason: FsError }
 
-// Saves `contents(i)` as `names[i]`. If any of the names is taken, it fails with `exists` for the
-// first, and otherwise it fails for the first file that can't be written. It then asks for the
-// earlier contents again, to tell which of those files are still its own.
-pub fn save_all(path: Path, names: [Text], contents: fn(Size) -> List<u8> fails io.Error) {
+// A file that this run created, and how it looked once it was written, if that could be found out.
+type Made { name: Str, stat: io.Stat? = none }
+
+// Saves `contents(i)` as `names[i]`, where none means a file that would be too large. If any of the
+// names is taken, it fails with `exists` for the first, and otherwise it fails for the first file
+// that can't be written. It then asks for the earlier contents again, to tell which of those files
+// are still its own.
+pub fn save_all(path: Path, names: [Text], contents: fn(Size) -> List<u8>?) {
   // A path may lead somewhere else by the next call, so only one call is given a path.
   claim never uses files except [Folder.open_to_edit, save_in]
   claim Folder.open_to_edit.calls.size <= 1 and save_in.calls.size <= 1
@@ -18,7 +22,7 @@ pub fn save_all(path: Path, names: [Text], contents: fn(Size) -> List<u8> fails 
   save_in(folder, names, contents)
 }
 
-fn save_in(folder: Folder, names: [Text], contents: fn(Size) -> List<u8> fails io.Error) {
+fn save_in(folder: Folder, names: [Text], contents: fn(Size) -> List<u8>?) {
   // It only writes to files that it has just created, and only removes those, if they're unchanged.
   claim never uses files except [
     Folder.exists,
@@ -32,7 +36,7 @@ fn save_in(folder: Folder, names: [Text], contents: fn(Size) -> List<u8> fails i
     FileInfo.real_path_of,
   ]
   claim before Folder.remove(_, removed, _) { Folder.create_new(_, removed) returned _ }
-  claim before Folder.remove(_, removed, _) { last is_as_left(_, removed) returned true }
+  claim before Folder.remove(_, removed, _) { last is_unchanged(_, removed) returned true }
 
   // If it fails, it has tried to take back each one of them.
   claim if fails {
@@ -45,55 +49,60 @@ fn save_in(folder: Folder, names: [Text], contents: fn(Size) -> List<u8> fails i
     if is_taken { fail Unsaved { at, reason: :exists } }
   }
 
-  var left = List<io.Stat?>()
+  var made = List<Made>()
   for at, name in names {
-    invariant every Folder.create_new(_, made) returned _ { names[..at].has(made) }
+    invariant every Folder.create_new(_, created) returned _ {
+      made.any(file => file.name == created)
+    }
+
+    bytes = contents(at) else {
+      take_all_back(folder, made, contents)
+      fail Unsaved { at, reason: :too_large }
+    }
 
     {
-      bytes = contents(at)
-
       // This fails if another program has taken the name meanwhile, so the file is surely ours.
       file = folder.create_new(name, none)
-      left.push(none)
-      fill(file, bytes, edit left[at])
+      made.push(Made { name })
+      fill(file, bytes, edit made[at].stat)
     } catch e {
-      take_all_back(folder, names[..left.size], left, contents)
+      take_all_back(folder, made, contents)
       fail Unsaved { at, reason: e.reason }
     }
   }
 }
 
-// Notes how the write left the file, even if it failed. That comes before the sync, which is long
-// enough for someone else's change to get in.
-fn fill(file: io.File, bytes: [u8], edit left: io.Stat?) {
+// Notes how the file looks after the write, even if that failed. It looks before the sync, which is
+// long enough for someone else's change to get in.
+fn fill(file: io.File, bytes: [u8], edit stat: io.Stat?) {
   file.add(bytes) catch e {
-    left = file.stat()
+    stat = file.stat()
     fail e
   }
 
-  left = file.stat()
+  stat = file.stat()
   file.sync()
 }
 
-fn take_all_back(
-  folder: Folder,
-  names: [Text],
-  left: [io.Stat?],
-  contents: fn(Size) -> List<u8> fails io.Error,
-) {
-  claim every name in names { take_back(_, name) called }
+fn take_all_back(folder: Folder, made: [Made], contents: fn(Size) -> List<u8>?) {
+  claim every file in made { take_back(_, file.name) called }
 
-  for at, name in names { take_back(folder, name, left[at], () => contents(at)) }
+  for at, file in made {
+    bytes = contents(at) else panic("a file is only made once it has contents")
+    take_back(folder, file.name, file.stat, bytes)
+  }
 }
 
 // Removes a file that this run made, or else says why not.
-fn take_back(folder: Folder, name: Str, left: io.Stat?, contents: fn() -> List<u8> fails io.Error) {
+fn take_back(folder: Folder, name: Str, written: io.Stat?, bytes: [u8]) {
   claim Folder.remove(_, name) returned _ or report_unremoved(_, name) called
-  claim after is_as_left returned true { Folder.remove(_, name) called }
+  claim after is_unchanged returned true { Folder.remove(_, name) called }
+
+  // Without this, there's no telling whether the file is still ours.
+  stat = written else return report_unremoved(folder, name, :other)
 
   {
-    stat = left else fail folder.error(name, :other)
-    if is_as_left(folder, name, stat, contents()) {
+    if is_unchanged(folder, name, stat, bytes) {
       folder.remove(name, durable: false)
     } else {
       report_unremoved(folder, name, :changed)
@@ -105,8 +114,11 @@ fn take_back(folder: Folder, name: Str, left: io.Stat?, contents: fn() -> List<u
 
 // A write can keep a file's size and time, so this compares the bytes too. Reading those takes a
 // while, so it then looks again.
-fn is_as_left(folder: Folder, name: Str, left: io.Stat, bytes: [u8]) -> Bool {
-  folder.stat(name) == left and bytes.starts_with(folder.read(name)) and folder.stat(name) == left
+//
+// If our own write failed partway, as on a full disk, the file has only the first of its bytes. One
+// that someone else cut short still counts as changed, since `stat` has the size.
+fn is_unchanged(folder: Folder, name: Str, stat: io.Stat, bytes: [u8]) -> Bool {
+  folder.stat(name) == stat and bytes.starts_with(folder.read(name)) and folder.stat(name) == stat
 }
 
 // It says where the folder is now, since the path that was given may lead to someone else's file.

@@ -167,7 +167,7 @@ test "a save keeps to the folder where it began, and leaves all of its files the
     if i == moment and unsaved is none { folders = upheave(how) }
     if i == 2 and is_refused {
       unsaved = Unsaved { at: 2, reason: :too_large }
-      fail io.error("c", :too_large)
+      return none
     }
 
     copy "ours".bytes

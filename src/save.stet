@@ -37,7 +37,7 @@ pub fn save(name: Setting, divisions: [Division], performance: Performance) {
   names = files.map(((division, kind)) => name_of(stem, division, kind))
   new_files.save_all(folder, names, i => {
     (division, kind) = files[i]
-    performance.contents(division, kind) else fail io.Error { path: names[i], reason: :too_large }
+    performance.contents(division, kind)
   }) catch e {
     (division, kind) = files[e.at]
     fail io.Error { path: name_of(name, division, kind), reason: e.reason }
