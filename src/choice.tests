@@ -1,6 +1,7 @@
 import ./commas
 import ./divisions { Divisions }
-import ./plain_tunings { awkward_primes }
+import ./plain_tunings
+import ./samples { awkward_primes, draw_primes }
 import ./tuning { Division }
 
 fn suggestion(odd_primes: [Int], division: Division) -> Text? {
@@ -58,19 +59,17 @@ fn plain_suggestion(found: [Comma], primes: Primes, most: Division, max_chords: 
 }
 
 // Several of these are near a power of 2, and so make loops of one chord.
-const some_primes: List<Int> = [3, 5, 7, 11, 13, 31, 127, 257] + awkward_primes
-type Choice = Int where 0 <= it < 12
+const short_loop_primes: List<Int> = [3, 5, 7, 11, 13, 31, 127, 257] + awkward_primes
 type Light = Int where 0 <= it <= 12
 type Coarse = Int where 5 <= it <= 40
 type Short = Int where 1 <= it <= 12
 
 test "the suggestion is the plain one, for any primes" (
-  choices: [Choice; 3],
   more: Light,
   most: Coarse,
   max_chords: Short,
 ) {
-  primes = Primes(choices.map(at => some_primes[at]))
+  primes = Primes(draw_primes(short_loop_primes, 3))
   found = commas.sweep(primes, 4, 4 + more)
   best = Divisions.up_to(primes, most).best_erasing(primes, found)
   expect suggest(found, primes, best, max_chords)

@@ -2,6 +2,7 @@ import unicode
 import ./divisions { Divisions }
 import ./lattice { Weighting }
 import ./plain_gap { plain_gap }
+import ./samples { draw_primes }
 import ./tuning { Division }
 
 fn plain_table(primes: Primes, commas: [Comma], best: [Best]) -> Text {
@@ -46,10 +47,10 @@ test "a long table is the plain one" {
   expect_plain_table([3, 5], 0, 170, 20_000)
 }
 
-const some_primes = [3, 5, 7, 11, 101, 65537, 9_223_372_036_854_775_783]
-type Choice = Int where 0 <= it < 7
+// They have from one digit to as many as a prime can.
+const short_and_long_primes = [3, 5, 7, 11, 101, 65537, 9_223_372_036_854_775_783]
 type Light = Int where 0 <= it <= 25
 
-test "any table is the plain one" (choices: [Choice; 3], from: Light, more: Light) {
-  expect_plain_table(choices.map(choice => some_primes[choice]), from, from + more, 50)
+test "any table is the plain one" (from: Light, more: Light) {
+  expect_plain_table(draw_primes(short_and_long_primes, 3), from, from + more, 50)
 }

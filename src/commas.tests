@@ -1,5 +1,5 @@
 import ./plain_commas
-import ./plain_tunings { awkward_primes }
+import ./samples { awkward_primes, draw_primes }
 
 fn names(odd_primes: [Int], from: Weighting, to: Weighting) -> List<Text> {
   primes = Primes(odd_primes)
@@ -91,13 +91,8 @@ test "it stops at the same weighting, whether a row overflows first or a pair" {
 }
 
 // The awkward primes give commas whose sizes and complexities are the same as floats.
-const some_primes: List<Int> = [3, 5, 7, 11, 13, 37, 257, 65537] + awkward_primes
-type Choice = Int where 0 <= it < 12
+const tying_primes: List<Int> = [3, 5, 7, 11, 13, 37, 257, 65537] + awkward_primes
 
-test "the list is the plain sweep's, for any primes" (
-  choices: [Choice; 4],
-  from: Light,
-  more: Light,
-) {
-  expect_plain_commas(choices.map(choice => some_primes[choice]), from, from + more)
+test "the list is the plain sweep's, for any primes" (from: Light, more: Light) {
+  expect_plain_commas(draw_primes(tying_primes, 4), from, from + more)
 }

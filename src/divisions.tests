@@ -1,5 +1,6 @@
 import ./commas
-import ./plain_tunings { awkward_primes }
+import ./plain_tunings
+import ./samples { awkward_primes, draw_primes }
 
 fn erasing(odd_primes: [Int], comma: Str, most: Division) -> List<Division> {
   primes = Primes(odd_primes)
@@ -37,12 +38,12 @@ fn expect_plain_answers(primes: Primes, found: [Comma], tried: Divisions, most: 
   }
 }
 
-const some_primes: List<Int> = [3, 5, 7, 11, 37, 65537] + awkward_primes
-type Choice = Int where 0 <= it < 10
+// The awkward primes are a hair from a step, from halfway between two, or from being intolerable.
+const borderline_primes: List<Int> = [3, 5, 7, 11, 37, 65537] + awkward_primes
 type Few = Int where 5 <= it <= 400
 
-test "the divisions for each comma are the plain ones" (choices: [Choice; 3], most: Few) {
-  primes = Primes(choices.map(choice => some_primes[choice]))
+test "the divisions for each comma are the plain ones" (most: Few) {
+  primes = Primes(draw_primes(borderline_primes, 3))
   found = commas.sweep(primes, 0, 24)
   expect_plain_answers(primes, found, Divisions.up_to(primes, most), most)
 }
@@ -50,11 +51,8 @@ test "the divisions for each comma are the plain ones" (choices: [Choice; 3], mo
 // Near a power of two, or a half, third or quarter of an octave above one, so that they repeat.
 const repeating_primes: List<Int> = [3, 5, 11, 17, 19, 31, 181, 257, 647, 65537]
 
-test "each way to tune the primes is tried once, in its smallest division" (
-  choices: [Choice; 2],
-  most: Few,
-) {
-  primes = Primes(choices.map(choice => repeating_primes[choice]))
+test "each way to tune the primes is tried once, in its smallest division" (most: Few) {
+  primes = Primes(draw_primes(repeating_primes, 2))
   tried = Divisions.up_to(primes, most).tried
   var heard = Set<List<(Int, Int)>>()
   for division in fewest_steps..=most {
@@ -70,8 +68,8 @@ test "each way to tune the primes is tried once, in its smallest division" (
 
 type Short = Int where 1 <= it <= 70
 
-test "they're the same with any shortlist" (choices: [Choice; 3], most: Few, length: Short) {
-  primes = Primes(choices.map(choice => some_primes[choice]))
+test "they're the same with any shortlist" (most: Few, length: Short) {
+  primes = Primes(draw_primes(borderline_primes, 3))
   found = commas.sweep(primes, 0, 30)
   expect_plain_answers(primes, found, Divisions.with_shortlist(primes, most, length), most)
 }

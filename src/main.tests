@@ -1,6 +1,7 @@
 // These tests run the real main on a simulated machine.
 import server/scenarios { CommandResult, read_file, read_file_bytes, run_command, write_file }
 import ./player { Heard, chord_at, is_close }
+import ./samples { draw_primes }
 
 const meantone: [u8] = embed "../test/meantone.out"
 
@@ -55,18 +56,17 @@ fn stop_of(primes: Primes, from: Weighting, to: Weighting) -> Weighting? {
   none
 }
 
-const some_primes = [3, 5, 7, 11, 19, 41, 127, 257, (1 << 61) - 1]
-type Choice = Int where 0 <= it < 9
+// --from moves the limit for some of these, and those near a power of 2 can lower it.
+const limit_primes = [3, 5, 7, 11, 19, 41, 127, 257, (1 << 61) - 1]
 type Few = Int where 1 <= it <= 4
 type Light = Int where 0 <= it <= 20
 
 test "the weighting to stay below is a real stop, and staying below it works" (
-  choices: [Choice; 4],
   count: Few,
   offset: Light,
   more: Light,
 ) with scenarios {
-  primes = Primes(choices[..count].map(at => some_primes[at]))
+  primes = Primes(draw_primes(limit_primes, count))
   from = 60 * primes.values.size - 5 + offset  // The limit is usually in this range.
   to = from + more
   with_tool(() => {

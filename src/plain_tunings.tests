@@ -4,15 +4,6 @@ import ./primes { Primes }
 import ./ratio { Ratio }
 import ./tuning { Division }
 
-// Their logarithms are a hair below 61, either side of 62 + 1/2, and above 62 + 1/60, which is 20
-// cents.
-pub const awkward_primes: List<Int> = [
-  (1 << 61) - 1,
-  6_521_908_912_666_391_063,
-  6_521_908_912_666_391_129,
-  4_665_271_228_809_715_547,
-]
-
 pub data PlainTuning { division: Division, steps: List<Int>, errors: List<F64> }
 
 pub fn tune(primes: Primes, division: Division) -> PlainTuning {

@@ -4,8 +4,8 @@ import ./certificate { Reduction }
 import ./lattice { Weighting }
 import ./lll
 import ./matrix { Matrix }
-import ./plain_tunings { awkward_primes }
 import ./primes { Primes }
+import ./samples { assorted_primes, draw_primes }
 import ./sweep { Sweep }
 
 fn is_confirmed(primes: Primes, weighting: Weighting, transform: Matrix) -> Bool {
@@ -80,11 +80,9 @@ fn expect_no_false_yes(primes: Primes, weighting: Weighting, transform: Matrix) 
   }
 }
 
-const some_primes: List<Int> = [3, 5, 7, 11, 13, 17, 19, 23, 29, 31, 257, 65537] + awkward_primes
-
 // Returns two to eight primes, and a weighting up to where their exponents have about 55 bits.
 fn any_lattice() -> (Primes, Weighting) {
-  primes = Primes(List.filled_by(1 + Sim.below(7), _ => sim.one_of(some_primes)))
+  primes = Primes(draw_primes(assorted_primes, 1 + Sim.below(7)))
   weighting = Sim.below(55 * primes.values.size - 50)
   (primes.widened(weighting + 1), weighting)
 }

@@ -3,18 +3,16 @@ import sim
 import ./lattice as lattices { Weighting }
 import ./lll
 import ./matrix { Matrix }
-import ./plain_tunings { awkward_primes }
 import ./primes { Primes }
+import ./samples { assorted_primes, draw_primes }
 import ./sweep { Sweep }
-
-const some_primes: List<Int> = [3, 5, 7, 11, 13, 17, 19, 23, 29, 31, 257, 65537] + awkward_primes
 
 // A lattice, and a basis that was reduced at a somewhat lighter weighting.
 type Start { primes: Primes, lattice: Lattice, transform: [Exponents; most_primes] }
 
 // Returns none if the exponents outgrow 64 bits on the way.
 fn any_start(heaviest: Weighting) -> Start? {
-  usual = Primes(List.filled_by(1 + Sim.below(7), _ => sim.one_of(some_primes)))
+  usual = Primes(draw_primes(assorted_primes, 1 + Sim.below(7)))
   lighter = Sim.below(min(heaviest, 62 * (usual.values.size - 1)))
   weighting = lighter + sim.one_of([1, 2, Sim.below(30)])
   primes = usual.widened(weighting)

@@ -1,4 +1,4 @@
-import ./plain_tunings { awkward_primes }
+import ./samples { assorted_primes, draw_primes }
 
 // Returns how many weightings needed the general reducer.
 fn expect_general_bases(odd_primes: [Int], from: Weighting, to: Weighting) -> Int {
@@ -38,11 +38,9 @@ test "more than eight primes are left to the general reducer" {
   expect expect_general_bases([3, 5, 7, 11, 13, 17, 19, 23], 0, 3) == 4
 }
 
-const some_primes: List<Int> = [3, 5, 7, 11, 13, 17, 19, 23, 29, 31, 257, 65537] + awkward_primes
-type Choice = Int where 0 <= it < 16
 type Count = Int where 1 <= it <= 7
 type Light = Int where 0 <= it <= 30
 
-test "they do so for any primes" (choices: [Choice; 7], count: Count, from: Light, more: Light) {
-  _ = expect_general_bases(choices[..count].map(choice => some_primes[choice]), from, from + more)
+test "they do so for any primes" (count: Count, from: Light, more: Light) {
+  _ = expect_general_bases(draw_primes(assorted_primes, count), from, from + more)
 }

@@ -1,4 +1,5 @@
 import ./plain_tunings
+import ./samples { awkward_primes }
 
 test "12 equal has the familiar fifth and third" {
   tuning = Tuning(Primes([3, 5]), 12)
@@ -16,7 +17,7 @@ test "each prime gets the step that floats would give it" (division: Division) {
 test "a tuning is the plain one, even for primes at a step or halfway between two" (
   division: Division,
 ) {
-  primes = Primes([3, 19] + plain_tunings.awkward_primes)
+  primes = Primes([3, 19] + awkward_primes)
   tuning = Tuning(primes, division)
   plain = plain_tunings.tune(primes, division)
   expect tuning.prime_steps == plain.steps and tuning.prime_errors == plain.errors
@@ -29,7 +30,7 @@ test "steps that would wrap to zero in 64 bits don't count as vanishing" {
 }
 
 test "a logarithm that's too short to settle a step is made longer" (division: Division) {
-  prime = each(plain_tunings.awkward_primes)
+  prime = each(awkward_primes)
   expect nearest_step_by_log(prime, division, log2(prime, 8), 8)
     == plain_tunings.tune(Primes([prime]), division).steps[1]
 }

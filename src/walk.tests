@@ -1,4 +1,5 @@
-import ./plain_tunings { awkward_primes }
+import ./plain_tunings
+import ./samples { awkward_primes }
 
 type Small = Int where -4 <= it <= 4
 type Few = Int where 5 <= it <= 60
