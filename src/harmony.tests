@@ -1,5 +1,6 @@
 import sim
 import tasks
+import ./samples { vanishing_comma }
 import ./tuning { Division }
 
 fn played(odd_primes: [Int], comma: Str, division: Division) -> (List<List<Size>>, List<Size>) {
@@ -43,11 +44,7 @@ test "any loop is tied by pure notes, comes home and keeps to its scale" (
   if odd.all(power => power == 0) { return }
   primes = Primes([3, 5, 7, 11])
   equal = Tuning(primes, division)
-
-  // Any ratio vanishes if it's taken often enough to make whole octaves, and those are taken off.
-  steps = List.filled_by(4, i => odd[i] * equal.prime_steps[i + 1]).sum()
-  times = division / steps.gcd(division)
-  comma = Ratio { exponents: [-steps * times / division] + odd.map(power => power * times) }
+  comma = vanishing_comma(odd.map(power => Int(power)), equal)
   pump = Pump(comma, primes)
   chords = arrange(pump, primes, equal)
 

@@ -1,6 +1,6 @@
 import big { Integer }
 import ./lll
-import ./wide { Window }
+import ./wide_value { integer_of }
 
 const eight = [2, 3, 5, 7, 11, 13, 17, 9_223_372_036_854_775_783]
 
@@ -11,12 +11,6 @@ fn exponents_of(row: [Integer]) -> Exponents {
   }
 
   exponents
-}
-
-fn integer(n: Wide<8>) -> Integer {
-  var sum = Integer.from_int(n.leading(Window<8>(240)))
-  for place in reverse 0..4 { sum = sum.shl(60).add_int(n.digits[place]) }
-  sum
 }
 
 fn short_dot(lattice: Lattice, a: Point, b: Point) -> Int? {
@@ -37,7 +31,7 @@ test "the points of a reduced basis have the dot products of its rows" {
   for i, point in points {
     for j, other in points {
       expected = matrix.dot(reduction.basis[i], reduction.basis[j])
-      expect integer(lattice.dot<8>(point, other)) == expected
+      expect integer_of(lattice.dot<8>(point, other)) == expected
       shift = max(expected.magnitude.bit_length() - 31, 0)
       expect lattice.leading_dot(point, other, shift) == expected.shr(shift).to_int()
       if short_dot(lattice, point, other) is some(short) { expect short == expected.to_int() }
@@ -57,7 +51,7 @@ test "any points are measured and subtracted exactly, or refused" (
   basis = matrix.product(matrix.of_ints([copy first[..], copy second[..]]), rows(primes, weighting))
   var point = lattice.point(first) else return
   other = lattice.point(second) else return
-  expect integer(lattice.dot<8>(point, other)) == matrix.dot(basis[0], basis[1])
+  expect integer_of(lattice.dot<8>(point, other)) == matrix.dot(basis[0], basis[1])
   if short_dot(lattice, point, other) is some(short) {
     expect short == matrix.dot(basis[0], basis[1]).to_int()
   }

@@ -1,4 +1,3 @@
-import big { Integer }
 import sim
 import ./lattice as lattices { Weighting }
 import ./lll
@@ -6,6 +5,7 @@ import ./matrix { Matrix }
 import ./primes { Primes }
 import ./samples { assorted_primes, draw_primes }
 import ./sweep { Sweep }
+import ./wide_value { integer_of }
 
 // A lattice, and a basis that was reduced at a somewhat lighter weighting.
 type Start { primes: Primes, lattice: Lattice, transform: [Exponents; most_primes] }
@@ -32,12 +32,6 @@ fn big_rows(transform: [Exponents], rank: Size) -> Matrix {
   matrix.of_ints(transform[..rank].map(row => copy row[..rank]))
 }
 
-fn integer<room>(n: Wide<room>) -> Integer {
-  var sum = Integer.from_int((n.digits[room - 1] <<% 4) >> 4)
-  for digit in reverse n.digits[..room - 1] { sum = sum.shl(digit_bits).add_int(digit) }
-  sum
-}
-
 // Works the reached rows' minors out afresh by Bareiss's method, in integers of any size.
 fn Reducer.expect_exact_minors<room>(self, original: Matrix) {
   exponents = @points[..@reached].map(point => copy point.exponents[..original.size])
@@ -45,7 +39,7 @@ fn Reducer.expect_exact_minors<room>(self, original: Matrix) {
   var exact = rows.map(row => rows.map(other => matrix.dot(row, other))), last = matrix.one()
   for k in 0..rows.size {
     for i in k..rows.size {
-      expect integer(@minors[i][k]) == exact[i][k]
+      expect integer_of(@minors[i][k]) == exact[i][k]
       expect exact[i][k].magnitude.bit_length() <= @column_bits(k)
       for j in k + 1..=i {
         cross = exact[i][j].mul(exact[k][k]).sub(exact[i][k].mul(exact[j][k]))

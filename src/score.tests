@@ -1,3 +1,4 @@
+import ./samples { vanishing_comma }
 import ./tuning { Division }
 
 fn score_of(primes: Primes, comma: Str, division: Division, times: Times) -> Score {
@@ -39,11 +40,7 @@ test "any score has the printed notes, holds one from chord to chord, and drifts
   if odd.all(power => power == 0) { return }
   primes = Primes([3, 5, 7])
   equal = Tuning(primes, division)
-
-  // Any ratio vanishes if it's taken often enough to make whole octaves, and those are taken off.
-  steps = List.filled_by(3, i => odd[i] * equal.prime_steps[i + 1]).sum()
-  often = division / steps.gcd(division)
-  comma = Ratio { exponents: [-steps * often / division] + odd.map(power => power * often) }
+  comma = vanishing_comma(odd.map(power => Int(power)), equal)
   pump = Pump(comma, primes)
   arranged = harmony.arrange(pump, primes, equal)
   score = Score(pump, primes, equal, times)

@@ -1,11 +1,6 @@
 import big { Integer }
 import sim
-
-fn Wide.integer<room>(self) -> Integer {
-  var n = Integer.from_int(signed(@digits[room - 1]))
-  for digit in reverse @digits[..room - 1] { n = n.shl(digit_bits).add_int(digit) }
-  n
-}
+import ./wide_value { integer_of }
 
 fn wide_of<room>(n: Integer) -> Wide<room> {
   var wide = Wide<room> {}
@@ -30,8 +25,8 @@ fn any_integer(bits: Int) -> Integer {
 type Column = i128 where -(1 << 126) <= it <= 1 << 126
 
 test "columns carry into one number" (low: Column, middle: Column, high: Column) {
-  expect Wide<8>.of(low).integer() == Integer.from_i128(low)
-  expect Wide<8>.of_columns(low, middle, high).integer()
+  expect integer_of(Wide<8>.of(low)) == Integer.from_i128(low)
+  expect integer_of(Wide<8>.of_columns(low, middle, high))
     == Integer.from_i128(high)
       .shl(60)
       .add(Integer.from_i128(middle))
@@ -50,7 +45,7 @@ test "a multiple is subtracted exactly" (large: i32) {
   (n, other) = (any_integer(Sim.below(470)), any_integer(Sim.below(440)))
   var difference = wide_of<8>(n)
   difference.subtract_multiple(times, wide_of<8>(other))
-  expect difference.integer() == n.sub(other.mul_int(times))
+  expect integer_of(difference) == n.sub(other.mul_int(times))
 }
 
 // Chooses the quotient first, and then a second term that makes the division exact.
@@ -69,7 +64,7 @@ fn expect_exact_combination<room>() {
   of_rest.set(true, wide_of<room>(rest), divisor, count)
   var combined = wide_of<room>(n)
   combined.combine(of_p, of_rest, Wide<room>.of(-1), divisor, count)
-  expect divisor.twos == twos and combined.integer() == quotient
+  expect divisor.twos == twos and integer_of(combined) == quotient
 }
 
 test "an exact quotient is right with just the digits that its bound asks for" (is_short: Bool) {
