@@ -1,37 +1,18 @@
 #!/usr/bin/env python3
 """Runs the built program at full size, and checks what it prints in Python's own arithmetic."""
 import math
-import os
 import random
 import re
-import subprocess
-import time
 from decimal import Decimal, getcontext
 from fractions import Fraction
 
+from program import (
+    KEYS, above_c, comma_in, exponents, output_of, piano_key_and_cents, powers, ratio, run,
+    table_rows,
+)
+
 getcontext().prec = 250
 EIGHT_PRIMES = "2 3 5 7 11 13 17 19"
-KEYS = "C C# Db D D# Eb E F F# Gb G G# Ab A A# Bb B".split()
-
-
-def run(arguments):
-    start = time.monotonic()
-    command = [os.environ["PROGRAM"], *arguments.split()]
-    done = subprocess.run(command, capture_output=True, text=True, check=True)
-    assert time.monotonic() - start < 10, f"{arguments} is slow"
-    return done.stdout
-
-
-def powers(text):
-    """Reads "2^-4 3^4 5^-1" as pairs of a prime and its exponent."""
-    terms = (term.partition("^") for term in text.split())
-    return [(int(prime), int(exponent or 1)) for prime, _, exponent in terms]
-
-
-def ratio(text):
-    if "/" in text:
-        return Fraction(text)
-    return math.prod(Fraction(prime) ** exponent for prime, exponent in powers(text))
 
 
 def without_octaves(value):
@@ -40,20 +21,8 @@ def without_octaves(value):
 
 
 def tempered(value, division, primes):
-    steps = 0
-    for prime in primes:
-        prime_steps = round(division * math.log2(prime))
-        for rest, sign in (value.numerator, 1), (value.denominator, -1):
-            while rest % prime == 0:
-                rest //= prime
-                steps += sign * prime_steps
-    return steps
-
-
-def table_rows(text, title):
-    """Returns the cells of each row that's under a title and its column headings."""
-    lines = text[text.index(title):].split("\n", 1)[1].lstrip("\n").split("\n\n")[0].splitlines()
-    return [re.split(r"\s{2,}", line.strip()) for line in lines[1:]]
+    prime_steps = [round(division * math.log2(prime)) for prime in primes]
+    return sum(e * steps for e, steps in zip(exponents(value, primes), prime_steps))
 
 
 def check_commas(output, primes):
@@ -97,16 +66,12 @@ def check_loop(section, comma, primes):
     assert sorted(played) == [int(row[0]) for row in table_rows(section, "Scale of")]
 
 
-def above_c(name):
-    return "C.D.EF.G.A.B".index(name[0]) + {"": 0, "#": 1, "b": -1}[name[1:]]
-
-
 def check_name(note, step, division, key):
-    name, cents = re.fullmatch(r"([A-G][#b]?)([+-][1-9]\d?)?", note).groups("0")
+    name, cents = piano_key_and_cents(note)
     exact = 100 * above_c(key) + Fraction(1200 * int(step), division)
     nearest = math.floor(exact / 100 + Fraction(1, 2))
     assert above_c(name) == nearest % 12, (note, step, division, key)
-    assert abs(100 * nearest + int(cents) - exact) <= Fraction(1, 2), (note, step, division, key)
+    assert abs(100 * nearest + cents - exact) <= Fraction(1, 2), (note, step, division, key)
 
     if key == "C":
         black = "C# Eb F# Ab Bb"
@@ -122,10 +87,10 @@ def without_names(output):
 
 def check_keys(arguments):
     """Checks that each key names every note rightly, and changes nothing else."""
-    usual = run(arguments)
-    assert run(f"{arguments} --key C") == usual
+    usual = output_of(arguments)
+    assert output_of(f"{arguments} --key C") == usual
     for key in KEYS:
-        output = run(f"{arguments} --key {key}")
+        output = output_of(f"{arguments} --key {key}")
         assert without_names(output) == without_names(usual)
         assert output.count("\n") == usual.count("\n")
         for section in output.split("\n== ")[1:]:
@@ -140,8 +105,8 @@ def check_keys(arguments):
 def check(primes_text, options=""):
     """Checks one run, and returns how many commas it lists."""
     primes = [int(prime) for prime in primes_text.split()]
-    output = run(f"{primes_text} {options}")
-    comma = ratio(re.search(r"The comma (.*?) (=|is) ", output)[1])
+    output = output_of(f"{primes_text} {options}")
+    comma = ratio(comma_in(output))
     sections = output.split("\n== ")[1:]
     assert sections
     for section in sections:
@@ -150,15 +115,14 @@ def check(primes_text, options=""):
 
 
 def answer(arguments, last):
-    command = [os.environ["PROGRAM"], *arguments.split(), last]
-    done = subprocess.run(command, capture_output=True, text=True, timeout=10)
-    assert done.returncode in (0, 1), (command, done.stderr)
+    done = run(arguments, last)
+    assert done.returncode in (0, 1), (done.args, done.stderr)
     return done.returncode, done.stdout, done.stderr
 
 
 def check_given_back(primes_text, sweep):
     """Checks that each way that the table writes a comma gets the answer that picking it does."""
-    for row, _, _, _, *forms in table_rows(run(f"{primes_text} {sweep}"), "Commas of"):
+    for row, _, _, _, *forms in table_rows(output_of(f"{primes_text} {sweep}"), "Commas of"):
         picked = answer(f"{primes_text} {sweep} --pick", row)
         assert forms and all(answer(f"{primes_text} --comma", form) == picked for form in forms)
 

@@ -4,47 +4,19 @@ import math
 import os
 import re
 import struct
-import subprocess
 import tempfile
-import time
 from decimal import Decimal, getcontext
 
+from program import (
+    KEYS, above_c, comma_in, exponents, output_of, piano_key_and_cents, ratio, run, table_rows,
+)
+
 getcontext().prec = 60
-PROGRAM = os.path.abspath(os.environ["PROGRAM"])
-
-
-def run(folder, arguments):
-    start = time.monotonic()
-    command = [PROGRAM, *arguments.split()]
-    done = subprocess.run(command, cwd=folder, capture_output=True, text=True)
-    assert time.monotonic() - start < 10, f"{arguments} is slow"
-    return done
-
-
-def exponents(text, primes):
-    """Reads "81/80" or "2^-4 3^4 5^-1"."""
-    found = dict.fromkeys(primes, 0)
-    if "/" in text:
-        for rest, sign in zip(map(int, text.split("/")), (1, -1)):
-            for prime in primes:
-                while rest % prime == 0:
-                    rest //= prime
-                    found[prime] += sign
-    else:
-        for prime, _, exponent in (term.partition("^") for term in text.split()):
-            found[int(prime)] = int(exponent or 1)
-    return list(found.values())
-
-
-def table_rows(text, title):
-    lines = text[text.index(title):].split("\n\n")[0].splitlines()
-    return [re.split(r"\s{2,}", line.strip()) for line in lines[2:]]
 
 
 def cents_above_c(note):
-    """Reads a printed name, such as "F#-13"."""
-    letter, accidental, cents = re.fullmatch(r"([A-G])([#b]?)([+-]\d+)?", note).groups("0")
-    return 100 * ("C.D.EF.G.A.B".index(letter) + {"": 0, "#": 1, "b": -1}[accidental]) + int(cents)
+    name, cents = piano_key_and_cents(note)
+    return 100 * above_c(name) + cents
 
 
 def listen(path):
@@ -120,17 +92,18 @@ def check_scale(folder, section, comma_text, primes, times):
 
     tuned, pure = [], []
     for *_, root_text, chord, steps_text, names in table_rows(section, "Loop of")[:-1]:
-        root, steps = exponents(root_text, primes), [int(step) for step in steps_text.split()]
+        root = exponents(ratio(root_text), primes)
+        steps = [int(step) for step in steps_text.split()]
         for step, name in zip(steps, names.split(), strict=True):
             gap = home + 1200 * step / division - cents_above_c(name)
             assert abs(math.remainder(gap, 1200)) <= 0.5, name
-        tones = [exponents(tone, primes) for tone in chord.split(", ")]
+        tones = [exponents(ratio(tone), primes) for tone in chord.split(", ")]
         notes = [root, *([r + t for r, t in zip(root, tone)] for tone in tones)]
         steps.insert(0, steps[0] - division)
         tuned.append(set(steps))
         pure.append(list(map(tuned_to, notes, steps)))
 
-    comma = exponents(comma_text, primes)
+    comma = exponents(ratio(comma_text), primes)
 
     def drifted(chord, count):
         return {tuple(e + count * c for e, c in zip(note, comma)) for note in chord}
@@ -146,14 +119,14 @@ def check_scale(folder, section, comma_text, primes, times):
 def check(primes_text, options, times):
     primes = [int(prime) for prime in primes_text.split()]
     with tempfile.TemporaryDirectory() as folder:
-        output = run(folder, f"{primes_text} {options}").stdout
+        output = output_of(f"{primes_text} {options}", folder)
         assert not os.listdir(folder)
-        done = run(folder, f"{primes_text} {options} --save {folder}/x --times {times}")
-        assert done.returncode == 0 and done.stdout.startswith(output + "\nSaved "), done.stderr
+        saving = output_of(f"{primes_text} {options} --save {folder}/x --times {times}", folder)
+        assert saving.startswith(output + "\nSaved ")
 
         sections = output.split("\n== ")[1:]
         assert len(os.listdir(folder)) == 3 * len(sections) > 0
-        comma_text = re.search(r"The comma (.*?) (=|is) ", output)[1]
+        comma_text = comma_in(output)
         for section in sections:
             check_scale(folder, section, comma_text, primes, times)
 
@@ -162,8 +135,8 @@ def check_refused(name, message, prepare=lambda folder: None):
     with tempfile.TemporaryDirectory() as folder:
         prepare(folder)
         before = sorted(os.listdir(folder))
-        done = run(folder, f"3 5 --comma 81/80 --save {name}")
-        assert (done.returncode, done.stdout) == (1, run(folder, "3 5 --comma 81/80").stdout)
+        done = run(f"3 5 --comma 81/80 --save {name}", folder=folder)
+        assert (done.returncode, done.stdout) == (1, output_of("3 5 --comma 81/80", folder))
         assert message in done.stderr, done.stderr
         assert sorted(os.listdir(folder)) == before
 
@@ -198,7 +171,6 @@ for name in NAMES.split():
             os.mkdir(f"{folder}/\udcff")  # This isn't UTF-8.
             os.symlink("a/b", f"{folder}/link")
             given = start.format(folder) + name
-            done = run(folder, f"3 5 --comma 81/80 --steps 12 --save {given}")
-            assert done.returncode == 0, done.stderr
+            output_of(f"3 5 --comma 81/80 --steps 12 --save {given}", folder)
             for ending in ".scl", ".mid", "-pure.mid":
                 assert os.path.isfile(os.path.join(folder, f"{given}-12{ending}")), given

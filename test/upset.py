@@ -9,7 +9,7 @@ import time
 from contextlib import contextmanager
 from pathlib import Path
 
-PROGRAM = os.path.abspath(os.environ["PROGRAM"])
+from program import PROGRAM
 
 # It saves 5,031 files, from NAME-6.scl to NAME-12617-pure.mid.
 LONG = "3 5 7 11 13 17 19 --pick 100 --max-steps 100000 --scales 9999 --times 100"
