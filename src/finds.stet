@@ -15,9 +15,23 @@ pub data Find {
   last_as_row: i32 = never_a_row,  // a weighting
 }
 
+// A find's cents are the nearest float, so they're off by at most 1.1e-16 of themselves. This part
+// of them covers that for two finds, and the rounding of their sum or difference, with room to
+// spare.
+pub const cents_doubt = 1e-15
+
+// It can't be -1, which at weighting 0 would pass for the last weighting in `mark_as_row`.
 const never_a_row = -2
 
 pub fn Find.is_row(self) -> Bool { @last_as_row != never_a_row }
+
+// Numbers the candidates in the order that they come up. Each row is followed by its sum and its
+// difference with each earlier row.
+pub fn turn(weighting: Weighting, rank: Size, row: Size, after_row: Size) -> Size {
+  (weighting * rank + row) * 2 * rank + after_row
+}
+
+pub fn Find.first_weighting(self, rank: Size) -> Weighting { @first_turn / (2 * rank * rank) }
 
 pub type Finds {
   pub readonly list: List<Find>,
