@@ -51,7 +51,7 @@ fn is_too_far(error: Int, primes: Primes, division: Division) -> Bool {
   }
 }
 
-pub fn division_of(grade: Grade) -> Division {
+fn division_of(grade: Grade) -> Division {
   claim result == graded(grade)
 
   Division(grade & ((1 << division_bits) - 1))
@@ -66,7 +66,7 @@ pub fn may_be_within_a_quarter_step(grade: Grade) -> Bool {
 }
 
 // Returns false if the grades can't tell, as well as if the first is the better.
-pub fn is_clearly_worse(grade: Grade, other: Grade) -> Bool {
+fn is_clearly_worse(grade: Grade, other: Grade) -> Bool {
   grade >> division_bits > (other >> division_bits) + error_doubt
 }
 
@@ -81,8 +81,42 @@ pub fn best_first(divisions: [Division], primes: Primes) -> List<Division> {
   grades.map(grade => division_of(grade))
 }
 
+// Keeps the best of the divisions that it's offered, in at most twice the room that they need.
+pub type Shortlist {
+  pub readonly grades: List<Grade>,
+  length: Size,
+  last_kept: Grade = Grade.max_value(),
+}
+
+pub fn Shortlist.new(length: Size, most_offers: Size) -> Shortlist {
+  claim result.grades.is_empty()
+
+  var grades = List<Grade>()
+  grades.reserve_exact(min(most_offers, 2 * length))
+  Shortlist { grades, length }
+}
+
+pub inline fn Shortlist.offer(edit self, grade: Grade, primes: Primes) {
+  claim every kept in @grades { kept == grade or (old @grades).has(kept) }
+
+  if not is_clearly_worse(grade, @last_kept) { @grades.push(grade) }
+  if @grades.size == 2 * @length {
+    sort(edit @grades, primes)
+    @grades.truncate(@length)
+    @last_kept = @grades[@length - 1]
+  }
+}
+
+// Returns them with the best first.
+pub fn Shortlist.into_divisions(take self, primes: Primes) -> List<Division> {
+  claim every division in result { (old @grades).any(grade => graded(grade) == division) }
+
+  sort(edit @grades, primes)
+  @grades.first_items(@length).map(grade => division_of(grade))
+}
+
 // Puts the best first.
-pub fn sort(edit grades: [Grade], primes: Primes) {
+fn sort(edit grades: [Grade], primes: Primes) {
   claim is_permutation(grades, old grades)
 
   numbers.sort_u64s(edit grades)
