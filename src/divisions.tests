@@ -1,10 +1,11 @@
 import ./commas
 import ./plain_tunings
+import ./ratio_parser
 import ./samples { awkward_primes, draw_primes }
 
 fn erasing(odd_primes: [Int], comma: Str, most: Division) -> List<Division> {
   primes = Primes(odd_primes)
-  Divisions.up_to(primes, most).erasing(primes, Ratio.parse(comma, primes))
+  Divisions.up_to(primes, most).erasing(primes, ratio_parser.parse(comma, primes))
 }
 
 test "81/80 vanishes in the meantones, and the historical ones come first" {

@@ -1,11 +1,12 @@
 import sim
 import tasks
+import ./ratio_parser
 import ./samples { vanishing_comma }
 import ./tuning { Division }
 
 fn played(odd_primes: [Int], comma: Str, division: Division) -> (List<List<Size>>, List<Size>) {
   primes = Primes(odd_primes)
-  pump = Pump(Ratio.parse(comma, primes), primes)
+  pump = Pump(ratio_parser.parse(comma, primes), primes)
   equal = Tuning(primes, division)
   chords = arrange(pump, primes, equal)
   (

@@ -11,6 +11,7 @@ import ./page { Page, piece_size }
 import ./primes { Primes }
 import ./pump { Pump, most_moves }
 import ./ratio { Ratio }
+import ./ratio_parser
 import ./report
 import ./save { Performance }
 import ./score { Times }
@@ -62,7 +63,7 @@ fn read_primes(numbers: [Int]) -> Primes {
 }
 
 fn read_comma(text: Str, primes: Primes) -> Ratio {
-  comma = Ratio.parse(text, primes) catch e {
+  comma = ratio_parser.parse(text, primes) catch e {
     fail Refusal.invalid(match e {
       :not_a_fraction => "--comma takes a fraction, such as 81/80"
       :other_factor(factor) => "the comma has the factor {factor}, which these primes can't make"

@@ -1,6 +1,8 @@
+import ./ratio_parser
+
 fn root_names(odd_primes: [Int], comma: Str) -> Text {
   primes = Primes(odd_primes)
-  Pump(Ratio.parse(comma, primes), primes).roots.map(root => root.name(primes)).join(" ")
+  Pump(ratio_parser.parse(comma, primes), primes).roots.map(root => root.name(primes)).join(" ")
 }
 
 test "the syntonic comma takes three fifths and a minor third, in either direction" {

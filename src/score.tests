@@ -1,8 +1,9 @@
+import ./ratio_parser
 import ./samples { vanishing_comma }
 import ./tuning { Division }
 
 fn score_of(primes: Primes, comma: Str, division: Division, times: Times) -> Score {
-  Score(Pump(Ratio.parse(comma, primes), primes), primes, Tuning(primes, division), times)
+  Score(Pump(ratio_parser.parse(comma, primes), primes), primes, Tuning(primes, division), times)
 }
 
 fn pure_cents(score: Score, second: Size, primes: Primes) -> Text {

@@ -1,6 +1,8 @@
+import ./ratio_parser
+
 test "81/80 is only looked for in coarse divisions, and a unison in all" {
   primes = Primes([3, 5])
-  expect finest_that_may_erase(primes, Ratio.parse("81/80", primes)) == 251
+  expect finest_that_may_erase(primes, ratio_parser.parse("81/80", primes)) == 251
   expect finest_that_may_erase(primes, Ratio.unison(primes)) == most_steps
 }
 
