@@ -28,7 +28,7 @@ pub fn Divisions.only(division: Division) -> Divisions {
 // The divisions up to `most`, without those that only repeat a smaller one, as 24 repeats 12 for
 // the primes up to 5.
 pub fn Divisions.up_to(primes: Primes, most: Division) -> Divisions {
-  can_walk = primes.values.size <= walk.most_primes
+  can_walk = primes.values.size <= walk.most_walked_primes
   Divisions.with_shortlist(primes, most, if can_walk { usual_shortlist } else { most })
 }
 

@@ -82,7 +82,7 @@ test "they're the same for several groups of commas, and for too many primes to 
   expect_plain_answers(primes, found, Divisions.up_to(primes, 2200), 2200)
 }
 
-test "ranks that the leading bits can't tell apart are settled exactly" {
+test "divisions that the leading bits can't tell apart are ranked exactly" {
   primes = Primes([each(awkward_primes)])
   unison = Comma { ratio: Ratio.unison(primes), cents: 0.0, weighting: 0 }
   expect_plain_answers(

@@ -57,15 +57,17 @@ pub fn rows(primes: Primes, weighting: Weighting) -> Matrix {
 }
 
 // The spec asks for speed with up to eight primes, and the rest of this module is for those.
-pub const most_primes = 8
-pub type Rank = Int where 2 <= it <= most_primes
+pub const max_rank = 8
+
+// How many rows a lattice has, which is one for each prime.
+pub type Rank = Int where 2 <= it <= max_rank
 
 // Any past the last prime are zero.
-pub type Exponents = [Int; most_primes]
+pub type Exponents = [Int; max_rank]
 
 // The part of a transform that's in use.
 pub spec fn square(transform: [Exponents], rank: Int) -> [List<Int>] {
-  require 0 <= rank <= min(transform.size, most_primes)
+  require 0 <= rank <= min(transform.size, max_rank)
 
   transform[..rank].map(row => row[..rank])
 }
@@ -78,15 +80,15 @@ type CutBits = Int where 1 <= it <= digit_bits
 pub type Lattice {
   pub readonly rank: Rank,
   pub readonly weighting: Weighting = 0,
-  pub readonly own_entries: [OwnEntry; most_primes],  // each row's, in its own column
-  log_digits: List<[Digit; most_primes]>,
+  pub readonly own_entries: [OwnEntry; max_rank],  // each row's, in its own column
+  log_digits: List<[Digit; max_rank]>,
 
   // The last column is this many whole digits of the logarithms, and then the top of the next.
   whole_digits: Size = 0,
-  cut_digits: [Digit; most_primes] = [0; most_primes],
+  cut_digits: [Digit; max_rank] = [0; max_rank],
   cut_bits: CutBits = 1,
 }
-  claim every i in @rank..most_primes {
+  claim every i in @rank..max_rank {
     @own_entries[i] == 0 and @cut_digits[i] == 0 and every digits in @log_digits { digits[i] == 0 }
   }
 
@@ -95,10 +97,10 @@ pub fn Lattice.of(primes: Primes) -> Lattice? {
   claim if result is some(lattice) { lattice.is_of(primes) }
 
   rank = try Rank.of(primes.values.size)
-  var log_digits = List.filled(primes.log_digits.size, [Digit(0); most_primes])
+  var log_digits = List.filled(primes.log_digits.size, [Digit(0); max_rank])
   for place, digits in primes.log_digits { log_digits[place][..rank].copy_from(digits) }
 
-  var own_entries = [OwnEntry(0); most_primes]
+  var own_entries = [OwnEntry(0); max_rank]
   for i, digit in log_digits[0] {
     own_entries[i] = i32(digit >> (first_digit_fraction_bits - fraction_bits))
   }
@@ -115,7 +117,7 @@ pub fn Lattice.weight(edit self, weighting: Weighting) {
   @weighting = weighting
   @whole_digits = (bits - 1) / digit_bits
   @cut_bits = bits - @whole_digits * digit_bits
-  for i in 0..most_primes {
+  for i in 0..max_rank {
     @cut_digits[i] = @log_digits[@whole_digits][i] >> (digit_bits - @cut_bits)
   }
 }
@@ -124,7 +126,7 @@ pub fn Lattice.weight(edit self, weighting: Weighting) {
 type LastEntry = i128 where -(1 << 96) < it < 1 << 96
 
 // A combination of the rows, and its entry in the last column.
-pub type Point { pub readonly exponents: Exponents = [0; most_primes], size: LastEntry = 0 }
+pub type Point { pub readonly exponents: Exponents = [0; max_rank], size: LastEntry = 0 }
 
 pub fn Point.origin() -> Point { Point {} }
 
@@ -147,7 +149,7 @@ pub inline fn Lattice.point(self, exponents: Exponents) -> Point? {
     @leading_digits(@whole_digits),
     -1,
     @cut_digits,
-    most_primes,
+    max_rank,
   )
   size = (try Partial.of(size)) * (1 << @cut_bits) + digit_sum(exponents, @cut_digits)
   Point { exponents, size: try LastEntry.of(size) }
@@ -155,11 +157,11 @@ pub inline fn Lattice.point(self, exponents: Exponents) -> Point? {
 
 type Partial = i128 where -(1 << 66) < it < 1 << 66
 
-inline fn digit_sum(exponents: Exponents, digits: [Digit; most_primes]) -> i128 {
+inline fn digit_sum(exponents: Exponents, digits: [Digit; max_rank]) -> i128 {
   claim result == basis.dot(exponents, digits)
 
   var sum = i128(0)
-  for i in 0..most_primes { sum += i128(exponents[i]) * digits[i] }
+  for i in 0..max_rank { sum += i128(exponents[i]) * digits[i] }
 
   sum
 }
@@ -170,7 +172,7 @@ pub inline fn Point.subtract_multiple(edit self, times: i32, other: Point) -> Bo
     every i, exponent in @exponents { exponent == (old @exponents)[i] - times * other.exponents[i] }
   }
 
-  for i in 0..most_primes {
+  for i in 0..max_rank {
     multiple = other.exponents[i].checked_mul(times) else return false
     @exponents[i] = @exponents[i].checked_sub(multiple) else return false
   }
@@ -180,7 +182,7 @@ pub inline fn Point.subtract_multiple(edit self, times: i32, other: Point) -> Bo
 }
 
 // A point whose dot products are under 2^62.
-pub type ShortPoint { entries: [Short; most_primes] = [0; most_primes], last: Short = 0 }
+pub type ShortPoint { entries: [Short; max_rank] = [0; max_rank], last: Short = 0 }
 type Short = i32 where -(1 << 29) <= it < 1 << 29
 
 pub fn ShortPoint.origin() -> ShortPoint { ShortPoint {} }
@@ -189,7 +191,7 @@ pub fn ShortPoint.origin() -> ShortPoint { ShortPoint {} }
 pub inline fn ShortPoint.set(edit self, lattice: Lattice, point: Point) -> Bool {
   claim if result { @is_copy_of(lattice, point) }
 
-  for i in 0..most_primes {
+  for i in 0..max_rank {
     exponent = i32.of(point.exponents[i]) else return false
     @entries[i] = Short.of(Int(exponent) * lattice.own_entries[i]) else return false
   }
@@ -202,7 +204,7 @@ pub inline fn ShortPoint.dot(self, other: ShortPoint) -> Int {
   claim result == @exact_dot(other)
 
   var sum = 0
-  for i in 0..most_primes { sum += Int(@entries[i]) * other.entries[i] }
+  for i in 0..max_rank { sum += Int(@entries[i]) * other.entries[i] }
 
   sum + Int(@last) * other.last
 }
@@ -239,7 +241,7 @@ inline fn Lattice.dot_columns(self, a: Point, b: Point) -> (i128, i128, i128) {
   (b_low, b_high) = halves(b.size)
   var low = i128(a_low) * b_low, middle = i128(a_low) * b_high + i128(a_high) * b_low
   spec from_sizes = low + middle * (1 << digit_bits)
-  for i in 0..most_primes {
+  for i in 0..max_rank {
     invariant low + middle * (1 << digit_bits)
       == from_sizes + dot_of_first(@own_part(a), @own_part(b), i)
 

@@ -5,7 +5,7 @@ import ./wide_value { integer_of }
 const eight = [2, 3, 5, 7, 11, 13, 17, 9_223_372_036_854_775_783]
 
 fn exponents_of(row: [Integer]) -> Exponents {
-  var exponents = [0; most_primes]
+  var exponents = [0; max_rank]
   for i, entry in row {
     exponents[i] = entry.to_int() else panic("the weighting is light enough")
   }
@@ -22,7 +22,7 @@ test "nine primes don't fit" { expect Lattice.of(Primes(eight[..] + [19])) is no
 
 test "the points of a reduced basis have the dot products of its rows" {
   (rank, weighting) = each((2, 0), (3, 38), (3, 39), (5, 98), (5, 99), (8, 60), (8, 300), (8, 480))
-  primes = Primes(eight[..rank]).widened(weighting)
+  primes = Primes(eight[..rank]).with_longer_logs(weighting)
   reduction = lll.reduce(rows(primes, weighting), matrix.identity(rank))
   var lattice = Lattice.of(primes) else panic("there are at most eight")
   lattice.weight(weighting)
@@ -45,7 +45,7 @@ test "any points are measured and subtracted exactly, or refused" (
   times: i32,
   weighting: u8,
 ) {
-  primes = Primes(eight).widened(weighting)
+  primes = Primes(eight).with_longer_logs(weighting)
   var lattice = Lattice.of(primes) else panic("there are eight")
   lattice.weight(weighting)
   basis = matrix.product(matrix.of_ints([copy first[..], copy second[..]]), rows(primes, weighting))
@@ -57,6 +57,6 @@ test "any points are measured and subtracted exactly, or refused" (
   }
 
   if not point.subtract_multiple(times, other) { return }
-  expect every i in 0..most_primes { point.exponents[i] == first[i] - i128(times) * second[i] }
+  expect every i in 0..max_rank { point.exponents[i] == first[i] - i128(times) * second[i] }
   expect Integer.from_i128(point.size) == basis[0][8].sub(basis[1][8].mul_int(times))
 }

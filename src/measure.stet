@@ -109,7 +109,7 @@ fn full_error(exponents: [Int]) -> Integer {
 fn full_is_smaller(exponents: [Int], other: [Int], primes: Primes) -> Bool {
   gap = full_log(exponents, primes).sub(full_log(other, primes))
   if gap.abs().compare(full_error(exponents).add(full_error(other))) > 0 { return gap.sign() < 0 }
-  full_is_smaller(exponents, other, primes.widened(primes.log_bits()))
+  full_is_smaller(exponents, other, primes.with_longer_logs(primes.log_bits()))
 }
 
 fn full_whole_octaves(exponents: [Int], primes: Primes) -> Int {
@@ -120,10 +120,10 @@ fn full_whole_octaves(exponents: [Int], primes: Primes) -> Int {
 fn full_size(exponents: [Int], primes: Primes, per_octave: PerOctave) -> F64 {
   sum = full_log(exponents, primes)
 
-  // A comma's terms almost cancel, so widen the logarithms until the error is too small for a float
-  // to show. Only the unison's true sum is 0, so that always happens.
+  // A comma's terms almost cancel, so lengthen the logarithms until the error is too small for a
+  // float to show. Only the unison's true sum is 0, so that always happens.
   if sum.abs().compare(full_error(exponents).shl(64)) < 0 {
-    return full_size(exponents, primes.widened(primes.log_bits()), per_octave)
+    return full_size(exponents, primes.with_longer_logs(primes.log_bits()), per_octave)
   }
 
   sum.mul_int(per_octave).divide_to_float(matrix.one().shl(primes.log_bits()))

@@ -17,7 +17,7 @@ test "the leading digits give what all of them do" (exponents: [Int; 5], shift: 
 }
 
 test "they do for commas, whose terms cancel, and seldom need the rest" {
-  primes = Primes([3, 5, 7]).widened(200)
+  primes = Primes([3, 5, 7]).with_longer_logs(200)
   found = commas.sweep(primes, 0, 200)
   for comma in found { expect_full_answers(comma.ratio.exponents, primes) }
   expect found.all(comma => leading_size(comma.ratio.exponents, primes, 1200) is not none)

@@ -9,20 +9,20 @@ import ./ratio { Ratio }
 import ./sweep { ExponentOverflow }
 
 pub fn listed(primes: Primes, from: Weighting, to: Weighting) -> List<Comma> {
-  wide = primes.widened(to)
+  precise = primes.with_longer_logs(to)
   var finds = Finds {}, transform = matrix.identity(primes.values.size)
   for weighting in from..=to {
-    transform = lll.reduce(lattice.rows(wide, weighting), transform).transform
+    transform = lll.reduce(lattice.rows(precise, weighting), transform).transform
     for i, row in transform {
-      finds.add(row, wide, weighting, :row)
+      finds.add(row, precise, weighting, :row)
       for other in transform[..i] {
-        finds.add(List.filled_by(row.size, k => row[k].add(other[k])), wide, weighting, :pair)
-        finds.add(List.filled_by(row.size, k => row[k].sub(other[k])), wide, weighting, :pair)
+        finds.add(List.filled_by(row.size, k => row[k].add(other[k])), precise, weighting, :pair)
+        finds.add(List.filled_by(row.size, k => row[k].sub(other[k])), precise, weighting, :pair)
       }
     }
   }
 
-  finds.worth_listing(wide.widened(300))
+  finds.worth_listing(precise.with_longer_logs(300))
 }
 
 type Source = row | pair

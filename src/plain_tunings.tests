@@ -28,14 +28,14 @@ pub fn up_to(primes: Primes, most: Division) -> List<PlainTuning> {
     if not tunings.any(smaller => sound_alike(smaller, equal)) { tunings.push(equal) }
   }
 
-  tunings.sorted_by(equal => rank(equal))
+  tunings.sorted_by(equal => badness(equal))
 }
 
 fn sound_alike(a: PlainTuning, b: PlainTuning) -> Bool {
   every i, steps in a.steps { steps * b.division == b.steps[i] * a.division }
 }
 
-fn rank(equal: PlainTuning) -> (Bool, F64) {
+fn badness(equal: PlainTuning) -> (Bool, F64) {
   var worst = 0.0
   for error in equal.errors { worst = max(worst, error.abs()) }
   (worst * 1200.0 / F64(equal.division) > 20.0, worst)

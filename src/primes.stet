@@ -46,7 +46,7 @@ pub fn Primes.new(numbers: [Int]) -> Primes {
 }
 
 // Returns the same primes, with at least this many more bits in each logarithm.
-pub fn Primes.widened(self, more_bits: Size) -> Primes {
+pub fn Primes.with_longer_logs(self, more_bits: Size) -> Primes {
   claim result.values == @values
 
   with_logs(@values, @log_digits.size + more_bits.ceil_div(digit_bits))

@@ -6,24 +6,24 @@
 part proofs/quick_check
 
 import ./basis { gram, is_reduced_at }
-import ./lattice as lattices { Exponents, Lattice, Point, Rank, ShortPoint, most_primes, square }
+import ./lattice as lattices { Exponents, Lattice, Point, Rank, ShortPoint, max_rank, square }
 
 // The dot products are all scaled alike, so that the largest has this many bits.
 const kept_bits = 31
 
 // The lower triangle of the Gram matrix, over 2^shift and rounded down.
 type Gram { entries: Entries, shift: Size }
-type Entries = [[Int; most_primes]; most_primes]
+type Entries = [[Int; max_rank]; max_rank]
 
 // Returns true only if these combinations of the lattice's rows span it and are LLL-reduced.
-pub fn confirms(lattice: Lattice, transform: [Exponents; most_primes]) -> Bool {
+pub fn confirms(lattice: Lattice, transform: [Exponents; max_rank]) -> Bool {
   spec rows = basis.product(square(transform, lattice.rank), lattice.exact_rows(), lattice.rank + 1)
   claim if result { basis.is_reduced(rows) }
 
-  var points = [Point.origin(); most_primes]
+  var points = [Point.origin(); max_rank]
   for i in 0..lattice.rank { points[i] = lattice.point(transform[i]) else return false }
 
-  var dots = Gram { entries: [[0; most_primes]; most_primes], shift: 0 }
+  var dots = Gram { entries: [[0; max_rank]; max_rank], shift: 0 }
   if not dots.set_short(lattice, points) { dots.set_long(lattice, points) }
   proof starts_near(dots, lattice, points, rows)
   volume_bits = dots.eliminate(lattice.rank, proof_only(Source { rows })) else return false
@@ -34,10 +34,10 @@ pub fn confirms(lattice: Lattice, transform: [Exponents; most_primes]) -> Bool {
 }
 
 // Returns false if a dot product doesn't fit in a word.
-inline fn Gram.set_short(edit self, lattice: Lattice, points: [Point; most_primes]) -> Bool {
+inline fn Gram.set_short(edit self, lattice: Lattice, points: [Point; max_rank]) -> Bool {
   claim if result { @leads(lattice, points) }
 
-  var short = [ShortPoint.origin(); most_primes], longest = 0
+  var short = [ShortPoint.origin(); max_rank], longest = 0
   for i in 0..lattice.rank {
     invariant every done in 0..i { short[done].is_copy_of(lattice, points[done]) }
 
@@ -63,7 +63,7 @@ inline fn Gram.set_short(edit self, lattice: Lattice, points: [Point; most_prime
   true
 }
 
-fn Gram.set_long(edit self, lattice: Lattice, points: [Point; most_primes]) {
+fn Gram.set_long(edit self, lattice: Lattice, points: [Point; max_rank]) {
   claim @leads(lattice, points)
 
   @shift = 0
@@ -129,8 +129,8 @@ inline fn Gram.take_out(edit self, k: Size, rank: Rank, error: Int) -> Bool {
 
   pivot = @entries[k][k]
   for i in k + 1..rank {
-    invariant every row in 0..most_primes {
-      every column in 0..most_primes {
+    invariant every row in 0..max_rank {
+      every column in 0..max_rank {
         if row >= i or column <= k { @entries[row][column] == (old @entries)[row][column] }
       }
     }
@@ -141,8 +141,8 @@ inline fn Gram.take_out(edit self, k: Size, rank: Rank, error: Int) -> Bool {
     mu = (entry << kept_bits) / pivot
     spec before = @entries
     for j in k + 1..i + 1 {
-      invariant every row in 0..most_primes {
-        every column in 0..most_primes {
+      invariant every row in 0..max_rank {
+        every column in 0..max_rank {
           @entries[row][column]
             == before[row][column]
               - if row == i and k < column < j {

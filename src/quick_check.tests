@@ -11,7 +11,7 @@ import ./sweep { Sweep }
 fn is_confirmed(primes: Primes, weighting: Weighting, transform: Matrix) -> Bool {
   var small = Lattice.of(primes) else panic("there are at most eight")
   small.weight(weighting)
-  var rows = [[0; most_primes]; most_primes]
+  var rows = [[0; max_rank]; max_rank]
   for i, row in transform {
     for j, entry in row {
       rows[i][j] = entry.to_int() else panic("the weighting is light enough")
@@ -37,13 +37,13 @@ const eight = [2, 3, 5, 7, 11, 13, 17, 37]
 
 test "it confirms reduced bases, whether or not their dot products fit in a word" {
   (rank, weighting) = each((2, 0), (2, 50), (4, 1), (4, 120), (8, 0), (8, 60), (8, 250))
-  primes = Primes(eight[..rank]).widened(weighting)
+  primes = Primes(eight[..rank]).with_longer_logs(weighting)
   expect is_confirmed(primes, weighting, reduced(primes, weighting))
 }
 
 test "it refuses a reduced basis of only half the lattice" {
   weighting = each(0, 9, 50)
-  primes = Primes([3, 5]).widened(weighting)
+  primes = Primes([3, 5]).with_longer_logs(weighting)
   half = matrix.of_ints([[1, 0, 0], [0, 1, 0], [0, 0, 2]])
   rows = matrix.product(half, lattices.rows(primes, weighting))
   transform = matrix.product(lll.reduce(rows, matrix.identity(3)).transform, half)
@@ -58,7 +58,7 @@ test "it refuses dependent rows" {
 type Light = Int where 0 <= it <= 70
 
 test "it never confirms a basis that the certificate refuses" (rank: Rank, weighting: Light) {
-  primes = Primes(eight[..rank]).widened(weighting + 1)
+  primes = Primes(eight[..rank]).with_longer_logs(weighting + 1)
   expect_no_false_yes(primes, weighting, reduced(primes, weighting))
 }
 
@@ -84,7 +84,7 @@ fn expect_no_false_yes(primes: Primes, weighting: Weighting, transform: Matrix) 
 fn any_lattice() -> (Primes, Weighting) {
   primes = Primes(draw_primes(assorted_primes, 1 + Sim.below(7)))
   weighting = Sim.below(55 * primes.values.size - 50)
-  (primes.widened(weighting + 1), weighting)
+  (primes.with_longer_logs(weighting + 1), weighting)
 }
 
 // Returns none if the exponents are too large to spoil. A sweep gets there sooner than `reduced`.
@@ -137,7 +137,7 @@ test "a lattice's squared volume is from 1 to 4 times its least" (_: u64) {
 }
 
 fn passes(first: Int, between: Int, second: Int) -> Bool {
-  var dots = Gram { entries: [[0; most_primes]; most_primes], shift: 0 }
+  var dots = Gram { entries: [[0; max_rank]; max_rank], shift: 0 }
   dots.entries[0][0] = first
   dots.entries[1][0] = between
   dots.entries[1][1] = second

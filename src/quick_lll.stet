@@ -6,12 +6,12 @@
 // One bound keeps every number in range. Column j holds the squared volume of the first j rows
 // times dot products of shadows of rows, and no shadow is longer than its row.
 import ./basis { is_invertible }
-import ./lattice { Exponents, Lattice, Point, ShortPoint, most_primes, square }
+import ./lattice { Exponents, Lattice, Point, ShortPoint, max_rank, square }
 import ./logarithm { digit_bits }
 import ./wide { Divisor, Factor, Wide, Window, halves, short_room }
 
-type Row = Int where 0 <= it < most_primes
-type RowCount = Int where 0 <= it <= most_primes
+type Row = Int where 0 <= it < max_rank
+type RowCount = Int where 0 <= it <= max_rank
 type Bits = Int where 0 <= it < 1 << 16
 
 pub type GaveUp {}
@@ -36,25 +36,24 @@ type Step<room> {
 
 // It can be used again and again, which saves clearing its tables.
 pub type Reducer<room> {
-  points: [Point; most_primes] = [Point.origin(); most_primes],
-  short_points: [ShortPoint; most_primes] = [ShortPoint.origin(); most_primes],  // if room is short
+  points: [Point; max_rank] = [Point.origin(); max_rank],
+  short_points: [ShortPoint; max_rank] = [ShortPoint.origin(); max_rank],  // if room is short
 
   // minors[i][i] is the squared volume of rows 0 to i, and [i][j] is mu(i, j) times minors[j][j].
   // A row's are only worked out once the reduction reaches it, so earlier swaps cost it nothing.
-  minors: [[Wide<room>; most_primes]; most_primes] =
-    [[Wide<room>.zero(); most_primes]; most_primes],
+  minors: [[Wide<room>; max_rank]; max_rank] = [[Wide<room>.zero(); max_rank]; max_rank],
   reached: RowCount = 0,
 
-  volumes: [Estimate; most_primes + 1] = [Estimate {}; most_primes + 1],  // of the first i rows
+  volumes: [Estimate; max_rank + 1] = [Estimate {}; max_rank + 1],  // of the first i rows
   length_bits: Bits = 0,  // No reached row's squared length has ever had more.
-  windows: [Window<room>; most_primes],  // where each column has the scale of its volume's estimate
-  steps: [Step<room>; most_primes] = [Step<room> {}; most_primes],
+  windows: [Window<room>; max_rank],  // where each column has the scale of its volume's estimate
+  steps: [Step<room>; max_rank] = [Step<room> {}; max_rank],
 }
 
-pub fn Reducer.new<room>() -> Reducer<room> { Reducer { windows: [Window<room>(0); most_primes] } }
+pub fn Reducer.new<room>() -> Reducer<room> { Reducer { windows: [Window<room>(0); max_rank] } }
 
 // Reduces the lattice, beginning from `transform`. If it gives up, that's left as it was.
-pub fn Reducer.reduce<room>(edit self, lattice: Lattice, edit transform: [Exponents; most_primes]) {
+pub fn Reducer.reduce<room>(edit self, lattice: Lattice, edit transform: [Exponents; max_rank]) {
   proved require is_invertible(square(transform, lattice.rank))
   claim is_invertible(square(transform, lattice.rank))
 
@@ -86,7 +85,7 @@ pub fn Reducer.reduce<room>(edit self, lattice: Lattice, edit transform: [Expone
   prove square(transform, lattice.rank) == exponents_of(@points, lattice)
 }
 
-spec fn exponents_of(points: [Point; most_primes], lattice: Lattice) -> [List<Int>] {
+spec fn exponents_of(points: [Point; max_rank], lattice: Lattice) -> [List<Int>] {
   points[..lattice.rank].map(point => point.exponents[..lattice.rank])
 }
 

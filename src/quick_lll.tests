@@ -8,14 +8,14 @@ import ./sweep { Sweep }
 import ./wide_value { integer_of }
 
 // A lattice, and a basis that was reduced at a somewhat lighter weighting.
-type Start { primes: Primes, lattice: Lattice, transform: [Exponents; most_primes] }
+type Start { primes: Primes, lattice: Lattice, transform: [Exponents; max_rank] }
 
 // Returns none if the exponents outgrow 64 bits on the way.
 fn any_start(heaviest: Weighting) -> Start? {
   usual = Primes(draw_primes(assorted_primes, 1 + Sim.below(7)))
   lighter = Sim.below(min(heaviest, 62 * (usual.values.size - 1)))
   weighting = lighter + sim.one_of([1, 2, Sim.below(30)])
-  primes = usual.widened(weighting)
+  primes = usual.with_longer_logs(weighting)
   var reductions = Sweep(primes)
   for each in lighter % 8..=lighter by 8 {
     reductions.reduce(primes, each) catch _ { return none }
@@ -23,7 +23,7 @@ fn any_start(heaviest: Weighting) -> Start? {
 
   var lattice = Lattice.of(primes) else panic("there are at most eight")
   lattice.weight(weighting)
-  var transform = [[0; most_primes]; most_primes]
+  var transform = [[0; max_rank]; max_rank]
   for i, ratio in reductions.basis { transform[i][..lattice.rank].copy_from(ratio.exponents) }
   Start { primes, lattice, transform }
 }

@@ -1,10 +1,10 @@
-// Sorts equal divisions as `Tuning.rank` does, but seldom has to build their tunings.
+// Sorts equal divisions by `Tuning.badness`, but seldom has to build their tunings.
 import sorted/numbers
 import ./logarithm { digit_bits, first_digit_fraction_bits }
 import ./primes { Primes }
 import ./tuning { Division, Tuning, tolerable_cents }
 
-// A rank to 47 binary places, as one number. From the top, it has a bit for a prime that isn't
+// A badness to 47 binary places, as one number. From the top, it has a bit for a prime that isn't
 // tolerable, the worst prime's error, and the division.
 pub type Grade = u64
 
@@ -47,7 +47,7 @@ fn is_too_far(error: Int, primes: Primes, division: Division) -> Bool {
   if (error - limit).abs() > error_doubt {
     error > limit
   } else {
-    Tuning(primes, division).rank().0
+    Tuning(primes, division).badness().0
   }
 }
 
@@ -131,7 +131,7 @@ fn sort(edit grades: [Grade], primes: Primes) {
 fn sort_exactly(edit grades: [Grade], primes: Primes) {
   claim is_permutation(grades, old grades)
 
-  var ranked = grades.map(grade => (Tuning(primes, division_of(grade)).rank(), grade))
+  var ranked = grades.map(grade => (Tuning(primes, division_of(grade)).badness(), grade))
   spec unsorted = ranked
   prove unsorted.map(pair => pair.1) == grades
   ranked.sort()

@@ -7,12 +7,12 @@ import ./primes { Primes }
 pub data Ratio { exponents: List<Int> }
 
 // Returns none if an exponent, or its negative, doesn't fit in 64 bits.
-pub fn Ratio.of_big(wide_exponents: [Integer]) -> Ratio? {
-  claim if result is some(ratio) { ratio.exponents == wide_exponents.map(wide => wide.value()) }
+pub fn Ratio.of_big(big_exponents: [Integer]) -> Ratio? {
+  claim if result is some(ratio) { ratio.exponents == big_exponents.map(n => n.value()) }
 
   var exponents = List<Int>()
-  for wide in wide_exponents {
-    exponent = try wide.to_int()
+  for big_exponent in big_exponents {
+    exponent = try big_exponent.to_int()
     if exponent == Int.min_value() { return none }
     exponents.push(exponent)
   }

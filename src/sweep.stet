@@ -4,7 +4,7 @@
 // only a few swaps, and the basis never holds the long entries that the original has.
 import ./basis as bases { is_invertible, is_reduced }
 import ./certificate { Reduction }
-import ./lattice { Exponents, Lattice, Weighting, exact_rows, most_primes, square }
+import ./lattice { Exponents, Lattice, Weighting, exact_rows, max_rank, square }
 import ./lll
 import ./matrix { Matrix }
 import ./primes { Primes }
@@ -85,7 +85,7 @@ fn Sweep.reduce_quickly(edit self, primes: Primes, weighting: Weighting) -> Bool
   edit small = @lattice else return false
   small.weight(weighting)
   proof lattice.words_are_exact(small, primes)
-  var transform = [[0; most_primes]; most_primes]
+  var transform = [[0; max_rank]; max_rank]
   for i, ratio in @basis { transform[i][..small.rank].copy_from(ratio.exponents) }
   prove square(transform, small.rank) == exponents_of(@basis)
 
@@ -111,7 +111,7 @@ fn Sweep.reduce_quickly(edit self, primes: Primes, weighting: Weighting) -> Bool
 }
 
 fn certify(primes: Primes, weighting: Weighting, exponents: [Exponents]) {
-  require primes.values.size <= min(exponents.size, most_primes)
+  require primes.values.size <= min(exponents.size, max_rank)
   claim is_reduced(vectors(square(exponents, primes.values.size), primes, weighting))
 
   rank = primes.values.size

@@ -2,7 +2,7 @@ import ./samples { assorted_primes, draw_primes }
 
 // Returns how many weightings needed the general reducer.
 fn expect_general_bases(odd_primes: [Int], from: Weighting, to: Weighting) -> Int {
-  primes = Primes(odd_primes).widened(to)
+  primes = Primes(odd_primes).with_longer_logs(to)
   var sweep = Sweep(primes), general = matrix.identity(primes.values.size), slow = 0
   for weighting in from..=to {
     general = lll.reduce(lattice.rows(primes, weighting), general).transform

@@ -138,7 +138,7 @@ pub const tolerable_cents = 20
 // The lower, the better. Tunings with every prime tolerable lead. After that, the best is the one
 // whose worst prime is off by the least part of a step, which doesn't favor a division just for
 // being large.
-pub fn Tuning.rank(self) -> (Bool, F64, Division) {
+pub fn Tuning.badness(self) -> (Bool, F64, Division) {
   var worst = 0.0
   for error in @prime_errors { worst = max(worst, error.abs()) }
   (@cents(worst) > F64(tolerable_cents), worst, @division)

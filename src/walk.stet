@@ -9,7 +9,7 @@ import ./primes { Primes }
 import ./tuning { Division, fewest_steps, nearest_step }
 
 // One for the octave, and one for each bit of a byte.
-pub const most_primes = 9
+pub const most_walked_primes = 9
 
 // This many commas are followed together.
 pub const group_size = 128
@@ -21,7 +21,7 @@ type Lanes = [u16; group_size]
 pub type Walk { extra_steps: List<u8> }
 
 pub fn Walk.new(primes: Primes, most: Division) -> Walk {
-  require primes.values.size <= most_primes
+  require primes.values.size <= most_walked_primes
 
   var extra_steps = List.filled(most - fewest_steps + 1, u8(0))
   for i in 1..primes.values.size {

@@ -15,7 +15,7 @@ pub spec fn Lattice.is_weighted(self) -> Bool {
   @whole_digits < @log_digits.size
     and digit_bits * @whole_digits + @cut_bits
       == digit_bits - first_digit_fraction_bits + fraction_bits + @weighting
-    and every i in 0..most_primes {
+    and every i in 0..max_rank {
       @cut_digits[i] == @log_digits[@whole_digits][i] >> (digit_bits - @cut_bits)
     }
 }
@@ -25,7 +25,7 @@ spec fn Lattice.digits_of(self, i: Int) -> [Digit] {
 }
 
 spec fn Lattice.leading_digits(self, count: Int) -> [Int] {
-  range_list(0, most_primes).map(i => leading_value(@digits_of(i), count))
+  range_list(0, max_rank).map(i => leading_value(@digits_of(i), count))
 }
 
 spec fn Lattice.last_column(self) -> [Int] {
@@ -43,7 +43,7 @@ pub spec fn Lattice.has(self, point: Point) -> Bool {
 
 // A point's entries, but for the last.
 spec fn Lattice.own_part(self, point: Point) -> [Int] {
-  range_list(0, most_primes).map(i => point.exponents[i] * @own_entries[i])
+  range_list(0, max_rank).map(i => point.exponents[i] * @own_entries[i])
 }
 
 pub spec fn Lattice.exact_dot(self, a: Point, b: Point) -> Int {
@@ -68,7 +68,7 @@ proof fn one_more_digit(lattice: Lattice, exponents: Exponents, place: Int) {
 
   (leading, digits) = (lattice.leading_digits(place), lattice.log_digits[place])
   prove lattice.leading_digits(place + 1) == less(1 << digit_bits, leading, -1, digits)
-  basis.dot_is_linear(exponents, 1 << digit_bits, leading, -1, digits, most_primes)
+  basis.dot_is_linear(exponents, 1 << digit_bits, leading, -1, digits, max_rank)
 }
 
 proof fn shifts_in_two(n: Int, rest: Int, first: Int, second: Int) {
@@ -131,7 +131,7 @@ pub proof fn dot_is_of_vectors(lattice: Lattice, a: Point, b: Point) {
     lattice.rank,
     lattice.own_part(a),
     lattice.own_part(b),
-    most_primes,
+    max_rank,
   )
 }
 
@@ -141,11 +141,11 @@ proof fn vector_entries(lattice: Lattice, point: Point) {
 
   (rank, last) = (lattice.rank, lattice.last_column())
   own = lattice.own_entries[..rank].map(entry => Int(entry))
-  prove every i in rank..most_primes { last[i] == 0 } by {
+  prove every i in rank..max_rank { last[i] == 0 } by {
     zero_digits(lattice.digits_of(i), lattice.whole_digits)
   }
 
-  basis.same_dot(point.exponents[..rank], last, rank, point.exponents, last, most_primes)
+  basis.same_dot(point.exponents[..rank], last, rank, point.exponents, last, max_rank)
   prove every column in 0..=rank {
     lattice.vector(point)[column]
       == if column < rank { lattice.own_part(point)[column] } else { point.size }

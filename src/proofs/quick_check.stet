@@ -4,19 +4,19 @@ part of quick_check
 spec data Source { rows: List<List<Int>> }
 
 // Returns true if each entry is the leading bits of its dot product.
-spec fn Gram.leads(self, lattice: Lattice, points: [Point; most_primes]) -> Bool {
+spec fn Gram.leads(self, lattice: Lattice, points: [Point; max_rank]) -> Bool {
   every i in 0..lattice.rank { row_leads(@entries[i], @shift, lattice, points, i, i + 1) }
 }
 
 spec fn row_leads(
-  row: [Int; most_primes],
+  row: [Int; max_rank],
   shift: Size,
   lattice: Lattice,
-  points: [Point; most_primes],
+  points: [Point; max_rank],
   i: Int,
   count: Int,
 ) -> Bool {
-  0 <= i < most_primes and count <= most_primes and every j in 0..count {
+  0 <= i < max_rank and count <= max_rank and every j in 0..count {
     row[j] * (1 << shift) <= lattice.exact_dot(points[i], points[j]) < (row[j] + 1) * (1 << shift)
   }
 }
@@ -27,7 +27,7 @@ spec fn is_near(exact: Int, entry: Int, scale: Int, error: Int) -> Bool {
 
 // Once k rows are taken out, each entry that's left is within the error of the truth.
 spec fn are_near(entries: Entries, rows: [List<Int>], k: Int, scale: Int, error: Int) -> Bool {
-  scale > 0 and k >= 0 and rows.size <= most_primes and every i in k..rows.size {
+  scale > 0 and k >= 0 and rows.size <= max_rank and every i in k..rows.size {
     every j in k..=i { is_near(gram(rows, i, j, k), entries[i][j], scale, error) }
   }
 }
@@ -36,12 +36,7 @@ spec fn Gram.is_of(self, rows: [List<Int>]) -> Bool {
   basis.has_width(rows, rows.size + 1) and are_near(@entries, rows, 0, 1 << @shift, 1)
 }
 
-proof fn starts_near(
-  dots: Gram,
-  lattice: Lattice,
-  points: [Point; most_primes],
-  rows: [List<Int>],
-) {
+proof fn starts_near(dots: Gram, lattice: Lattice, points: [Point; max_rank], rows: [List<Int>]) {
   require dots.leads(lattice, points), rows.size == lattice.rank
   require every i, row in rows { lattice.has(points[i]) and row == lattice.vector(points[i]) }
   claim dots.is_of(rows)
@@ -62,7 +57,7 @@ spec fn rounded(a: Int, b: Int, pivot: Int) -> Int {
 
 // Returns true if row k has been taken out of the rows before `end`.
 spec fn is_taken_out(before: Entries, after: Entries, k: Int, end: Int, error: Int) -> Bool {
-  0 <= k < most_primes and end <= most_primes and every i in k + 1..end {
+  0 <= k < max_rank and end <= max_rank and every i in k + 1..end {
     2 * (before[i][k].abs() + error) <= before[k][k] - error and every j in k + 1..=i {
       after[i][j] == before[i][j] - rounded(before[i][k], before[j][k], before[k][k])
     }
