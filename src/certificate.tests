@@ -1,4 +1,4 @@
-import ./model
+import ./plain_basis
 
 fn passes(basis: [List<Int>]) -> Bool { is_reduced(matrix.of_ints(basis)) }
 
@@ -37,7 +37,7 @@ test "the LLL check agrees with the textbook's fractions" (noise: [[Small; 4]; 4
     noise[i][j] + Int(i == j) * (i + 4) * weight
   })))
 
-  expect is_reduced(basis) == model.is_lll_reduced(basis)
+  expect is_reduced(basis) == plain_basis.is_lll_reduced(basis)
 }
 
 test "the lattice check agrees with the textbook's fractions" (entries: [[Small; 3]; 3]) {
@@ -45,5 +45,5 @@ test "the lattice check agrees with the textbook's fractions" (entries: [[Small;
   transform = matrix.of_ints(entries.map(row => copy row[..]))
   basis = matrix.product(transform, original)
   expect spans_same_lattice(original, Reduction { basis, transform })
-    == model.is_same_lattice(original, basis)
+    == plain_basis.is_same_lattice(original, basis)
 }

@@ -9,8 +9,8 @@ import big { power }
 import ./basis { dot_of_first, less }
 import ./logarithm { Digit, digit_bits, first_digit_fraction_bits, leading_value }
 import ./matrix { Matrix }
-import ./powers
 import ./primes { Primes, digits_at }
+import ./proofs/power_laws
 import ./wide { Wide, halves }
 
 // At weighting k, a ratio's size counts 2^k times as much as its complexity. By 1000, the exponents

@@ -1,4 +1,4 @@
-import ./model
+import ./plain_basis
 
 test "it reduces a well-known example" {
   reduction = reduce(matrix.of_ints([[1, 1, 1], [-1, 0, 2], [3, 5, 6]]), matrix.identity(3))
@@ -12,8 +12,8 @@ test "a reduced basis is left alone, even on a tie" {
 
 fn expect_textbook_reduction(original: [Vector], start: Matrix) -> Reduction {
   reduction = reduce(original, start)
-  expect model.is_lll_reduced(reduction.basis)
-  expect model.is_same_lattice(original, reduction.basis)
+  expect plain_basis.is_lll_reduced(reduction.basis)
+  expect plain_basis.is_same_lattice(original, reduction.basis)
   reduction
 }
 
@@ -21,7 +21,7 @@ type Rank = Int where 1 <= it <= 4
 
 test "any basis is reduced, by the textbook's definitions" (entries: [[Int; 4]; 4], rank: Rank) {
   original = matrix.of_ints(entries[..rank].map(row => copy row[..]))
-  if not model.is_independent(original) { return }
+  if not plain_basis.is_independent(original) { return }
   _ = expect_textbook_reduction(original, matrix.identity(rank))
 }
 

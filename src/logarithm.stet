@@ -2,7 +2,7 @@
 part proofs/logarithm
 
 import big { Integer, Nat, power }
-import ./powers { is_at_most_log, shift_is_quotient }
+import ./proofs/power_laws { is_at_most_log, shift_is_quotient }
 
 // Returns true if `log` is log2(n) times 2^fraction_bits, or is less than 2 below that.
 pub spec fn is_log(log: Int, n: Int, fraction_bits: Int) -> Bool {

@@ -3,9 +3,9 @@ part proofs/tuning
 
 import big { Integer, power }
 import ./logarithm { is_log, log2, short_log_bits }
-import ./powers { is_at_most_log, smaller_fraction }
 import ./measure
 import ./primes { Primes }
+import ./proofs/power_laws { is_at_most_log, smaller_fraction }
 import ./ratio { Ratio }
 
 // Fewer steps than this hardly make a scale.

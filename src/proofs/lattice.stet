@@ -104,7 +104,7 @@ proof fn cut_inside_a_digit(digits: [Digit], whole: Int, cut: Int) {
   logarithm.leading_is_quotient(digits, whole + 1, digits.size)
   big.exponents_add(2, below, spare)
   big.division_by_product(leading_value(digits, digits.size), power(2, below), power(2, spare))
-  powers.shift_is_quotient(digits[whole], spare)
+  power_laws.shift_is_quotient(digits[whole], spare)
   division_is_unique(
     leading_value(digits, whole + 1),
     power(2, spare),

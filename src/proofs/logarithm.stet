@@ -82,7 +82,7 @@ proof fn log_is_short(log: Int, n: Int, fraction_bits: Int) {
   claim log / power(2, fraction_bits + 6) == 0
 
   if log >= 64 * power(2, fraction_bits) {
-    powers.smaller_fraction(64, 1, log, power(2, fraction_bits), n)
+    power_laws.smaller_fraction(64, 1, log, power(2, fraction_bits), n)
   }
 }
 
