@@ -1,15 +1,35 @@
-// These tests run the real main on a simulated machine.
+// These tests run the real main on a simulated machine. They're in the order of a run's steps, and
+// a helper that only one group needs is at the top of that group.
 import server/scenarios { CommandResult, read_file, read_file_bytes, run_command, write_file }
 import ./player { Heard, chord_at, is_close }
 import ./samples { draw_primes }
 
-const meantone: [u8] = embed "../test/meantone.out"
+// The whole of what some runs print.
+const meantone: [u8] = embed "../test/expected/meantone.out"
+const long_comma: [u8] = embed "../test/expected/long_comma.out"
+const starling: [u8] = embed "../test/expected/starling.out"
+const in_c: [u8] = embed "../test/expected/in_c.out"
+const in_d_flat: [u8] = embed "../test/expected/in_d_flat.out"
+const in_d: [u8] = embed "../test/expected/in_d.out"
+const in_e: [u8] = embed "../test/expected/in_e.out"
+const in_f: [u8] = embed "../test/expected/in_f.out"
+const in_a_sharp: [u8] = embed "../test/expected/in_a_sharp.out"
 
 fn with_tool(scene: fn()) { scenarios.run(main, autostart: false, scene) }
+
+fn printing(output: [u8]) -> CommandResult { CommandResult { stdout: output.utf8_lossy() } }
 
 fn refusal(exit_code: Int, message: Str) -> CommandResult {
   CommandResult { exit_code, stderr: "scales: {message}\n" }
 }
+
+// A run that prints the table, suggests a row, and then goes on as `tuned` does.
+fn suggested(table_text: Str, row: Int, tuned: CommandResult) -> CommandResult {
+  line = "Tuning row {row}. To choose another, add --pick N."
+  CommandResult { ..tuned, stdout: "{table_text}\n\n{line}\n\n{tuned.stdout}" }
+}
+
+// ## The primes
 
 test "anything but a list of primes is refused" with scenarios {
   with_tool(() => {
@@ -20,16 +40,23 @@ test "anything but a list of primes is refused" with scenarios {
   })
 }
 
+// ## The sweep: --from and --to
+
+fn stay_below(weighting: Int) -> CommandResult {
+  refusal(1, "the exponents outgrow 64 bits at weighting {weighting}; stay below it")
+}
+
+fn stop_of(primes: Primes, from: Weighting, to: Weighting) -> Weighting? {
+  _ = commas.sweep(primes, from, to) catch overflow { return overflow.weighting }
+  none
+}
+
 test "a sweep says why it has no answer" with scenarios {
   with_tool(() => {
     expect run_command("3 --from 0 --to 1")
       == refusal(1, "these weightings find no comma; raise --to")
     expect run_command(each("3 --from 9 --to 8", "3 --from -1", "3 --to 1001")).exit_code == 2
   })
-}
-
-fn stay_below(weighting: Int) -> CommandResult {
-  refusal(1, "the exponents outgrow 64 bits at weighting {weighting}; stay below it")
 }
 
 test "a sweep that starts past the limit is told where the one from 0 stops" with scenarios {
@@ -49,11 +76,6 @@ test "--from can move the limit either way" with scenarios {
     expect run_command("3 5 19 41 --from 0 --to 400") == stay_below(306)
     expect run_command("3 5 19 41 --from 305 --to 400") == stay_below(305)
   })
-}
-
-fn stop_of(primes: Primes, from: Weighting, to: Weighting) -> Weighting? {
-  _ = commas.sweep(primes, from, to) catch overflow { return overflow.weighting }
-  none
 }
 
 // --from moves the limit for some of these, and those near a power of 2 can lower it.
@@ -88,38 +110,7 @@ test "the weighting to stay below is a real stop, and staying below it works" (
   })
 }
 
-test "a named comma gets its best scale and a loop" with scenarios {
-  with_tool(() => {
-    expect run_command("3 5 --comma 81/80 --scales 1 --max-steps 20")
-      == CommandResult { stdout: meantone.utf8_lossy() }
-    expect run_command("3 5 --comma 80/81").stdout
-      .ends_with("misses by 80/81, 21.506 cents flat.\n")
-  })
-}
-
-test "a comma that can't be tuned is refused, with the reason" with scenarios {
-  with_tool(() => {
-    expect run_command("3 5 --comma {each("81", "''")}") == not_a_ratio()
-    expect run_command("3 5 --comma 81/") == refusal(2, "--comma takes a fraction, such as 81/80")
-    expect run_command("3 5 --comma 50/49")
-      == refusal(2, "the comma has the factor 49, which these primes can't make")
-    expect run_command("3 --comma {each("3/3", "3^0")}")
-      == refusal(2, "the comma is a unison, so there's nothing to erase")
-    expect run_command("3 --comma {each("2/1", "2")}")
-      == refusal(1, "2/1 doesn't vanish in any equal division of 5 to 200 steps")
-  })
-}
-
-test "a fraction is judged by its lowest terms" with scenarios {
-  with_tool(() => {
-    expect run_command("3 5 --comma 567/560 --steps 12")
-      == run_command("3 5 --comma 81/80 --steps 12")
-    expect run_command("3 5 --comma 77/70")
-      == refusal(2, "the comma has the factor 11, which these primes can't make")
-    expect run_command("3 5 --comma 7/7")
-      == refusal(2, "the comma is a unison, so there's nothing to erase")
-  })
-}
+// ## The table, its suggestion and --pick
 
 test "with only primes, it prints the table and tunes a suggestion" with scenarios {
   with_tool(() => {
@@ -145,6 +136,73 @@ test "--pick tunes a row of the table" with scenarios {
   })
 }
 
+// ## --comma
+
+fn not_a_ratio() -> CommandResult {
+  forms = "a fraction, such as 81/80, or powers of these primes, each once, such as '2^-4 3^4 5^-1'"
+  refusal(2, "--comma takes {forms}")
+}
+
+test "a named comma gets its best scale and a loop" with scenarios {
+  with_tool(() => {
+    expect run_command("3 5 --comma 81/80 --scales 1 --max-steps 20") == printing(meantone)
+    expect run_command("3 5 --comma 80/81").stdout
+      .ends_with("misses by 80/81, 21.506 cents flat.\n")
+  })
+}
+
+test "a fraction is judged by its lowest terms" with scenarios {
+  with_tool(() => {
+    expect run_command("3 5 --comma 567/560 --steps 12")
+      == run_command("3 5 --comma 81/80 --steps 12")
+    expect run_command("3 5 --comma 77/70")
+      == refusal(2, "the comma has the factor 11, which these primes can't make")
+    expect run_command("3 5 --comma 7/7")
+      == refusal(2, "the comma is a unison, so there's nothing to erase")
+  })
+}
+
+test "--comma takes powers of the primes" with scenarios {
+  with_tool(() => {
+    expect run_command("3 5 --comma '2^38 3^-2 5^-15' --steps 31") == printing(long_comma)
+    expect run_command("3 5 7 --comma ' 7 5^-3  3^2 2 ' --steps 19") == printing(starling)
+    expect run_command("3 5 --comma '2^-4 3^4 5^-9223372036854775808'") == not_a_ratio()
+    expect run_command("3 5 --comma '2^-4 3^2 3^2 5^-1'") == not_a_ratio()
+    expect run_command("--help").stdout.contains("'2^-4 3^4 5^-1'")
+
+    huge = "2^-8000000000000000000 3^8000000000000000000 5^-2000000000000000000"
+    expect run_command("3 5 --comma '{huge}'")
+      == refusal(1, "the loop would have 8000000000000000000 chords; raise --max-chords to see it")
+  })
+}
+
+test "a comma that can't be tuned is refused, with the reason" with scenarios {
+  with_tool(() => {
+    expect run_command("3 5 --comma {each("81", "''")}") == not_a_ratio()
+    expect run_command("3 5 --comma 81/") == refusal(2, "--comma takes a fraction, such as 81/80")
+    expect run_command("3 5 --comma 50/49")
+      == refusal(2, "the comma has the factor 49, which these primes can't make")
+    expect run_command("3 --comma {each("3/3", "3^0")}")
+      == refusal(2, "the comma is a unison, so there's nothing to erase")
+    expect run_command("3 --comma {each("2/1", "2")}")
+      == refusal(1, "2/1 doesn't vanish in any equal division of 5 to 200 steps")
+  })
+}
+
+test "a comma gets the same answer and files, however it's written" with scenarios {
+  comma = each("567/560", "'5^-1 7^0 3^4 2^-4'")
+  names = ["x-12.scl", "x-12.mid", "x-12-pure.mid"]
+  with_tool(() => {
+    answer = run_command("3 5 7 --comma 81/80 --steps 12 --save x")
+    files = names.map(name => read_file_bytes(name))
+    for name in names { scenarios.remove_file(name) }
+    expect run_command("3 5 7 --comma {comma} --steps 12 --save x") == answer
+    expect answer.exit_code == 0 and names.map(name => read_file_bytes(name)) == files
+  })
+}
+
+// ## --steps
+
 test "--steps keeps to one division, even a repeat of a smaller one" with scenarios {
   with_tool(() => {
     expect run_command("3 5 --comma 81/80 --steps 24").stdout.contains("== 24 equal steps")
@@ -156,6 +214,8 @@ test "--steps keeps to one division, even a repeat of a smaller one" with scenar
   })
 }
 
+// ## --max-chords
+
 test "--max-chords limits the loop" with scenarios {
   with_tool(() => {
     expect run_command("3 5 --comma 81/80 --max-chords 4").exit_code == 0
@@ -164,10 +224,13 @@ test "--max-chords limits the loop" with scenarios {
   })
 }
 
-// A run that prints the table, suggests a row, and then goes on as `tuned` does.
-fn suggested(table_text: Str, row: Int, tuned: CommandResult) -> CommandResult {
-  line = "Tuning row {row}. To choose another, add --pick N."
-  CommandResult { ..tuned, stdout: "{table_text}\n\n{line}\n\n{tuned.stdout}" }
+test "a loop that no memory could hold is refused, whatever --max-chords allows" with scenarios {
+  length = each(1 << 48, 8_000_000_000_000_000_000)
+  comma = "2^-{length} 3^{length} 5^-{length / 4}"
+  with_tool(() => {
+    expect run_command("3 5 --comma '{comma}' --max-chords {Int.max_value()}")
+      == refusal(1, "the loop would have {length} chords, which is more than memory holds")
+  })
 }
 
 test "the suggested comma fits --max-chords if any does, and a picked one is kept" with scenarios {
@@ -227,14 +290,7 @@ test "a loop of one chord is only suggested when no longer one fits" with scenar
   })
 }
 
-const in_c: [u8] = embed "../test/keys/c.out"
-const in_d_flat: [u8] = embed "../test/keys/d_flat.out"
-const in_d: [u8] = embed "../test/keys/d.out"
-const in_e: [u8] = embed "../test/keys/e.out"
-const in_f: [u8] = embed "../test/keys/f.out"
-const in_a_sharp: [u8] = embed "../test/keys/a_sharp.out"
-
-fn printing(output: [u8]) -> CommandResult { CommandResult { stdout: output.utf8_lossy() } }
+// ## --key
 
 test "--key renames the notes of a named, suggested or picked comma" with scenarios {
   with_tool(() => {
@@ -271,36 +327,7 @@ test "--key takes only its seventeen notes, written exactly so" with scenarios {
   })
 }
 
-const wide: [u8] = embed "../test/powers/wide.out"
-const starling: [u8] = embed "../test/powers/starling.out"
-
-fn not_a_ratio() -> CommandResult {
-  forms = "a fraction, such as 81/80, or powers of these primes, each once, such as '2^-4 3^4 5^-1'"
-  refusal(2, "--comma takes {forms}")
-}
-
-test "--comma takes powers of the primes" with scenarios {
-  with_tool(() => {
-    expect run_command("3 5 --comma '2^38 3^-2 5^-15' --steps 31") == printing(wide)
-    expect run_command("3 5 7 --comma ' 7 5^-3  3^2 2 ' --steps 19") == printing(starling)
-    expect run_command("3 5 --comma '2^-4 3^4 5^-9223372036854775808'") == not_a_ratio()
-    expect run_command("3 5 --comma '2^-4 3^2 3^2 5^-1'") == not_a_ratio()
-    expect run_command("--help").stdout.contains("'2^-4 3^4 5^-1'")
-
-    huge = "2^-8000000000000000000 3^8000000000000000000 5^-2000000000000000000"
-    expect run_command("3 5 --comma '{huge}'")
-      == refusal(1, "the loop would have 8000000000000000000 chords; raise --max-chords to see it")
-  })
-}
-
-test "a loop that no memory could hold is refused, whatever --max-chords allows" with scenarios {
-  length = each(1 << 48, 8_000_000_000_000_000_000)
-  comma = "2^-{length} 3^{length} 5^-{length / 4}"
-  with_tool(() => {
-    expect run_command("3 5 --comma '{comma}' --max-chords {Int.max_value()}")
-      == refusal(1, "the loop would have {length} chords, which is more than memory holds")
-  })
-}
+// ## --save and --times
 
 // A run that prints what `arguments` do without --save, and then this summary.
 fn saved(arguments: Str, summary: Str) -> CommandResult {
@@ -351,33 +378,6 @@ test "--save writes a scale, its loop and the pure loop" with scenarios {
   })
 }
 
-test "a comma gets the same answer and files, however it's written" with scenarios {
-  comma = each("567/560", "'5^-1 7^0 3^4 2^-4'")
-  names = ["x-12.scl", "x-12.mid", "x-12-pure.mid"]
-  with_tool(() => {
-    answer = run_command("3 5 7 --comma 81/80 --steps 12 --save x")
-    files = names.map(name => read_file_bytes(name))
-    for name in names { scenarios.remove_file(name) }
-    expect run_command("3 5 7 --comma {comma} --steps 12 --save x") == answer
-    expect answer.exit_code == 0 and names.map(name => read_file_bytes(name)) == files
-  })
-}
-
-test "a file that exists is kept, and no other is saved" with scenarios {
-  with_tool(() => {
-    write_file("pump-31-pure.mid", "mine\n")
-    expect run_command("3 5 --comma 81/80 --save pump")
-      == not_saved("3 5 --comma 81/80", "can't save pump-31-pure.mid: it already exists")
-    expect read_file("pump-31-pure.mid") == "mine\n" and read_file("pump-31.scl") is none
-    expect not has_files("pump-19")
-
-    expect run_command("3 5 --comma 80/81 --steps 19 --save pump --times 1") == saved(
-      "3 5 --comma 80/81 --steps 19",
-      "Saved pump-19.scl, pump-19.mid and pump-19-pure.mid.\nThe pure loop ends 21.506 cents flat.",
-    )
-  })
-}
-
 test "--save takes a folder that exists, and saves each printed scale" with scenarios {
   with_tool(() => {
     expect run_command("3 5 7 --to 7 --save out/seven")
@@ -392,19 +392,6 @@ test "--save takes a folder that exists, and saves each printed scale" with scen
     expect run_command("3 5 7 --to 7 --save out/seven --times 10") == saved("3 5 7 --to 7", summary)
     expect is_close(chord_at(hear("out/seven-46.mid"), 30), [-1200.0, 0.0, 391.3, 704.35])
     expect read_file("out/notes.txt") == "ideas\n"
-  })
-}
-
-test "a pure loop that leaves the keys is refused, ahead of a file that exists" with scenarios {
-  with_tool(() => {
-    loop_of = "3 5 --comma 25/24 --steps 7"
-    too_far = not_saved(loop_of, "the pure loop would leave MIDI's keys, 0 to 127; lower --times")
-    expect run_command("{loop_of} --save far --times 82") == too_far and not has_files("far-7")
-    expect run_command("{loop_of} --save far --times 81") == saved(
-      loop_of,
-      "Saved far-7.scl, far-7.mid and far-7-pure.mid.\nThe pure loop ends 5724.467 cents sharp.",
-    )
-    expect run_command("{loop_of} --save far --times 82") == too_far
   })
 }
 
@@ -424,6 +411,35 @@ test "both saved loops move up with --key, and the Scala scale stays" with scena
   })
 }
 
+test "--save needs a name, and --times needs --save and a count from 1 to 100" with scenarios {
+  with_tool(() => {
+    expect run_command("3 5 --comma 81/80 --times {each(2, 4)}")
+      == refusal(2, "--times needs --save (see --help)")
+    expect run_command("3 5 --save=") == refusal(2, "--save needs a name (see --help)")
+    expect run_command("3 5 --save pump --times {each(0, 101)}").exit_code == 2
+  })
+}
+
+test "a run that's refused without --save is refused in the same way with it" with scenarios {
+  arguments = each("3 4", "3 --steps 13", "3 5 --comma 81/80 --max-chords 3")
+  with_tool(() => {
+    expect run_command("{arguments} --save pump") == run_command(arguments)
+  })
+}
+
+test "a pure loop that leaves the keys is refused, ahead of a file that exists" with scenarios {
+  with_tool(() => {
+    loop_of = "3 5 --comma 25/24 --steps 7"
+    too_far = not_saved(loop_of, "the pure loop would leave MIDI's keys, 0 to 127; lower --times")
+    expect run_command("{loop_of} --save far --times 82") == too_far and not has_files("far-7")
+    expect run_command("{loop_of} --save far --times 81") == saved(
+      loop_of,
+      "Saved far-7.scl, far-7.mid and far-7-pure.mid.\nThe pure loop ends 5724.467 cents sharp.",
+    )
+    expect run_command("{loop_of} --save far --times 82") == too_far
+  })
+}
+
 test "in a higher key, a pure loop leaves the keys sooner going up, and later going down"
     with scenarios {
   (rising, falling) = ("3 5 --comma 25/24 --steps 7", "3 5 --comma 24/25 --steps 7")
@@ -439,19 +455,18 @@ test "in a higher key, a pure loop leaves the keys sooner going up, and later go
   })
 }
 
-test "a run that's refused without --save is refused in the same way with it" with scenarios {
-  arguments = each("3 4", "3 --steps 13", "3 5 --comma 81/80 --max-chords 3")
+test "a file that exists is kept, and no other is saved" with scenarios {
   with_tool(() => {
-    expect run_command("{arguments} --save pump") == run_command(arguments)
-  })
-}
+    write_file("pump-31-pure.mid", "mine\n")
+    expect run_command("3 5 --comma 81/80 --save pump")
+      == not_saved("3 5 --comma 81/80", "can't save pump-31-pure.mid: it already exists")
+    expect read_file("pump-31-pure.mid") == "mine\n" and read_file("pump-31.scl") is none
+    expect not has_files("pump-19")
 
-test "--save needs a name, and --times needs --save and a count from 1 to 100" with scenarios {
-  with_tool(() => {
-    expect run_command("3 5 --comma 81/80 --times {each(2, 4)}")
-      == refusal(2, "--times needs --save (see --help)")
-    expect run_command("3 5 --save=") == refusal(2, "--save needs a name (see --help)")
-    expect run_command("3 5 --save pump --times {each(0, 101)}").exit_code == 2
+    expect run_command("3 5 --comma 80/81 --steps 19 --save pump --times 1") == saved(
+      "3 5 --comma 80/81 --steps 19",
+      "Saved pump-19.scl, pump-19.mid and pump-19-pure.mid.\nThe pure loop ends 21.506 cents flat.",
+    )
   })
 }
 
