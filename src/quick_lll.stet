@@ -61,7 +61,6 @@ pub fn Reducer.reduce<room>(edit self, lattice: Lattice, edit transform: [Expone
   @length_bits = 0
   for i in 0..lattice.rank { @points[i] = lattice.point(transform[i]) else fail GaveUp {} }
 
-  prove exponents_of(@points, lattice) == square(transform, lattice.rank)
   @reach(lattice, 0)
   var k = 1  // The rows before k are reduced.
   while k < lattice.rank {
@@ -82,7 +81,6 @@ pub fn Reducer.reduce<room>(edit self, lattice: Lattice, edit transform: [Expone
   }
 
   for i in 0..lattice.rank { transform[i] = @points[i].exponents }
-  prove square(transform, lattice.rank) == exponents_of(@points, lattice)
 }
 
 spec fn exponents_of(points: [Point; max_rank], lattice: Lattice) -> [List<Int>] {

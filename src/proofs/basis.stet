@@ -10,8 +10,6 @@ pub proof fn next_gram(rows: [List<Int>], width: Int, i: Int, j: Int, k: Int) {
 
   (a, b, pivot) = (shadow(rows, i, k), shadow(rows, j, k), shadow(rows, k, k))
   shadow_size(rows, width, k, k)
-  unfold gram(rows, i, j, k)
-  unfold gram(rows, k, k, k)
   dot_of_less(length, a, dot(a, pivot), b, dot(b, pivot), pivot, width)
 }
 

@@ -19,7 +19,6 @@ proof fn first_mantissa(n: Int, width: Int, whole_part: Int) {
   prove octaves <= n < 2 * octaves
   scaling_keeps_order(octaves, n, one)
   scaling_keeps_order(n, 2 * octaves, one)
-  quotient_bound(n * one, octaves, one)
 }
 
 proof fn next_mantissa(mantissa: Int, width: Int, log: Int, n: Int, done: Int, bit: Int) {

@@ -86,6 +86,7 @@ proof fn column_is_settled(
     is_within_half(gram(rows, i, k, k), before[i][k], length, pivot, scale, error)
   }
 
+  // This is the other LLL condition, that the next row isn't much shorter than this one.
   if k + 1 < rows.size {
     mul_monotonic(99 * (pivot + error), 100 * (before[k + 1][k + 1] - error), scale)
   }

@@ -61,10 +61,13 @@ pub proof fn nearest_is_near_short_log(log: Int, prime: Int, division: Division)
 
   (steps, unit) = (nearest(prime, division), 1 << short_log_bits)
   nearest_is_within_half(prime, division, steps)
+
+  // If the short logarithm were half a step above the nearest, the true one would be too.
   if (2 * steps + 1) * unit <= log * (2 * division) {
     smaller_fraction(2 * steps + 1, 2 * division, log, unit, prime)
   }
 
+  // The same goes for half a step below, once its error is added.
   if (log + 2) * (2 * division) <= (2 * steps - 1) * unit {
     smaller_fraction(log + 2, unit, 2 * steps - 1, 2 * division, prime)
   }
